@@ -1,0 +1,85 @@
+// Measures one file, which arrives in pieces of any size. Only a little of it is held at a time,
+// however long its lines are.
+import ./habits { Habit, HabitSet }
+import ./trails { Trail }
+
+pub data Profile { line_ending: Trail }
+
+pub type Contents = text(Profile) | binary
+
+// No decision depends on more than this many bytes from where it's made.
+const lookahead = 256
+
+// A file is binary if more than one character in this many is a stray control character.
+const characters_per_control = 20
+
+// Printable ASCII, which shows nothing once a line's text has begun.
+const plain = ascii_set_where(byte => byte is ' '..='~')
+
+pub type Meter {
+  unread: List<u8> = [],
+  line_number: Int = 1,
+  character_count: Int = 0,
+  control_count: Int = 0,
+  pub readonly is_binary: Bool = false,  // Once this is true, the rest of the file doesn't matter.
+  line_ending: Trail = Trail {},
+}
+
+pub fn Meter.new() -> Meter { Meter {} }
+
+pub fn Meter.feed(edit self, piece: [u8]) {
+  var bytes = replace(edit @unread, [])
+  bytes.extend(piece)
+  used = @scan(bytes, bytes.size - lookahead)
+  if not @is_binary { @unread.extend(bytes[used..]) }
+}
+
+pub fn Meter.finish(edit self) -> Contents {
+  bytes = replace(edit @unread, [])
+  _ = @scan(bytes, bytes.size)
+  if @is_binary or @has_many_controls() { return :binary }
+  :text(Profile { line_ending: take_trail(edit @line_ending) })
+}
+
+fn take_trail(edit trail: Trail) -> Trail { replace(edit trail, Trail {}) }
+
+fn Meter.has_many_controls(self) -> Bool {
+  @control_count > 1 and @control_count > @character_count / characters_per_control
+}
+
+// Reads each character that begins before `end`, and returns how many bytes that took.
+fn Meter.scan(edit self, bytes: [u8], end: Int) -> Int {
+  var at = 0
+  while at < end and not @is_binary { at += @read_next(bytes[at..]) }
+  at
+}
+
+// Reads one character or more from the start of `bytes`, and returns how many bytes that took.
+fn Meter.read_next(edit self, bytes: [u8]) -> Int {
+  // A PDF can be all printable, but editing its line endings would break it.
+  if @character_count == 0 and bytes.starts_with("%PDF-") { @is_binary = true }
+
+  var size = 1
+  match bytes[0] {
+    0 => @is_binary = true
+    '\n' => @end_line(:lf)
+    '\r' if bytes.get(1) == '\n' => {
+      @end_line(:crlf)
+      size = 2
+    }
+    '\r' => @end_line(:cr)
+    ' '..='~' => size = bytes.skip(0, plain)
+    byte => if is_stray_control(Int(byte)) { @control_count += 1 }
+  }
+
+  @character_count += size
+  size
+}
+
+// Old text has bells, backspaces, page breaks, terminal escapes and DOS's end-of-file mark.
+fn is_stray_control(code: Int) -> Bool { code is 0x01..=0x06 | 0x0e..=0x19 | 0x1c..=0x1f | 0x7f }
+
+fn Meter.end_line(edit self, ending: Habit) {
+  @line_ending.note(@line_number, HabitSet.of([ending]))
+  @line_number += 1
+}

@@ -1,0 +1,46 @@
+import ./samples { measure, outline, profile_of }
+
+fn endings(bytes: [u8]) -> Text { outline(profile_of(bytes).line_ending) }
+
+test "line endings are found line by line" {
+  expect endings("") == ""
+  expect endings("no break") == ""
+  expect endings("a\nb\nc") == "lf 1-2"
+  expect endings("a\r\n\r\nb\nc\rd\r") == "crlf 1-2, lf 3-3, cr 4-5"
+  expect endings("a\r\r\n\n\r") == "cr 1-1, crlf 2-2, lf 3-3, cr 4-4"
+}
+
+test "a zero byte anywhere makes a file binary" {
+  expect measure(concat(["text\n".repeat(each(0, 1, 5000)), [0]])) == :binary
+}
+
+test "a few control characters don't make a file binary, but many do" {
+  expect endings("page\u{c}\u{1b}[1mbold\r\n\u{1a}") == "crlf 1-1"
+  expect endings("a\u{1f}b\n") == "lf 1-1"
+  expect endings("\u{1}\u{2}{"a".repeat(37)}\n") == "lf 1-1"
+  expect measure("\u{1}\u{2}{"a".repeat(36)}\n") == :binary
+}
+
+test "a PDF is binary, and a text that mentions one isn't" {
+  expect measure("%PDF-1.4\n1 0 obj\n") == :binary
+  expect endings("see\n%PDF-1.4\n") == "lf 1-2"
+}
+
+table Fragment | bytes: [u8] {
+  word         | "word"
+  long         | "a line that is long enough for a few of them to pass the meter's lookahead, and so be cut"
+  lf           | "\n"
+  cr           | "\r"
+  bell         | [7]
+}
+
+test "where the pieces are cut makes no difference" (fragments: List<Fragment>, size: u8) {
+  var bytes = List<u8>()
+  for _ in 0..4 {
+    for fragment in fragments { bytes.extend(fragment.bytes) }
+  }
+
+  var meter = Meter.new()
+  for piece in bytes.chunks(Int(size) + 1) { meter.feed(piece) }
+  expect meter.finish() == measure(bytes)
+}

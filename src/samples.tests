@@ -1,0 +1,23 @@
+// Helpers for the tests of measuring.
+import ./meter { Contents, Meter, Profile }
+import ./trails { Trail }
+
+pub fn measure(bytes: [u8]) -> Contents {
+  var meter = Meter.new()
+  meter.feed(bytes)
+  meter.finish()
+}
+
+pub fn profile_of(bytes: [u8]) -> Profile {
+  :text(profile) = measure(bytes) else panic("the sample was taken for a binary file")
+  profile
+}
+
+// Returns the runs as text, such as "lf 1-2, crlf 3-3".
+pub fn outline(trail: Trail) -> Text {
+  trail.runs
+    .map(run => {
+      "{run.fits.preferred()?.title else "mixed"} {run.first_line}-{run.last_line}"
+    })
+    .join(", ")
+}
