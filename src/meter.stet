@@ -1,9 +1,10 @@
 // Measures one file, which arrives in pieces of any size. Only a little of it is held at a time,
 // however long its lines are.
 import ./habits { Habit, HabitSet }
+import ./indentation { Margin }
 import ./trails { Trail }
 
-pub data Profile { line_ending: Trail }
+pub data Profile { line_ending: Trail, indentation: Trail }
 
 pub type Contents = text(Profile) | binary
 
@@ -16,13 +17,18 @@ const characters_per_control = 20
 // Printable ASCII, which shows nothing once a line's text has begun.
 const plain = ascii_set_where(byte => byte is ' '..='~')
 
+// What has been read of the current line. `last` is none until its text begins.
+data Line { margin: Margin = Margin {}, last: u8? = none }
+
 pub type Meter {
   unread: List<u8> = [],
   line_number: Int = 1,
+  line: Line = Line {},
   character_count: Int = 0,
   control_count: Int = 0,
   pub readonly is_binary: Bool = false,  // Once this is true, the rest of the file doesn't matter.
   line_ending: Trail = Trail {},
+  indentation: indentation.Tracker = indentation.Tracker.new(),
 }
 
 pub fn Meter.new() -> Meter { Meter {} }
@@ -34,14 +40,13 @@ pub fn Meter.feed(edit self, piece: [u8]) {
   if not @is_binary { @unread.extend(bytes[used..]) }
 }
 
-pub fn Meter.finish(edit self) -> Contents {
+pub fn Meter.finish(take self) -> Contents {
   bytes = replace(edit @unread, [])
   _ = @scan(bytes, bytes.size)
   if @is_binary or @has_many_controls() { return :binary }
-  :text(Profile { line_ending: take_trail(edit @line_ending) })
+  @close_line()
+  :text(Profile { line_ending: @line_ending, indentation: @indentation.finish() })
 }
-
-fn take_trail(edit trail: Trail) -> Trail { replace(edit trail, Trail {}) }
 
 fn Meter.has_many_controls(self) -> Bool {
   @control_count > 1 and @control_count > @character_count / characters_per_control
@@ -68,8 +73,19 @@ fn Meter.read_next(edit self, bytes: [u8]) -> Int {
       size = 2
     }
     '\r' => @end_line(:cr)
-    ' '..='~' => size = bytes.skip(0, plain)
-    byte => if is_stray_control(Int(byte)) { @control_count += 1 }
+    '\t' => if @line.last is none { @line.margin.has_tab = true }
+    ' ' if @line.last is none => {
+      size = bytes.skip(0, " ")
+      @line.margin.spaces += size
+    }
+    ' '..='~' => {
+      size = bytes.skip(0, plain)
+      @line.last = bytes[size - 1]
+    }
+    byte => {
+      if is_stray_control(Int(byte)) { @control_count += 1 }
+      @line.last = byte
+    }
   }
 
   @character_count += size
@@ -81,5 +97,11 @@ fn is_stray_control(code: Int) -> Bool { code is 0x01..=0x06 | 0x0e..=0x19 | 0x1
 
 fn Meter.end_line(edit self, ending: Habit) {
   @line_ending.note(@line_number, HabitSet.of([ending]))
+  @close_line()
   @line_number += 1
+}
+
+fn Meter.close_line(edit self) {
+  if @line.last is some(last) { @indentation.add_line(@line_number, @line.margin, last) }
+  @line = Line {}
 }

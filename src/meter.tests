@@ -31,6 +31,8 @@ table Fragment | bytes: [u8] {
   long         | "a line that is long enough for a few of them to pass the meter's lookahead, and so be cut"
   lf           | "\n"
   cr           | "\r"
+  tab          | "\t"
+  indent       | "    "
   bell         | [7]
 }
 

@@ -16,8 +16,12 @@ pub fn Trail.continues_with(self, fits: HabitSet) -> Bool {
 // Adds a line's evidence. A run lasts for as long as some habit fits all of its lines.
 pub fn Trail.note(edit self, line: Int, fits: HabitSet) {
   if not @continues_with(fits) { return @begin_run(line, fits) }
+  @runs[@runs.size - 1].last_line = line
+  @narrow_last_run(fits)
+}
+
+pub fn Trail.narrow_last_run(edit self, fits: HabitSet) {
   edit run = @runs[@runs.size - 1]
-  run.last_line = line
   run.fits = run.fits.intersection(fits)
 }
 

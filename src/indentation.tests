@@ -1,0 +1,64 @@
+import ./samples { outline, profile_of }
+
+fn indents(text: Str) -> Text { outline(profile_of(text).indentation) }
+
+// Returns two lines for each block, of which the second is indented.
+fn blocks(margin: Str, count: Int) -> Text { "if a:\n{margin}b\n".repeat(count) }
+
+test "blank lines and single spaces show nothing" {
+  expect indents("a\n\t\n    \n/*\n * b\n */\n\t") == ""
+}
+
+test "a margin with a tab is tabs, whatever aligns the rest" {
+  expect indents("a\n\tb\n\t  c\n  \td") == "tabs 2-4"
+}
+
+test "the width is the step between levels" {
+  width = each(2..=8)
+  margin = " ".repeat(width)
+  expect indents("a\n{margin}b\n\n{margin}{margin}c\n") == "{width} spaces 2-4"
+}
+
+test "spaces with no step fit every width" {
+  expect profile_of("call(a,\n     b)\n").indentation.runs[0].fits == any_spaces
+  expect indents("{" ".repeat(30)}Title\n") == "spaces 1-1"
+}
+
+test "equally common steps both fit" {
+  runs = profile_of(blocks("  ", 1) + blocks("    ", 1)).indentation.runs
+  expect runs.map(run => run.fits) == [HabitSet.of([:spaces_2, :spaces_4])]
+}
+
+test "tabs and spaces make separate runs" {
+  expect indents(blocks("\t", 2) + blocks("    ", 2) + blocks("\t", 1))
+    == "tabs 2-4, 4 spaces 6-8, tabs 10-10"
+}
+
+test "a new width is a switch once it's established, and not before" {
+  expect indents(blocks("  ", 3) + blocks("    ", 2)) == "2 spaces 2-10"
+  expect indents(blocks("  ", 3) + blocks("    ", 3)) == "2 spaces 2-6, 4 spaces 8-12"
+  expect indents(blocks("    ", 3) + blocks("  ", 9) + blocks("    ", 3))
+    == "4 spaces 2-6, 2 spaces 8-24, 4 spaces 26-30"
+}
+
+test "continued lines don't switch the width" {
+  expect indents(blocks("  ", 3) + "a = f(\n    b)\n".repeat(5)) == "2 spaces 2-16"
+}
+
+table Block | margin: Str {
+  tab       | "\t"
+  two       | "  "
+  four      | "    "
+  flush     | ""
+}
+
+test "each indented line is in one run, which has its style" (stretches: List<(Block, u8)>) {
+  text = stretches.map(((block, count)) => blocks(block.margin, Int(count) % 5)).join("")
+  runs = profile_of(text).indentation.runs
+  for index, line in text.lines() {
+    if line.trim_start() == line { continue }
+    around = runs.filter(run => run.first_line <= index + 1 <= run.last_line)
+    expect around.size == 1 and not around[0].fits.is_empty()
+    expect around[0].fits.has(:tabs) == line.starts_with("\t")
+  }
+}
