@@ -42,10 +42,12 @@ pub data HabitSet { bits: u32 = 0 }
 fn Habit.bit(self) -> u32 { u32(1) << Int(self) }
 
 pub fn HabitSet.of(members: [Habit]) -> HabitSet {
-  var bits: u32 = 0
-  for habit in members { bits |= habit.bit() }
-  HabitSet { bits }
+  var set = HabitSet {}
+  for habit in members { set.add(habit) }
+  set
 }
+
+pub fn HabitSet.add(edit self, habit: Habit) { @bits |= habit.bit() }
 
 pub fn HabitSet.has(self, habit: Habit) -> Bool { (@bits & habit.bit()) != 0 }
 
@@ -56,6 +58,10 @@ pub fn HabitSet.intersection(self, other: HabitSet) -> HabitSet {
 }
 
 pub fn HabitSet.union(self, other: HabitSet) -> HabitSet { HabitSet { bits: @bits | other.bits } }
+
+pub fn HabitSet.without(self, other: HabitSet) -> HabitSet {
+  HabitSet { bits: @bits & ~other.bits }
+}
 
 pub fn HabitSet.preferred(self) -> Habit? {
   for habit in Habit.all {

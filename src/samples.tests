@@ -21,3 +21,17 @@ pub fn outline(trail: Trail) -> Text {
     })
     .join(", ")
 }
+
+// Returns the bytes of a text in which %E9 stands for the byte 0xe9.
+pub fn raw(text: Str) -> List<u8> {
+  var bytes = List<u8>()
+  for index, part in text.split('%').list() {
+    if index > 0 {
+      bytes.push(u8(part[..2].parse_digits(16) else panic("expected two hex digits")))
+    }
+
+    bytes.extend(part[if index > 0 { 2 } else { 0 }..])
+  }
+
+  bytes
+}
