@@ -1,10 +1,11 @@
 // Measures one file, which arrives in pieces of any size. Only a little of it is held at a time,
 // however long its lines are.
+import ./encoding
 import ./habits { Habit, HabitSet }
 import ./indentation { Margin }
 import ./trails { Trail }
 
-pub data Profile { line_ending: Trail, indentation: Trail }
+pub data Profile { encoding: Trail, line_ending: Trail, indentation: Trail }
 
 pub type Contents = text(Profile) | binary
 
@@ -17,8 +18,10 @@ const characters_per_control = 20
 // Printable ASCII, which shows nothing once a line's text has begun.
 const plain = ascii_set_where(byte => byte is ' '..='~')
 
+const utf8_mark: [u8] = [0xef, 0xbb, 0xbf]
+
 // What has been read of the current line. `last` is none until its text begins.
-data Line { margin: Margin = Margin {}, last: u8? = none }
+data Line { has_begun: Bool = false, margin: Margin = Margin {}, last: u8? = none }
 
 pub type Meter {
   unread: List<u8> = [],
@@ -27,6 +30,7 @@ pub type Meter {
   character_count: Int = 0,
   control_count: Int = 0,
   pub readonly is_binary: Bool = false,  // Once this is true, the rest of the file doesn't matter.
+  encoding: encoding.Tracker = encoding.Tracker.new(),
   line_ending: Trail = Trail {},
   indentation: indentation.Tracker = indentation.Tracker.new(),
 }
@@ -45,7 +49,11 @@ pub fn Meter.finish(take self) -> Contents {
   _ = @scan(bytes, bytes.size)
   if @is_binary or @has_many_controls() { return :binary }
   @close_line()
-  :text(Profile { line_ending: @line_ending, indentation: @indentation.finish() })
+  :text(Profile {
+    encoding: @encoding.finish(),
+    line_ending: @line_ending,
+    indentation: @indentation.finish(),
+  })
 }
 
 fn Meter.has_many_controls(self) -> Bool {
@@ -59,10 +67,20 @@ fn Meter.scan(edit self, bytes: [u8], end: Int) -> Int {
   at
 }
 
+// Reads the line's byte-order mark, if it has one, and returns its size.
+fn Meter.begin_line(edit self, bytes: [u8]) -> Int {
+  @line.has_begun = true
+
+  // A PDF can be all printable, but editing its line endings would break it.
+  if @line_number == 1 and bytes.starts_with("%PDF-") { @is_binary = true }
+  if not bytes.starts_with(utf8_mark) { return 0 }
+  @encoding.add_mark()
+  utf8_mark.size
+}
+
 // Reads one character or more from the start of `bytes`, and returns how many bytes that took.
 fn Meter.read_next(edit self, bytes: [u8]) -> Int {
-  // A PDF can be all printable, but editing its line endings would break it.
-  if @character_count == 0 and bytes.starts_with("%PDF-") { @is_binary = true }
+  if not @line.has_begun { return @begin_line(bytes) }
 
   var size = 1
   match bytes[0] {
@@ -73,13 +91,17 @@ fn Meter.read_next(edit self, bytes: [u8]) -> Int {
       size = 2
     }
     '\r' => @end_line(:cr)
-    '\t' => if @line.last is none { @line.margin.has_tab = true }
+    '\t' if @line.last is none => @line.margin.has_tab = true
     ' ' if @line.last is none => {
       size = bytes.skip(0, " ")
       @line.margin.spaces += size
     }
     ' '..='~' => {
       size = bytes.skip(0, plain)
+      @line.last = bytes[size - 1]
+    }
+    0x80..=0xff => {
+      size = @encoding.read_non_ascii(@line.last else ' ', bytes)
       @line.last = bytes[size - 1]
     }
     byte => {
@@ -103,5 +125,6 @@ fn Meter.end_line(edit self, ending: Habit) {
 
 fn Meter.close_line(edit self) {
   if @line.last is some(last) { @indentation.add_line(@line_number, @line.margin, last) }
+  @encoding.end_line(@line_number)
   @line = Line {}
 }

@@ -33,6 +33,10 @@ table Fragment | bytes: [u8] {
   cr           | "\r"
   tab          | "\t"
   indent       | "    "
+  utf8         | "é…"
+  latin1       | [0xe9]
+  dos          | [0x82]
+  mark         | [0xef, 0xbb, 0xbf]
   bell         | [7]
 }
 

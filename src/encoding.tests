@@ -1,0 +1,46 @@
+import ./samples { outline, profile_of, raw }
+
+fn encodings(text: Str) -> Text { outline(profile_of(raw(text)).encoding) }
+
+test "plain ASCII is no evidence" { expect encodings("plain\ntext\n") == "" }
+
+test "a run reaches from the first line with evidence to the last" {
+  expect encodings("a\nété\nb\nœuvre 漢\nc\n") == "utf-8 2-4"
+  expect encodings("a\n%E9t%E9\nb\nNo%EBl") == "latin1 2-4"
+}
+
+test "one curly quote settles that a Latin-1 file is Windows-1252" {
+  expect encodings("%E9t%E9\nl%92hiver\nNo%EBl\n") == "windows-1252 1-3"
+}
+
+test "pasted encodings make separate runs" {
+  expect encodings("Qu%E9bec\n\nQuébec\nQu%82bec\nQu%8Ebec, premi%8Fre\n")
+    == "latin1 1-1, utf-8 3-3, cp850 4-4, macintosh 5-5"
+}
+
+test "two encodings in one line fit neither" {
+  expect encodings("été\nété, %E9t%E9\nété\n") == "utf-8 1-1, mixed 2-2, utf-8 3-3"
+  expect encodings("%EF%BB%BF%E9t%E9\n") == "mixed 1-1"
+}
+
+test "French that happens to be valid UTF-8 isn't a switch" {
+  expect encodings("%AB%A0Il a\ntermin%E9%A0%BB\nCAF%C9%A0:\n") == "latin1 1-3"
+  fits = profile_of(raw("CAF%C9%A0:\n")).encoding.runs[0].fits
+  expect fits.has(:utf8) and fits.has(:latin1)
+}
+
+test "overlong, surrogate and cut-off sequences aren't UTF-8" {
+  runs = profile_of(raw(each("%C0%AF", "%ED%A0%80", "%F4%90%80%80", "caf%C3"))).encoding.runs
+  expect runs.size == 1 and not runs[0].fits.has(:utf8)
+}
+
+test "a byte-order mark covers the UTF-8 after it" {
+  expect encodings("%EF%BB%BF") == "utf-8-bom 1-1"
+  expect encodings("%EF%BB%BFa\nété\n%E9t%E9\n") == "utf-8-bom 1-2, latin1 3-3"
+  expect outline(profile_of(raw("%EF%BB%BF\ta\n")).indentation) == "tabs 1-1"
+}
+
+test "a byte-order mark further down is where a file was pasted on" {
+  expect encodings("%EF%BB%BFa\n%EF%BB%BFb\n") == "utf-8-bom 1-1, utf-8-bom 2-2"
+  expect encodings("a\nb\n%EF%BB%BFc\n") == "ascii 1-2, utf-8-bom 3-3"
+}
