@@ -1,11 +1,17 @@
 // Works out a file's encoding from the evidence on each of its lines. A line of ASCII has none.
 import ./code_pages { Scores }
+import ./forms { Form }
 import ./habits { HabitSet }
 import ./trails { Trail }
 
-// What a line's bytes above 0x7f show.
+// The start of what was once a file of its own: a byte-order mark, or a change of form.
+pub data Part { form: Form, has_mark: Bool, is_inside_line: Bool }
+
+// What a line's marks and bytes above 0x7f show.
 data Evidence {
-  has_mark: Bool = false,
+  begins_part: Bool = false,
+  is_split: Bool = false,  // A part begins in the middle of the line.
+  has_utf8_mark: Bool = false,
   has_stray_byte: Bool = false,  // one that can't be UTF-8
   utf8: Utf8Evidence? = none,    // the strongest on the line
   scores: Scores = Scores.new(),
@@ -29,13 +35,30 @@ fn utf8_evidence(sequence: [u8]) -> Utf8Evidence {
 pub type Tracker {
   trail: Trail = Trail {},
   line: Evidence? = none,
+  part_fits: HabitSet? = none,  // what every line of the current part shows, even one of ASCII
   run_scores: Scores = Scores.new(),
 }
 
 pub fn Tracker.new() -> Tracker { Tracker {} }
 
-// Records that the current line begins with UTF-8's byte-order mark.
-pub fn Tracker.add_mark(edit self) { @line = Evidence { has_mark: true, utf8: :certain } }
+pub fn Tracker.begin_part(edit self, part: Part) {
+  @line = if part.form is :bytes and part.has_mark {
+    Evidence {
+      begins_part: true,
+      is_split: part.is_inside_line,
+      has_utf8_mark: true,
+      utf8: :certain,
+    }
+  } else {
+    Evidence { begins_part: true, is_split: part.is_inside_line }
+  }
+
+  @part_fits = match part.form {
+    :bytes => if part.has_mark { none } else { habits.ascii_compatible }
+    :utf16_le => HabitSet.of([:utf16_le])
+    :utf16_be => HabitSet.of([:utf16_be])
+  }
+}
 
 // Reads the byte above 0x7f that `bytes` starts with, along with the rest of its character if it's
 // UTF-8. Returns how many bytes that took.
@@ -61,13 +84,14 @@ pub fn Tracker.read_non_ascii(edit self, before: u8, bytes: [u8]) -> Int {
 }
 
 pub fn Tracker.end_line(edit self, number: Int) {
-  line = @line.take() else return
+  if @line is none and @part_fits is none { return }
+  line = @line.take() else Evidence {}
   fits = @fits_of(line)
-  if line.has_mark or not @trail.continues_with(fits) {
+  if line.begins_part or not @trail.continues_with(fits) {
     @settle_page()
 
-    // A mark below the first line is where another file was pasted on, even after plain ASCII.
-    if line.has_mark and number > 1 and @trail.runs.is_empty() {
+    // The plain ASCII that a part was pasted onto gets a run too, so that the switch shows.
+    if line.begins_part and number > 1 and @trail.runs.is_empty() {
       @trail.note(1, habits.ascii_compatible)
       @trail.note(number - 1, habits.ascii_compatible)
     }
@@ -86,12 +110,19 @@ pub fn Tracker.finish(take self) -> Trail {
 }
 
 fn Tracker.fits_of(self, line: Evidence) -> HabitSet {
+  if line.is_split { return HabitSet {} }
+  if not line.has_stray_byte and line.utf8 is none and @part_fits is some(fits) { return fits }
   if line.has_stray_byte {
     return if line.utf8 == :certain { HabitSet {} } else { line.scores.plausible() }
   }
 
   marked = HabitSet.of([:utf8_bom])
-  utf8 = if line.has_mark or @trail.continues_with(marked) { marked } else { HabitSet.of([:utf8]) }
+  utf8 = if line.has_utf8_mark or @trail.continues_with(marked) {
+    marked
+  } else {
+    HabitSet.of([:utf8])
+  }
+
   if line.utf8 == :coincidental { utf8.union(line.scores.plausible()) } else { utf8 }
 }
 

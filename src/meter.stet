@@ -1,6 +1,7 @@
 // Measures one file, which arrives in pieces of any size. Only a little of it is held at a time,
 // however long its lines are.
-import ./encoding
+import ./encoding { Part }
+import ./forms { Form }
 import ./habits { Habit, HabitSet }
 import ./indentation { Margin }
 import ./trails { Trail }
@@ -9,22 +10,20 @@ pub data Profile { encoding: Trail, line_ending: Trail, indentation: Trail }
 
 pub type Contents = text(Profile) | binary
 
-// No decision depends on more than this many bytes from where it's made.
-const lookahead = 256
-
 // A file is binary if more than one character in this many is a stray control character.
 const characters_per_control = 20
 
 // Printable ASCII, which shows nothing once a line's text has begun.
 const plain = ascii_set_where(byte => byte is ' '..='~')
 
-const utf8_mark: [u8] = [0xef, 0xbb, 0xbf]
-
-// What has been read of the current line. `last` is none until its text begins.
+// What has been read of the current line. `last` is its latest character, or a byte above 0x7f for
+// one that isn't ASCII, and is none until its text begins.
 data Line { has_begun: Bool = false, margin: Margin = Margin {}, last: u8? = none }
 
 pub type Meter {
   unread: List<u8> = [],
+  form: Form = :bytes,
+  has_east_asian_text: Bool = false,  // In UTF-16, that can look just like pasted ASCII.
   line_number: Int = 1,
   line: Line = Line {},
   character_count: Int = 0,
@@ -40,7 +39,7 @@ pub fn Meter.new() -> Meter { Meter {} }
 pub fn Meter.feed(edit self, piece: [u8]) {
   var bytes = replace(edit @unread, [])
   bytes.extend(piece)
-  used = @scan(bytes, bytes.size - lookahead)
+  used = @scan(bytes, bytes.size - forms.lookahead)
   if not @is_binary { @unread.extend(bytes[used..]) }
 }
 
@@ -48,7 +47,7 @@ pub fn Meter.finish(take self) -> Contents {
   bytes = replace(edit @unread, [])
   _ = @scan(bytes, bytes.size)
   if @is_binary or @has_many_controls() { return :binary }
-  @close_line()
+  if @line.has_begun { @close_line() }
   :text(Profile {
     encoding: @encoding.finish(),
     line_ending: @line_ending,
@@ -67,55 +66,90 @@ fn Meter.scan(edit self, bytes: [u8], end: Int) -> Int {
   at
 }
 
-// Reads the line's byte-order mark, if it has one, and returns its size.
-fn Meter.begin_line(edit self, bytes: [u8]) -> Int {
-  @line.has_begun = true
+// Reads a mark, or one character or more, from the start of `bytes`. Returns how many bytes that
+// took, which is 0 if it only changed the form.
+fn Meter.read_next(edit self, bytes: [u8]) -> Int {
+  is_inside_line = replace(edit @line.has_begun, true)
+  is_start_of_file = @line_number == 1 and not is_inside_line
 
   // A PDF can be all printable, but editing its line endings would break it.
-  if @line_number == 1 and bytes.starts_with("%PDF-") { @is_binary = true }
-  if not bytes.starts_with(utf8_mark) { return 0 }
-  @encoding.add_mark()
-  utf8_mark.size
-}
+  if is_start_of_file and bytes.starts_with("%PDF-") { @is_binary = true }
 
-// Reads one character or more from the start of `bytes`, and returns how many bytes that took.
-fn Meter.read_next(edit self, bytes: [u8]) -> Int {
-  if not @line.has_begun { return @begin_line(bytes) }
-
-  var size = 1
-  match bytes[0] {
-    0 => @is_binary = true
-    '\n' => @end_line(:lf)
-    '\r' if bytes.get(1) == '\n' => {
-      @end_line(:crlf)
-      size = 2
-    }
-    '\r' => @end_line(:cr)
-    '\t' if @line.last is none => @line.margin.has_tab = true
-    ' ' if @line.last is none => {
-      size = bytes.skip(0, " ")
-      @line.margin.spaces += size
-    }
-    ' '..='~' => {
-      size = bytes.skip(0, plain)
-      @line.last = bytes[size - 1]
-    }
-    0x80..=0xff => {
-      size = @encoding.read_non_ascii(@line.last else ' ', bytes)
-      @line.last = bytes[size - 1]
-    }
-    byte => {
-      if is_stray_control(Int(byte)) { @control_count += 1 }
-      @line.last = byte
-    }
+  if bytes[0] >= 0xef and forms.marked(bytes, is_start_of_file) is some(form) {
+    @begin_part(Part { form, has_mark: true, is_inside_line })
+    return form.mark.size
   }
 
-  @character_count += size
+  if @unmarked_form(bytes, is_inside_line) is some(form) {
+    @begin_part(Part { form, has_mark: false, is_inside_line })
+    return 0
+  }
+
+  size = @read_characters(bytes) else {
+    @is_binary = true
+    return 0
+  }
+
+  @character_count += if @form is :bytes { size } else { size / 2 }
   size
 }
 
-// Old text has bells, backspaces, page breaks, terminal escapes and DOS's end-of-file mark.
-fn is_stray_control(code: Int) -> Bool { code is 0x01..=0x06 | 0x0e..=0x19 | 0x1c..=0x1f | 0x7f }
+// Returns the form that `bytes` seems to be in, if it isn't the current one.
+fn Meter.unmarked_form(self, bytes: [u8], is_inside_line: Bool) -> Form? {
+  if @form is :bytes {
+    return if is_inside_line { none } else { forms.unmarked_utf16(bytes) }
+  }
+
+  if not @has_east_asian_text and forms.is_byte_text(bytes) { :bytes } else { none }
+}
+
+fn Meter.begin_part(edit self, part: Part) {
+  @form = part.form
+  @encoding.begin_part(part)
+}
+
+// Returns how many bytes it read, or none if they can't be text.
+fn Meter.read_characters(edit self, bytes: [u8]) -> Int? {
+  code = try @form.unit(bytes, 0)
+  var size = @form.unit_size
+  match code {
+    0 => return none
+    0x0a => @end_line(:lf)
+    0x0d if @form.unit(bytes, size) == 0x0a => {
+      @end_line(:crlf)
+      size *= 2
+    }
+    0x0d => @end_line(:cr)
+    0x09 if @line.last is none => @line.margin.has_tab = true
+    0x20 if @line.last is none => @line.margin.spaces += 1
+    0x20..=0x7e if @form is :bytes => {
+      size = bytes.skip(0, plain)
+      @line.last = bytes[size - 1]
+    }
+    0x01..=0x7f => {
+      if forms.is_stray_control(code) { @control_count += 1 }
+      @line.last = u8(code)
+    }
+    else => {
+      size = try @read_non_ascii(code, bytes)
+      @line.last = bytes[size - 1] | 0x80
+    }
+  }
+
+  size
+}
+
+fn Meter.read_non_ascii(edit self, code: Int, bytes: [u8]) -> Int? {
+  if @form is :bytes { return @encoding.read_non_ascii(@line.last else ' ', bytes) }
+  match code {
+    0xd800..=0xdbff => return if @form.unit(bytes, 2) is some(0xdc00..=0xdfff) { 4 } else { none }
+    0xdc00..=0xdfff => return none
+    0x3000..=0xd7ff => @has_east_asian_text = true
+    else => {}
+  }
+
+  2
+}
 
 fn Meter.end_line(edit self, ending: Habit) {
   @line_ending.note(@line_number, HabitSet.of([ending]))

@@ -37,6 +37,7 @@ table Fragment | bytes: [u8] {
   latin1       | [0xe9]
   dos          | [0x82]
   mark         | [0xef, 0xbb, 0xbf]
+  wide         | [0xff, 0xfe, 0x61, 0, 0x0d, 0, 0x0a, 0]
   bell         | [7]
 }
 
@@ -49,4 +50,15 @@ test "where the pieces are cut makes no difference" (fragments: List<Fragment>, 
   var meter = Meter.new()
   for piece in bytes.chunks(Int(size) + 1) { meter.feed(piece) }
   expect meter.finish() == measure(bytes)
+}
+
+test "any bytes can be measured, and their runs are in order" (bytes: List<u8>, mark: Form?) {
+  :text(profile) = measure(concat([mark?.mark else [], bytes])) else return
+  for trail in [profile.encoding, profile.line_ending, profile.indentation] {
+    var line = 0
+    for run in trail.runs {
+      expect line < run.first_line <= run.last_line
+      line = run.last_line
+    }
+  }
 }

@@ -1,0 +1,74 @@
+// Says whether text is stored in bytes or in UTF-16, and finds where one gives way to another.
+
+pub table Form | unit_size: Int | mark: [u8] {
+  bytes        | 1              | [0xef, 0xbb, 0xbf]
+  utf16_le     | 2              | [0xff, 0xfe]
+  utf16_be     | 2              | [0xfe, 0xff]
+}
+
+// Nothing here looks further ahead than this many bytes.
+pub const lookahead = 256
+
+// Returns the unit at a byte offset, or none if the bytes end first.
+pub fn Form.unit(self, bytes: [u8], at: Int) -> Int? {
+  match self {
+    :bytes => Int(try bytes.get(at))
+    :utf16_le => Int(try bytes.le16(at))
+    :utf16_be => Int(try bytes.be16(at))
+  }
+}
+
+// Old text has bells, backspaces, page breaks, terminal escapes and DOS's end-of-file mark.
+pub fn is_stray_control(code: Int) -> Bool {
+  code is 0x01..=0x06 | 0x0e..=0x19 | 0x1c..=0x1f | 0x7f
+}
+
+// Returns the form whose byte-order mark `bytes` starts with. UTF-16's marks are also letters in
+// Latin-1, so inside a file they count only with a zero byte close behind.
+pub fn marked(bytes: [u8], is_start_of_file: Bool) -> Form? {
+  for form in Form.all {
+    if not bytes.starts_with(form.mark) { continue }
+    if form is :bytes or is_start_of_file or bytes.first_items(8).has(0) { return form }
+  }
+
+  none
+}
+
+// Recognizes UTF-16 without a mark, which can only be done when it's mostly ASCII.
+pub fn unmarked_utf16(bytes: [u8]) -> Form? {
+  if not bytes.first_items(8).has(0) { return none }
+  sample = bytes.first_items(32)
+  if is_western(:utf16_le, sample) { return :utf16_le }
+  if is_western(:utf16_be, sample) { :utf16_be } else { none }
+}
+
+fn is_western(form: Form, sample: [u8]) -> Bool {
+  var unit_count = 0, ascii_count = 0
+  while form.unit(sample, 2 * unit_count) is some(code) {
+    match code {
+      0x09 | 0x0a | 0x0d | 0x20..=0x7e => ascii_count += 1
+      0xa0..=0x17f | 0x2010..=0x20ac => {}
+      else => return false
+    }
+
+    unit_count += 1
+  }
+
+  unit_count >= 2 and 2 * ascii_count >= unit_count
+}
+
+// Whether what follows in a UTF-16 file is ordinary text, as after `cat` or `>>`. Western text in
+// UTF-16 has a zero in nearly every unit, so this looks at the stretch before the next one.
+pub fn is_byte_text(bytes: [u8]) -> Bool {
+  var stretch = bytes.first_items(lookahead)
+  if stretch.find(0) is some(zero) {
+    // The byte before a zero may be half of a unit, and a mark may come before that.
+    stretch = stretch[..max(zero - 1, 0)]
+    while stretch.last() is some(0xfe | 0xff) { stretch = stretch[..stretch.size - 1] }
+    if not stretch.ends_with("\n") { return false }
+  }
+
+  (stretch.ends_with("\n") or stretch.size >= 16)
+    and not stretch.any(byte => is_stray_control(Int(byte)))
+    and 4 * stretch.count(byte => byte >= 0x80) <= stretch.size + 4
+}

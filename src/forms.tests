@@ -1,0 +1,55 @@
+import ./samples { measure, outline, profile_of, raw }
+
+fn utf16(form: Form, text: Str) -> List<u8> {
+  var bytes = List<u8>()
+  for character in text.chars {
+    unit = u16(Int(character))
+    bytes.extend(if form is :utf16_le { unit.le_bytes() } else { unit.be_bytes() })
+  }
+
+  bytes
+}
+
+fn encodings(parts: [List<u8>]) -> Text {
+  outline(profile_of(parts.flat_map(part => part)).encoding)
+}
+
+test "UTF-16 is text, with or without its mark" {
+  (form, title) = each((Form.utf16_le, "utf-16le"), (Form.utf16_be, "utf-16be"))
+  profile = profile_of(utf16(form, "{each("", "\u{feff}")}L’été…\r\n    à\r\n\tb\n"))
+  expect outline(profile.encoding) == "{title} 1-3"
+  expect outline(profile.line_ending) == "crlf 1-2, lf 3-3"
+  expect outline(profile.indentation) == "4 spaces 2-2, tabs 3-3"
+}
+
+test "other scripts in UTF-16 aren't taken for pasted bytes" {
+  text = each("ᐃᓄᒃᑎᑐᑦ ᐅᖃᐅᓯᖅ\n", "中文上不上海上午\n", "「こんにちは」と上\n", "• • •", "上海")
+  expect encodings([utf16(:utf16_le, "\u{feff}a\n{text}")]) == "utf-16le 1-2"
+}
+
+test "a surrogate pair is text, and broken UTF-16 is binary" {
+  expect encodings([raw("%FF%FE%3D%D8%00%DEa%00")]) == "utf-16le 1-1"
+  expect measure(raw(each("%FF%FE%3D%D8a%00", "%FF%FE%00%DE", "%FF%FEa%00b", "%FF%FE%00%00")))
+    == :binary
+}
+
+test "UTF-16 pasted between other files is found" {
+  wide = utf16(:utf16_le, "\u{feff}un\r\ndeux\r\n")
+  expect encodings([raw("one\ntwo\n"), wide, raw("three\nfour\n")])
+    == "ascii 1-2, utf-16le 3-4, ascii 5-6"
+  expect encodings([wide, raw("caf%E9 noir\n"), utf16(:utf16_be, "\u{feff}trois\n")])
+    == "utf-16le 1-2, latin1 3-3, utf-16be 4-4"
+  expect encodings([raw("été\n"), utf16(:utf16_le, "sans marque\n")]) == "utf-8 1-1, utf-16le 2-2"
+  expect encodings([wide, wide]) == "utf-16le 1-2, utf-16le 3-4"
+}
+
+test "a file pasted onto an unfinished line makes that line mixed" {
+  wide = utf16(:utf16_le, "\u{feff}un\ndeux")
+  expect encodings([wide, raw("two\nthree\n")]) == "utf-16le 1-1, mixed 2-2, ascii 3-3"
+  expect encodings([raw("one"), wide]) == "mixed 1-1, utf-16le 2-2"
+  expect encodings([raw("one%EF%BB%BFtwo\n")]) == "mixed 1-1"
+}
+
+test "Latin-1 that looks like a mark isn't one" {
+  expect not encodings([raw("a\n%FF%FE b\n")]).contains("utf-16")
+}
