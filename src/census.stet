@@ -1,0 +1,144 @@
+// Walks a tree and measures each file in it once. Nothing else touches the disk.
+import cores
+import file_details
+import file_trees
+import io
+import system
+import ./meter { Contents, Meter, Profile }
+
+// Every path here is relative to the top of the tree. A file has one for each of its hard links, in
+// the order of the walk.
+pub type Paths = List<Text> where it.size > 0
+
+pub data TextFile { paths: Paths, profile: Profile }
+
+pub table Omission | title: Str {
+  binary           | "binary"
+  symbolic_link    | "symbolic link"
+  special_file     | "pipe, socket or device"
+  version_control  | "version control folder"
+  mount            | "on another file system"
+}
+
+pub data SetAside { path: Text, reason: Omission }
+pub data Unreadable { path: Text, reason: system.FsError }
+
+pub data Census {
+  files: List<TextFile> = [],
+  set_aside: List<SetAside> = [],
+  unreadable: List<Unreadable> = [],
+}
+
+// What all the hard links to a file have in common.
+data Identity { device: Int, inode: Int }
+
+data Name { path: Text, identity: Identity }
+data Linked { identity: Identity, paths: Paths }
+
+const version_control_folders: List<Text> = [".git", ".hg", ".svn", ".bzr"]
+const piece_size = 1 << 16
+
+// Fails only if the top itself can't be read.
+pub fn take_census(top_path: Path, stays_on_one_file_system: Bool) -> Census {
+  top = io.Folder.open_to_read(top_path)
+  device = if stays_on_one_file_system { file_details.metadata_of(top).device } else { none }
+  var census = Census {}
+  files = join_links(list_files(top, device, edit census))
+  outcomes = cores.map(files, file => examine(top, file))
+  for index, outcome in take outcomes { census.record(files[index].paths, outcome) }
+  census.set_aside.sort_by(item => item.path[..])
+  census.unreadable.sort_by(item => item.path[..])
+  census
+}
+
+// Returns the regular files, and records everything else but folders in `census`.
+fn list_files(top: io.Folder, only_device: Int?, edit census: Census) -> List<Name> {
+  var names = List<Name>()
+  file_trees.walk_in(top, entry => {
+    path = system.decode_file_name(entry.relative_path)
+    if entry.event is :failed(reason) { census.unreadable.push(Unreadable { path, reason }) }
+    if entry.event is not :found(_) { return :skip }
+    metadata = (file_trees.metadata_of(entry)
+        else fail file_trees.error_at(entry, :missing)) catch e {
+      census.unreadable.push(Unreadable { path, reason: e.reason })
+      return :skip
+    }
+
+    is_elsewhere = only_device is some(device) and metadata.device != device
+    if omission(entry.name, metadata.kind, is_elsewhere) is some(reason) {
+      census.set_aside.push(SetAside { path, reason })
+      return :skip
+    }
+
+    if metadata.kind is :file {
+      names.push(Name {
+        path,
+        identity: Identity { device: metadata.device, inode: metadata.inode },
+      })
+    }
+
+    :enter
+  })
+
+  names
+}
+
+fn omission(name: [u8], kind: system.FileKind, is_elsewhere: Bool) -> Omission? {
+  match kind {
+    :file => none
+    :folder if version_control_folders.any(folder => folder.bytes == name) => :version_control
+    :folder => if is_elsewhere { :mount } else { none }
+    :link => :symbolic_link
+    :pipe | :socket | :char_device | :block_device | :unknown => :special_file
+  }
+}
+
+// Returns each file once, with all of its names.
+fn join_links(names: [Name]) -> List<Linked> {
+  var files = List<Linked>(), positions = Map<Identity, Size>()
+  for name in names {
+    if positions.get(name.identity) is some(position) {
+      files[position].paths.push(name.path)
+    } else {
+      positions[name.identity] = files.size
+      files.push(Linked { identity: name.identity, paths: [name.path] })
+    }
+  }
+
+  files
+}
+
+type Outcome = measured(Contents) | failed(system.FsError)
+
+fn examine(top: io.Folder, linked: Linked) -> Outcome {
+  contents = measure(top, linked) catch e { return :failed(e.reason) }
+  :measured(contents)
+}
+
+// Fails with `changed` if the file was replaced after the walk or is written while it's read, since
+// the result would describe neither version.
+fn measure(top: io.Folder, linked: Linked) -> Contents {
+  file = top.open(linked.paths[0])
+  metadata = file_details.metadata_of(file)
+  if Identity { device: metadata.device, inode: metadata.inode } != linked.identity {
+    fail file.error(:changed)
+  }
+
+  file.fail_if_changed(() => {
+    var meter = Meter.new(), at = 0, piece = List.filled(piece_size, u8(0))
+    loop {
+      size = file.read_at(at, edit piece)
+      meter.feed(piece[..size])
+      at += size
+      if size < piece_size or meter.is_binary { return meter.finish() }
+    }
+  })
+}
+
+fn Census.record(edit self, paths: Paths, take outcome: Outcome) {
+  match take outcome {
+    :measured(:text(profile)) => @files.push(TextFile { paths, profile })
+    :measured(:binary) => for path in paths { @set_aside.push(SetAside { path, reason: :binary }) }
+    :failed(reason) => for path in paths { @unreadable.push(Unreadable { path, reason }) }
+  }
+}

@@ -1,0 +1,66 @@
+import system { FakeDisk }
+import ./samples { outline }
+
+with Fs, Disk, FileInfo, FileControl = FakeDisk.new()
+
+fn paths_of(census: Census) -> List<Text> { census.files.map(file => file.paths.join(" = ")) }
+
+test "hard links are one file, and copies are two" {
+  Fs.write_file("top/a/one", "text\n")
+  Fs.write_file("top/b/copy", "text\n")
+  file_details.make_hard_link("top/a/one", "top/b/link")
+  expect paths_of(take_census("top", false)) == ["a/one = b/link", "b/copy"]
+}
+
+test "what isn't a text file is set aside, with the reason" {
+  Fs.write_file("outside/secret", "text\n")
+  Fs.write_file("top/.git/config", "text\n")
+  Fs.write_file("top/logo", [0x89, 0, 1])
+  file_details.make_symlink("../outside", "top/out")
+  file_details.make_pipe("top/pipe", 0o600)
+  census = take_census("top", false)
+  expect census.files.is_empty() and census.unreadable.is_empty()
+  expect census.set_aside.map(item => "{item.path} {item.reason.name}")
+    == [".git version_control", "logo binary", "out symbolic_link", "pipe special_file"]
+}
+
+test "a mount is entered unless the survey stays on one file system" {
+  Fs.write_file("top/disk/a", "text\n")
+  Fs.mount("top/disk")
+  expect paths_of(take_census("top", false)) == ["disk/a"]
+  expect take_census("top", true)
+    == Census { set_aside: [SetAside { path: "disk", reason: :mount }] }
+}
+
+test "what can't be read is named, and the rest is measured" {
+  for path in ["top/closed/a", "top/open", "top/private"] { Fs.write_file(path, "text\n") }
+  file_details.chmod("top/closed", 0)
+  file_details.chmod("top/private", 0)
+  census = take_census("top", false)
+  expect paths_of(census) == ["open"]
+  expect census.unreadable.map(item => "{item.path} {item.reason.name}")
+    == ["closed denied", "private denied"]
+}
+
+test "a file that was replaced after the walk isn't measured" {
+  Fs.write_file("top/a", "old\n")
+  top = io.Folder.open_to_read("top")
+  var census = Census {}
+  files = join_links(list_files(top, none, edit census))
+  io.save("top/a", "new\r\n")
+  expect examine(top, files[0]) == :failed(:changed)
+}
+
+test "a file is read to its end, across pieces" {
+  Fs.write_file("top/a", "{"a".repeat(piece_size - each(1, 2, 3, 4))}\r\nb\n")
+  expect outline(take_census("top", false).files[0].profile.line_ending) == "crlf 1-1, lf 2-2"
+}
+
+test "whatever fails, each file is measured in full or named as unreadable" {
+  for path in ["top/a/x", "top/b"] { Fs.write_file(path, "one\r\ntwo\n") }
+  census = simulate(() => take_census("top", false)) catch _ { return }
+  expect census.files.all(file => outline(file.profile.line_ending) == "crlf 1-1, lf 2-2")
+  for path in ["a/x", "b"] {
+    expect paths_of(census).has(path) or census.unreadable.any(item => path.starts_with(item.path))
+  }
+}
