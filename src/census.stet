@@ -4,7 +4,8 @@ import file_details
 import file_trees
 import io
 import system
-import ./meter { Contents, Meter, Profile }
+import ./meter { Contents, Meter }
+import ./profiles { Profile }
 
 // Every path here is relative to the top of the tree. A file has one for each of its hard links, in
 // the order of the walk.

@@ -71,7 +71,7 @@ pub fn HabitSet.preferred(self) -> Habit? {
   none
 }
 
-pub fn Axis.habits(self) -> List<Habit> { Habit.all.filter(habit => habit.axis == self) }
+pub fn Axis.habits(self) -> HabitSet { HabitSet.of(Habit.all.filter(habit => habit.axis == self)) }
 
 // The encodings in which a plain ASCII file keeps the same bytes.
 pub const ascii_compatible =

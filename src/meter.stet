@@ -4,9 +4,8 @@ import ./encoding { Part }
 import ./forms { Form }
 import ./habits { Habit, HabitSet }
 import ./indentation { Margin }
+import ./profiles { Profile }
 import ./trails { Trail }
-
-pub data Profile { encoding: Trail, line_ending: Trail, indentation: Trail }
 
 pub type Contents = text(Profile) | binary
 
@@ -47,11 +46,13 @@ pub fn Meter.finish(take self) -> Contents {
   bytes = replace(edit @unread, [])
   _ = @scan(bytes, bytes.size)
   if @is_binary or @has_many_controls() { return :binary }
+  is_empty = @line_number == 1 and not @line.has_begun
   if @line.has_begun { @close_line() }
   :text(Profile {
     encoding: @encoding.finish(),
     line_ending: @line_ending,
     indentation: @indentation.finish(),
+    is_empty,
   })
 }
 

@@ -1,5 +1,6 @@
 // Helpers for the tests of measuring.
-import ./meter { Contents, Meter, Profile }
+import ./meter { Contents, Meter }
+import ./profiles { Profile }
 import ./trails { Trail }
 
 pub fn measure(bytes: [u8]) -> Contents {

@@ -1,0 +1,105 @@
+// Divides a tree into regions. A region is a folder and all that's below it, less the regions
+// there.
+import ./census { TextFile }
+import ./election { Seat, Vote }
+import ./habits { Axis, Habit, HabitSet }
+
+pub data Settings { encoding: Habit, line_ending: Habit, indentation: Habit }
+
+pub fn Settings.on(self, axis: Axis) -> Habit {
+  match axis {
+    :encoding => @encoding
+    :line_ending => @line_ending
+    :indentation => @indentation
+  }
+}
+
+// `inner` has the regions other than the top, by folder. Each comes after those that it's inside.
+pub data Regions { top: Settings, inner: Map<Text, Settings> = Map() }
+
+// Returns the folder that a path is in, which is "" for the top.
+pub fn parent_of(path: Str) -> Str {
+  (before, name) = path.cut_last('/')
+  if name is none { "" } else { before }
+}
+
+// Returns the folder of the innermost region that a file or a folder is in.
+pub fn Regions.around(self, path: Str) -> Text {
+  var folder = parent_of(path)
+  while not folder.is_empty() and not @inner.has(folder) { folder = parent_of(folder) }
+  folder
+}
+
+pub fn Regions.settings_around(self, path: Str) -> Settings { @inner.get(@around(path)) else @top }
+
+// How many exceptions a folder's own setting has to spare.
+pub type MinFiles = u32 where it >= 1
+
+pub fn divide(files: [TextFile], min_files: MinFiles) -> Regions {
+  var tree = Tree { numbers: Map.of_pairs([("", 0)]), parents: [0] }
+  homes = files.map(file => tree.number(parent_of(file.paths[0])))
+  price = min_files - 1
+
+  encodings = elect_encodings(tree, votes_on(:encoding, files, homes), price)
+  endings = tree.elect(Axis.line_ending.habits(), votes_on(:line_ending, files, homes), price)
+  indents = tree.elect(Axis.indentation.habits(), votes_on(:indentation, files, homes), price)
+  settings = List.filled_by(tree.parents.size, at => Settings {
+    encoding: encodings[at],
+    line_ending: endings[at],
+    indentation: indents[at],
+  })
+
+  var regions = Regions { top: settings[0] }
+  for folder, at in tree.numbers {
+    if settings[at] != settings[tree.parents[at]] { regions.inner[folder] = settings[at] }
+  }
+
+  regions
+}
+
+// Each file has one vote, in the folder of its first name.
+fn votes_on(axis: Axis, files: [TextFile], homes: [Size]) -> List<Vote> {
+  List.filled_by(files.size, at => Vote { folder: homes[at], fits: files[at].profile.fits(axis) })
+}
+
+// There are two rounds, so that ASCII files can keep a folder from UTF-16 or a byte-order mark, and
+// yet can't tip it between compatible encodings, even by way of its neighbors. The first round
+// picks each folder's compatible encoding without them. The second sets that against the other
+// encodings.
+fn elect_encodings(tree: Tree, votes: [Vote], price: u32) -> List<Habit> {
+  nominees = tree.elect(habits.ascii_compatible, without_ascii(votes), price)
+  incompatible = Axis.encoding.habits().without(habits.ascii_compatible)
+  seats = List.filled_by(nominees.size, at => Seat {
+    parent: tree.parents[at],
+    candidates: incompatible.union(HabitSet.of([nominees[at]])),
+  })
+
+  election.elect(seats, votes, price)
+}
+
+fn without_ascii(votes: [Vote]) -> List<Vote> { votes.filter(vote => not vote.fits.has(:ascii)) }
+
+// The folders that have votes in or below them, numbered as an election needs.
+data Tree { numbers: Map<Text, Size>, parents: List<Size> }
+
+// Returns a folder's number, after adding it and the folders above it if they're new.
+fn Tree.number(edit self, folder: Str) -> Size {
+  var missing = List<Text>(), known = folder
+  while not @numbers.has(known) {
+    missing.push(known)
+    known = parent_of(known)
+  }
+
+  var number = @numbers[known]
+  for path in reverse missing {
+    @parents.push(number)
+    number = @parents.size - 1
+    @numbers[path] = number
+  }
+
+  number
+}
+
+fn Tree.elect(self, candidates: HabitSet, votes: [Vote], price: u32) -> List<Habit> {
+  election.elect(@parents.map(parent => Seat { parent, candidates }), votes, price)
+}
