@@ -47,6 +47,8 @@ pub fn HabitSet.of(members: [Habit]) -> HabitSet {
   set
 }
 
+pub fn HabitSet.everything() -> HabitSet { HabitSet { bits: u32.max_value() } }
+
 pub fn HabitSet.add(edit self, habit: Habit) { @bits |= habit.bit() }
 
 pub fn HabitSet.has(self, habit: Habit) -> Bool { (@bits & habit.bit()) != 0 }

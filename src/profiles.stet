@@ -16,7 +16,7 @@ pub fn Profile.trail(self, axis: Axis) -> read Trail {
 pub fn Profile.fits(self, axis: Axis) -> HabitSet {
   match @trail(axis).runs[..] {
     [] if axis is :encoding and not @is_empty => habits.ascii_compatible
-    [] => axis.habits()
+    [] => HabitSet.everything()
     [run] => run.fits
     else => HabitSet {}
   }
