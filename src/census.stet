@@ -13,12 +13,12 @@ pub type Paths = List<Text> where it.size > 0
 
 pub data TextFile { paths: Paths, profile: Profile }
 
-pub table Omission | title: Str {
-  binary           | "binary"
-  symbolic_link    | "symbolic link"
-  special_file     | "pipe, socket or device"
-  version_control  | "version control folder"
-  mount            | "on another file system"
+pub table Omission | title: Str                      | plural: Str {
+  binary           | "binary file"                   | "binary files"
+  symbolic_link    | "symbolic link"                 | "symbolic links"
+  special_file     | "pipe, socket or device"        | "pipes, sockets or devices"
+  version_control  | "version control folder"        | "version control folders"
+  mount            | "folder on another file system" | "folders on other file systems"
 }
 
 pub data SetAside { path: Text, reason: Omission }

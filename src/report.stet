@@ -1,0 +1,104 @@
+// Writes the survey for people to read.
+import unicode
+import ./census { Census, Omission }
+import ./exceptions { Exception }
+import ./habits { Axis }
+import ./regions { Regions, Settings }
+import ./wording
+
+// `lists_all` gives every switch, and names what's otherwise only counted.
+pub fn text(census: Census, regions: Regions, found: [Exception], lists_all: Bool) -> Text {
+  var text = summary(census)
+  text.add(section("Regions", region_table(census, regions)))
+  text.add(section("Files that differ from their region", differences(found)))
+  text.add(section("Files that switch habit partway", switches(found, lists_all)))
+  if lists_all {
+    linked = census.files.filter(file => file.paths.size > 1)
+    text.add(section("Hard links", linked.map(file => file.paths.map(wording.path).join(" = "))))
+    text.add(
+      section(
+        "Set aside",
+        census.set_aside.map(item => "{wording.path(item.path)}: {item.reason.title}"),
+      )
+    )
+  }
+
+  text
+}
+
+fn section(title: Str, lines: [Text]) -> Text {
+  if lines.is_empty() { return "" }
+  "\n{title}\n" + lines.map(line => "  {line}\n").join("")
+}
+
+fn summary(census: Census) -> Text {
+  var text = "Examined {census.files.size.with_noun("text file", "text files")}"
+  name_count = census.files.sum(file => file.paths.size)
+  if name_count > census.files.size { text.add(", under {name_count.with_commas()} names") }
+  text.add(".\n")
+
+  var counts = List<Text>()
+  for reason in Omission.all {
+    count = census.set_aside.count(item => item.reason == reason)
+    if count > 0 { counts.push(count.with_noun(reason.title, reason.plural)) }
+  }
+
+  if not counts.is_empty() { text.add("Set aside {counts.join(", ")}.\n") }
+  if not census.unreadable.is_empty() {
+    text.add("Couldn't read {census.unreadable.size.with_noun("name", "names")}.\n")
+  }
+
+  text
+}
+
+fn region_table(census: Census, regions: Regions) -> List<Text> {
+  if census.files.is_empty() { return [] }
+  var counts = Map<Text, Int>()
+  for file in census.files { counts.increment(regions.around(file.paths[0])) }
+
+  var rows: List<List<Text>> = [["folder", "files"]]
+  for axis in Axis.all { rows[0].push(axis.title) }
+  rows.push(region_row(".", counts.get("") else 0, regions.top))
+  for folder, settings in regions.inner {
+    rows.push(region_row(folder, counts.get(folder) else 0, settings))
+  }
+
+  unicode.format_table(rows, [:left, :right, :left, :left, :left]).lines().map(line => "{line}")
+}
+
+fn region_row(folder: Str, file_count: Int, settings: Settings) -> List<Text> {
+  var row: List<Text> = ["{wording.path(folder)}/", file_count.with_commas()]
+  for axis in Axis.all { row.push(settings.on(axis).title) }
+  row
+}
+
+fn differences(found: [Exception]) -> List<Text> {
+  var lines = List<Text>()
+  for group in found.chunks_by(item => item.path[..]) {
+    phrases = group.filter_map(item => {
+      :differs(habit) = item.finding else return none
+      "{habit.title}, not {item.setting.title}"
+    })
+
+    if not phrases.is_empty() {
+      lines.push("{wording.path(group[0].path)}: {phrases.join("; ")}")
+    }
+  }
+
+  lines
+}
+
+fn switches(found: [Exception], lists_all: Bool) -> List<Text> {
+  var lines = List<Text>()
+  for group in found.chunks_by(item => item.path[..]) {
+    details = group.filter_map(item => {
+      :switches(runs) = item.finding else return none
+      "  {item.axis.title}: {wording.runs(runs, lists_all)}"
+    })
+
+    if not details.is_empty() { lines.push(wording.path(group[0].path)) }
+    lines.append(details)
+  }
+
+  lines
+}
