@@ -75,7 +75,7 @@ fn glyph(character: Char) -> Glyph {
     '×' | '÷' => :symbol
     'ß'..='ÿ' | 'œ' | 'š' | 'ž' | 'ı' | 'ﬁ' | 'ﬂ' => :lower
     'À'..='Þ' | 'Œ' | 'Š' | 'Ž' | 'Ÿ' => :upper
-    '’' | '‘' | '´' | '–' | '—' | '…' | '·' | '\u{a0}' | '\u{ad}' => :joiner
+    '’' | '‘' | '´' | '–' | '—' | '…' | '·' | '°' | 'º' | '\u{a0}' | '\u{ad}' => :joiner
     '─'..='■' => :box
     else => :symbol
   }
@@ -144,6 +144,16 @@ pub fn Scores.plausible(self) -> HabitSet {
   possible = all.without(@impossible)
   natural = possible.without(@out_of_place)
   if natural.is_empty() { possible } else { natural }
+}
+
+// The pages in which every character is natural.
+pub fn Scores.flawless(self) -> HabitSet {
+  var found = HabitSet {}
+  for index, page in pages {
+    if @penalties[index] == 0 { found.add(page.habit) }
+  }
+
+  found.without(@impossible)
 }
 
 // Removes from `fits` each page that reads less naturally than another in it.

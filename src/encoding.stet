@@ -13,23 +13,15 @@ data Evidence {
   is_split: Bool = false,  // A part begins in the middle of the line.
   has_utf8_mark: Bool = false,
   has_stray_byte: Bool = false,  // one that can't be UTF-8
-  utf8: Utf8Evidence? = none,    // the strongest on the line
+  has_utf8: Bool = false,
+  has_western_utf8: Bool = false,
   scores: Scores = Scores.new(),
 }
 
-// How far a valid UTF-8 sequence can be trusted, from least to most.
-// - `coincidental`: it's also ordinary French in a single-byte page.
-// - `likely`: a single-byte page can give it by accident, though not for all of a line's accents.
-// - `certain`: a Western letter or punctuation mark, which would be gibberish in any other reading.
-type Utf8Evidence = coincidental | likely | certain
-
-fn utf8_evidence(sequence: [u8]) -> Utf8Evidence {
-  if sequence[0] is 0xc2 | 0xc3 | 0xc5 or sequence.starts_with([0xe2, 0x80]) { return :certain }
-
-  // In Windows-1252 these are É, à, è or é, and then … ’ ” » or a no-break space.
-  is_french = sequence[0] is 0xc9 | 0xe0 | 0xe8 | 0xe9
-    and sequence[1..].all(byte => byte is 0x85 | 0x92 | 0x94 | 0xbb | 0xa0)
-  if is_french { :coincidental } else { :likely }
+// Whether a UTF-8 sequence is a Western letter or punctuation mark. Those are gibberish in every
+// single-byte page, whereas other sequences turn up there by accident.
+fn is_western(sequence: [u8]) -> Bool {
+  sequence[0] is 0xc2 | 0xc3 | 0xc5 or sequence.starts_with([0xe2, 0x80])
 }
 
 pub type Tracker {
@@ -42,15 +34,13 @@ pub type Tracker {
 pub fn Tracker.new() -> Tracker { Tracker {} }
 
 pub fn Tracker.begin_part(edit self, part: Part) {
-  @line = if part.form is :bytes and part.has_mark {
-    Evidence {
-      begins_part: true,
-      is_split: part.is_inside_line,
-      has_utf8_mark: true,
-      utf8: :certain,
-    }
-  } else {
-    Evidence { begins_part: true, is_split: part.is_inside_line }
+  has_utf8_mark = part.form is :bytes and part.has_mark
+  @line = Evidence {
+    begins_part: true,
+    is_split: part.is_inside_line,
+    has_utf8_mark,
+    has_utf8: has_utf8_mark,
+    has_western_utf8: has_utf8_mark,
   }
 
   @part_fits = match part.form {
@@ -66,13 +56,13 @@ pub fn Tracker.read_non_ascii(edit self, before: u8, bytes: [u8]) -> Int {
   var line = @line else Evidence {}, size = 1
   if bytes.decode_char(0) is some((_, sequence_size)) {
     size = sequence_size
-    evidence = utf8_evidence(bytes[..size])
-    if line.utf8 is not some(known) or Int(known) < Int(evidence) { line.utf8 = evidence }
+    line.has_utf8 = true
+    if is_western(bytes[..size]) { line.has_western_utf8 = true }
   } else {
     line.has_stray_byte = true
   }
 
-  if line.utf8 != :certain {
+  if not line.has_western_utf8 {
     for at in 0..size {
       // The end of the file counts as a line break.
       line.scores.add_byte(bytes.get(at - 1) else before, bytes[at], bytes.get(at + 1) else '\n')
@@ -110,11 +100,9 @@ pub fn Tracker.finish(take self) -> Trail {
 }
 
 fn Tracker.fits_of(self, line: Evidence) -> HabitSet {
-  if line.is_split { return HabitSet {} }
-  if not line.has_stray_byte and line.utf8 is none and @part_fits is some(fits) { return fits }
-  if line.has_stray_byte {
-    return if line.utf8 == :certain { HabitSet {} } else { line.scores.plausible() }
-  }
+  if line.is_split or (line.has_stray_byte and line.has_western_utf8) { return HabitSet {} }
+  if line.has_stray_byte { return line.scores.plausible() }
+  if not line.has_utf8 and @part_fits is some(fits) { return fits }
 
   marked = HabitSet.of([:utf8_bom])
   utf8 = if line.has_utf8_mark or @trail.continues_with(marked) {
@@ -123,7 +111,8 @@ fn Tracker.fits_of(self, line: Evidence) -> HabitSet {
     HabitSet.of([:utf8])
   }
 
-  if line.utf8 == :coincidental { utf8.union(line.scores.plausible()) } else { utf8 }
+  // Ordinary French can be valid UTF-8, as "é »" is in Latin-1, and "d’état" on a Mac.
+  if line.has_western_utf8 { utf8 } else { utf8.union(line.scores.flawless()) }
 }
 
 // Narrows the current run to the pages that read all of it best.

@@ -25,8 +25,14 @@ test "two encodings in one line fit neither" {
 
 test "French that happens to be valid UTF-8 isn't a switch" {
   expect encodings("%AB%A0Il a\ntermin%E9%A0%BB\nCAF%C9%A0:\n") == "latin1 1-3"
+  expect encodings("Qu%8Ebec, premi%8Fre\nbarre d%D5%8Etat\n") == "macintosh 1-2"
   fits = profile_of(raw("CAF%C9%A0:\n")).encoding.runs[0].fits
   expect fits.has(:utf8) and fits.has(:latin1)
+}
+
+test "UTF-8 that isn't Western is still only UTF-8" {
+  expect profile_of(each("5 €", "a → b", "Acme™", "e\u{301}te\u{301}", "漢")).encoding.runs[0].fits
+    == HabitSet.of([:utf8])
 }
 
 test "overlong, surrogate and cut-off sequences aren't UTF-8" {
