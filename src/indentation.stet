@@ -4,7 +4,7 @@
 // the margin grows from one line to the next. Alignment makes odd steps, so one step decides
 // little.
 import ./habits { Habit, HabitSet }
-import ./trails { Trail }
+import ./trails { Run, Trail }
 
 // The blanks at the start of a line.
 pub data Margin { spaces: Int = 0, has_tab: Bool = false }
@@ -22,7 +22,8 @@ const widths: List<Habit> = [
 
 const any_spaces = HabitSet.of(widths).union(HabitSet.of([:spaces]))
 
-// This many equal steps in a row establish a width.
+// This many equal steps in a row establish a width. The first has to be from the left edge,
+// where a pasted file would begin, or every list inside a comment would count.
 const steps_to_establish = 3
 
 // A line that ends in one of these is continued by the next, whose margin is only alignment.
@@ -31,12 +32,15 @@ const continuing = ascii_set(",(\\+-*/|&=")
 // Equal steps in a row. `line_before` is the last line with spaces that came before them.
 data Streak { width: Habit, size: Int, first_line: Int, line_before: Int }
 
-// The steps in the current run of lines with spaces.
-data Steps { counts: Map<Habit, Int> = Map(), streak: Streak? = none, established: Habit? = none }
+// Lines with spaces, and how many steps they take of each width.
+data Stretch { first_line: Int, last_line: Int, counts: Map<Habit, Int> = Map() }
+
+// The lines with spaces since the last tab, cut wherever another width was established.
+data Passage { stretches: List<Stretch> = [], streak: Streak? = none, established: Habit? = none }
 
 pub type Tracker {
   trail: Trail = Trail {},
-  steps: Steps = Steps {},
+  passage: Passage = Passage {},
   depth: Int? = 0,  // The last line's margin, if a step can be measured from it.
 }
 
@@ -45,15 +49,12 @@ pub fn Tracker.new() -> Tracker { Tracker {} }
 // Adds a line that isn't blank. `last` is its last character.
 pub fn Tracker.add_line(edit self, line: Int, margin: Margin, last: u8) {
   if margin.has_tab {
-    @settle_width()
+    @end_passage()
     @trail.note(line, HabitSet.of([:tabs]))
   } else if margin.spaces >= 2 {
     // A single space shows nothing, as comments and prose have one in files of every kind.
-    if @depth is some(depth) and widths.get(margin.spaces - depth - 2) is some(width) {
-      @add_step(line, width)
-    }
-
-    @trail.note(line, any_spaces)
+    step = if @depth is some(depth) { widths.get(margin.spaces - depth - 2) } else { none }
+    @passage.add_line(line, step, is_from_edge: @depth == 0)
   }
 
   is_level = not margin.has_tab and margin.spaces != 1 and not continuing.has(last)
@@ -61,39 +62,74 @@ pub fn Tracker.add_line(edit self, line: Int, margin: Margin, last: u8) {
 }
 
 pub fn Tracker.finish(take self) -> Trail {
-  @settle_width()
+  @end_passage()
   @trail
 }
 
-fn Tracker.add_step(edit self, line: Int, width: Habit) {
-  streak = if @steps.streak is some(last) and last.width == width {
+fn Tracker.end_passage(edit self) {
+  if @passage.stretches.is_empty() { return }
+  @trail.runs.append(runs_of(replace(edit @passage, Passage {}).stretches))
+}
+
+fn Passage.add_line(edit self, line: Int, step: Habit?, is_from_edge: Bool) {
+  if @stretches.is_empty() {
+    @stretches.push(Stretch { first_line: line, last_line: line })
+  }
+
+  if step is some(width) { @add_step(line, width, is_from_edge) }
+  @stretches[@stretches.size - 1].last_line = line
+}
+
+fn Passage.add_step(edit self, line: Int, width: Habit, is_from_edge: Bool) {
+  edit stretch = @stretches[@stretches.size - 1]
+  stretch.counts.increment(width)
+  streak = if @streak.take() is some(last) and last.width == width {
     Streak { ..last, size: last.size + 1 }
+  } else if is_from_edge {
+    Streak { width, size: 1, first_line: line, line_before: stretch.last_line }
   } else {
-    Streak { width, size: 1, first_line: line, line_before: @trail.runs.last()?.last_line else 0 }
+    return
   }
 
-  @steps.counts.increment(width)
-  if streak.size == steps_to_establish {
-    if @steps.established is some(before) and before != width { @split_before(streak) }
-    @steps.established = width
+  @streak = streak
+  if streak.size != steps_to_establish { return }
+  if replace(edit @established, width) is some(before) and before != width {
+    stretch.counts[width] -= streak.size
+    stretch.last_line = streak.line_before
+    counts = Map.of_pairs([(width, streak.size)])
+    @stretches.push(Stretch { first_line: streak.first_line, last_line: line, counts })
+  }
+}
+
+// The widths that make up at least this many quarters of the steps.
+fn Stretch.widths_with(self, quarters: Int) -> HabitSet {
+  total = @counts.values().sum()
+  var found = HabitSet {}
+  for width, count in @counts {
+    if 4 * count >= quarters * total { found.add(width) }
   }
 
-  @steps.streak = streak
+  found
 }
 
-// Ends the current run where a streak of another width began, and starts a new one there.
-fn Tracker.split_before(edit self, streak: Streak) {
-  @steps.counts[streak.width] -= streak.size
-  @settle_width()
-  @trail.runs[@trail.runs.size - 1].last_line = streak.line_before
-  @trail.begin_run(streak.first_line, any_spaces)
-  @steps.counts[streak.width] = streak.size
-}
+// Laid-out prose has streaks of many widths by chance. So the stretches stand as separate runs only
+// if each clearly has a width of its own.
+fn runs_of(stretches: [Stretch]) -> List<Run> {
+  runs = stretches.map(stretch => Run {
+    first_line: stretch.first_line,
+    last_line: stretch.last_line,
+    fits: stretch.widths_with(quarters: 3),
+  })
 
-// Narrows the current run to its commonest steps, if it has any.
-fn Tracker.settle_width(edit self) {
-  if @steps.counts.is_empty() { return }
-  counts = replace(edit @steps, Steps {}).counts
-  most = counts.values().max()
-  @trail.narrow_last_run(HabitSet.of(widths.filter(width => counts.get(width) == most)))
+  is_clear = runs.all(run => not run.fits.is_empty())
+  if is_clear and runs.chunks_by(run => run.fits.bits).size == runs.size { return runs }
+
+  var whole = Stretch { first_line: runs[0].first_line, last_line: runs[runs.size - 1].last_line }
+  for stretch in stretches {
+    for width, count in stretch.counts { whole.counts.get_or_insert(width, 0) += count }
+  }
+
+  common = whole.widths_with(quarters: 2)
+  fits = if common.is_empty() { any_spaces } else { common }
+  [Run { first_line: whole.first_line, last_line: whole.last_line, fits }]
 }

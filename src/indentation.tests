@@ -41,6 +41,16 @@ test "a new width is a switch once it's established, and not before" {
     == "4 spaces 2-6, 2 spaces 8-24, 4 spaces 26-30"
 }
 
+test "ragged margins have no width, and no switch of it" {
+  ragged = blocks("  ", 3) + blocks("     ", 2) + blocks("   ", 3) + blocks("      ", 2)
+  expect indents(ragged) == "spaces 2-20"
+}
+
+test "a list inside a block doesn't switch the width" {
+  list = "    item:\n      detail\n".repeat(4)
+  expect indents(blocks("    ", 6) + list + blocks("    ", 6)) == "4 spaces 2-32"
+}
+
 test "continued lines don't switch the width" {
   expect indents(blocks("  ", 3) + "a = f(\n    b)\n".repeat(5)) == "2 spaces 2-16"
 }
