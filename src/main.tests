@@ -26,7 +26,7 @@ const department_report = """
   Files that differ from their region
     fr/new.txt: utf-8, not latin1; lf, not crlf
 
-  Files that switch habit partway
+  Files that switch habit partway, as if pasted together
     fr/pasted.txt
       encoding: latin1 in line 1, utf-8 in lines 4-5
       line endings: crlf in lines 1-2, lf in lines 3-5
@@ -36,6 +36,18 @@ const department_report = """
 test "the report has the regions and the exceptions" with scenarios {
   with_department(() => {
     expect run_command("tree") == CommandResult { stdout: department_report }
+  })
+}
+
+test "indentation that keeps changing is listed apart from pasted files" with scenarios {
+  with_department(() => {
+    write_file("tree/en/ragged", "\ta\n  b\n\tc\n  d\n")
+    expect run_command("tree").stdout.ends_with("""
+      Files whose indentation keeps changing
+        en/ragged
+          indentation: tabs in line 1, spaces in line 2, tabs in line 3, spaces in line 4
+
+      """)
   })
 }
 

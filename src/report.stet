@@ -11,7 +11,9 @@ pub fn text(census: Census, regions: Regions, found: [Exception], lists_all: Boo
   var text = summary(census)
   text.add(section("Regions", region_table(census, regions)))
   text.add(section("Files that differ from their region", differences(found)))
-  text.add(section("Files that switch habit partway", switches(found, lists_all)))
+  (pasted, restless) = switches(found, lists_all)
+  text.add(section("Files that switch habit partway, as if pasted together", pasted))
+  text.add(section("Files whose indentation keeps changing", restless))
   if lists_all {
     linked = census.files.filter(file => file.paths.size > 1)
     text.add(section("Hard links", linked.map(file => file.paths.map(wording.path).join(" = "))))
@@ -88,17 +90,26 @@ fn differences(found: [Exception]) -> List<Text> {
   lines
 }
 
-fn switches(found: [Exception], lists_all: Bool) -> List<Text> {
-  var lines = List<Text>()
+// Indentation that changes more often than one inserted piece would explain is likelier a careless
+// habit than a paste. Encodings and line endings don't change through carelessness.
+fn suggests_pasting(item: Exception) -> Bool {
+  item.finding is :switches(runs) and (item.axis is not :indentation or runs.size <= 3)
+}
+
+// Returns the lines for the files that seem to be pasted together, and for the others that switch.
+fn switches(found: [Exception], lists_all: Bool) -> (List<Text>, List<Text>) {
+  var pasted = List<Text>(), restless = List<Text>()
   for group in found.chunks_by(item => item.path[..]) {
     details = group.filter_map(item => {
       :switches(runs) = item.finding else return none
       "  {item.axis.title}: {wording.runs(runs, lists_all)}"
     })
 
-    if not details.is_empty() { lines.push(wording.path(group[0].path)) }
+    if details.is_empty() { continue }
+    edit lines = if group.any(suggests_pasting) { pasted } else { restless }
+    lines.push(wording.path(group[0].path))
     lines.append(details)
   }
 
-  lines
+  (pasted, restless)
 }
