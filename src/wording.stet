@@ -2,21 +2,14 @@
 import system
 import ./trails { Run }
 
-// Whether a character of a path can't go in a line of UTF-8 text as it is. That includes the
-// stand-ins for bytes that aren't UTF-8, which old French names often have.
-pub fn is_unwritable(character: Char) -> Bool {
-  character.is_unsafe_to_print()
-    or Int(character) < 0x20
-    or system.raw_name_bytes("{character}") != "{character}".bytes
-}
-
-// Writes each unwritable byte as \xNN, and doubles backslashes, so that no two paths look the same.
+// Writes control characters and bytes that aren't UTF-8 as \xNN. It doubles backslashes, so that no
+// two paths look the same.
 pub fn path(name: Str) -> Text {
   var text = ""
   for character in name.chars {
     if character == '\\' {
       text.add("\\\\")
-    } else if character is ' '..='~' or not is_unwritable(character) {
+    } else if not character.is_unsafe_to_print() {
       text.push_char(character)
     } else {
       for byte in system.raw_name_bytes("{character}") { text.add("\\x{Int(byte).hex(2)}") }
