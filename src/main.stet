@@ -1,6 +1,7 @@
 import cli
 import io
 import ./census
+import ./editorconfig
 import ./exceptions
 import ./regions
 import ./report
@@ -10,13 +11,17 @@ import ./wording
 // differ from their region or switch habit partway.
 data Options {
   tree: cli.File,
+  editorconfig: Bool,               // print the settings and exceptions as an .editorconfig
   all: Bool,                        // list every switch, hard link and name that was set aside
   min_files: regions.MinFiles = 3,  // how many exceptions a folder's own setting has to spare
   one_file_system: Bool,            // don't enter folders on other file systems
 }
 
 Options is cli.Cli {
-  tree as "TREE", all as "-a --all", one_file_system as "-x --one-file-system"
+  tree as "TREE",
+  editorconfig as "-e --editorconfig",
+  all as "-a --all",
+  one_file_system as "-x --one-file-system"
 }
 
 const incomplete: u8 = 1
@@ -31,8 +36,18 @@ fn main() -> u8 {
 
   divided = regions.divide(taken.files, options.min_files)
   found = exceptions.find(taken.files, divided)
-  output = report.text(taken, divided, found, options.all)
-  problems = taken.unreadable.map(item => "couldn't read {wording.path(item.path)}: {item.reason}")
+  var problems =
+    taken.unreadable.map(item => "couldn't read {wording.path(item.path)}: {item.reason}")
+  output = if options.editorconfig {
+    document = editorconfig.write(taken, divided, found, options.all)
+    for path in document.left_out {
+      problems.push("no pattern can single out {wording.path(path)}, so its section is a comment")
+    }
+
+    document.text
+  } else {
+    report.text(taken, divided, found, options.all)
+  }
 
   for problem in problems { io.print_error("habits: {problem}") }
   io.with_stdout(add => add(output)) catch e {

@@ -39,6 +39,39 @@ test "the report has the regions and the exceptions" with scenarios {
   })
 }
 
+const department_settings = """
+  root = true
+
+  [*]
+  charset = utf-8
+  end_of_line = lf
+  indent_style = tab
+  indent_size = tab
+
+  [/fr/**]
+  charset = latin1
+  end_of_line = crlf
+
+  # Exceptions
+
+  [/fr/new.txt]
+  charset = utf-8
+  end_of_line = lf
+
+  [/fr/pasted.txt]
+  # encoding: latin1 in line 1, utf-8 in lines 4-5
+  charset = unset
+  # line endings: crlf in lines 1-2, lf in lines 3-5
+  end_of_line = unset
+
+  """
+
+test "--editorconfig prints the same survey as settings" with scenarios {
+  with_department(() => {
+    expect run_command("--editorconfig tree") == CommandResult { stdout: department_settings }
+  })
+}
+
 test "indentation that keeps changing is listed apart from pasted files" with scenarios {
   with_department(() => {
     write_file("tree/en/ragged", "\ta\n  b\n\tc\n  d\n")
