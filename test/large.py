@@ -1,0 +1,34 @@
+#!/usr/bin/env python3
+"""Surveys a tree with many files, and files far larger than the pieces that they're read in."""
+import os
+import subprocess
+
+
+def survey(*arguments):
+    return subprocess.check_output([os.environ["PROGRAM"], *arguments], timeout=120).decode()
+
+
+def write(path, contents):
+    os.makedirs(os.path.dirname(path), exist_ok=True)
+    with open(path, "wb") as file:
+        file.write(contents)
+
+
+for number in range(30_000):
+    folder = b"fr" if number % 3 == 0 else b"en"
+    contents = b"\xe9t\xe9\r\n" if folder == b"fr" else "café\n".encode()
+    if number % 1000 == 1:
+        contents = "café\r".encode()
+    write(b"many/%s/%d/r\xe9sum\xe9 %d" % (folder, number % 997, number), contents)
+
+config = survey("--editorconfig", "many")
+assert "[/fr/**]\ncharset = latin1\nend_of_line = crlf\n" in config, config[:1000]
+assert config.count("/**]") == 1 and config.count("end_of_line = cr\n") == 30, config[:1000]
+
+line = "Le ministère a été créé à Montréal, il y a trente ans."
+write("big/pasted", (line + "\r\n").encode("latin1") * 500_000 + (line + "\n").encode() * 500_000)
+write("big/one-line", b"x" * 50_000_000 + b"\xe9\r\n")
+write("big/late-zero", b"text\n" * 2_000_000 + b"\0")
+report = survey("big")
+assert "Examined 2 text files.\nSet aside 1 binary file." in report, report
+assert "latin1 in lines 1-500000, utf-8 in lines 500001-1000000" in report, report
