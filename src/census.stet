@@ -41,6 +41,8 @@ const piece_size = 1 << 16
 
 // Fails only if the top itself can't be read.
 pub fn take_census(top_path: Path, stays_on_one_file_system: Bool) -> Census {
+  claim never uses files except [files.read]
+
   top = io.Folder.open_to_read(top_path)
   device = if stays_on_one_file_system { file_details.metadata_of(top).device } else { none }
   var census = Census {}
@@ -96,8 +98,24 @@ fn omission(name: [u8], kind: system.FileKind, is_elsewhere: Bool) -> Omission? 
 
 // Returns each file once, with all of its names.
 fn join_links(names: [Name]) -> List<Linked> {
+  claim every i in 0..result.size {
+    every j in 0..i { result[i].identity != result[j].identity }
+  }
+
+  claim every name in names {
+    any file in result { file.identity == name.identity and file.paths.has(name.path) }
+  }
+
   var files = List<Linked>(), positions = Map<Identity, Size>()
-  for name in names {
+  for done, name in names {
+    invariant every identity, position in positions {
+      position < files.size and files[position].identity == identity
+    }
+
+    invariant every earlier in names[..done] {
+      positions.get(earlier.identity) is some(at) and files[at].paths.has(earlier.path)
+    }
+
     if positions.get(name.identity) is some(position) {
       files[position].paths.push(name.path)
     } else {
@@ -137,6 +155,12 @@ fn measure(top: io.Folder, linked: Linked) -> Contents {
 }
 
 fn Census.record(edit self, paths: Paths, take outcome: Outcome) {
+  // Only a text file gets a vote, and it gets one however many names it has.
+  claim match old outcome {
+    :measured(:text(profile)) => @files == old @files + [TextFile { paths, profile }]
+    else => @files == old @files
+  }
+
   match take outcome {
     :measured(:text(profile)) => @files.push(TextFile { paths, profile })
     :measured(:binary) => for path in paths { @set_aside.push(SetAside { path, reason: :binary }) }

@@ -18,6 +18,9 @@ data Tally { cost: Int = 0, misfits: Int = 0 }
 
 // Every seat has to have a candidate.
 pub fn elect(seats: [Seat], votes: [Vote], price: u32) -> List<Habit> {
+  claim result.size == seats.size
+  claim every folder, seat in seats { seat.candidates.has(result[folder]) }
+
   var running = HabitSet {}
   for seat in seats { running = running.union(seat.candidates) }
   field = Habit.all.filter(habit => running.has(habit))
@@ -46,6 +49,11 @@ pub fn elect(seats: [Seat], votes: [Vote], price: u32) -> List<Habit> {
 
   var winners = List<Size>()
   for folder, seat in seats {
+    invariant winners.size == folder
+    invariant every at, winner in winners {
+      winner < field.size and seats[at].candidates.has(field[winner])
+    }
+
     own = tallies[folder]
     best = favorite(field, seat, own)
     inherited = if folder == 0 { best } else { winners[seat.parent] }
@@ -59,10 +67,9 @@ pub fn elect(seats: [Seat], votes: [Vote], price: u32) -> List<Habit> {
 // Returns the position of the cheapest candidate. A tie goes to the one that fits more votes, and
 // then to the earlier.
 fn favorite(field: [Habit], seat: Seat, tallies: [Tally]) -> Size {
-  List
-      .filled_by(field.size, index => index)
-      .filter(index => seat.candidates.has(field[index]))
-      .min_by(index => (tallies[index].cost, tallies[index].misfits))
+  positions = List.filled_by(field.size, index => index)
+  standing = positions.filter(index => seat.candidates.has(field[index]))
+  standing.min_by(index => (tallies[index].cost, tallies[index].misfits))
     else panic("every seat has a candidate")
 }
 

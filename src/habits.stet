@@ -53,6 +53,12 @@ pub fn HabitSet.add(edit self, habit: Habit) { @bits |= habit.bit() }
 
 pub fn HabitSet.has(self, habit: Habit) -> Bool { (@bits & habit.bit()) != 0 }
 
+pub fn HabitSet.plus(self, habit: Habit) -> HabitSet {
+  claim every other: Habit { result.has(other) == (@has(other) or other == habit) }
+
+  HabitSet { bits: @bits | habit.bit() }
+}
+
 pub fn HabitSet.is_empty(self) -> Bool { @bits == 0 }
 
 pub fn HabitSet.intersection(self, other: HabitSet) -> HabitSet {

@@ -20,7 +20,7 @@ const widths: List<Habit> = [
   :spaces_8,
 ]
 
-const any_spaces = HabitSet.of(widths).union(HabitSet.of([:spaces]))
+const any_spaces = HabitSet.of(widths).plus(:spaces)
 
 // This many equal steps in a row establish a width. The first has to be from the left edge,
 // where a pasted file would begin, or every list inside a comment would count.

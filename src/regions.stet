@@ -3,6 +3,7 @@
 import ./census { TextFile }
 import ./election { Seat, Vote }
 import ./habits { Axis, Habit, HabitSet }
+import ./profiles { Profile }
 
 pub data Settings { encoding: Habit, line_ending: Habit, indentation: Habit }
 
@@ -62,22 +63,48 @@ fn votes_on(axis: Axis, files: [TextFile], homes: [Size]) -> List<Vote> {
   List.filled_by(files.size, at => Vote { folder: homes[at], fits: files[at].profile.fits(axis) })
 }
 
+const incompatible = Axis.encoding.habits().without(habits.ascii_compatible)
+
 // There are two rounds, so that ASCII files can keep a folder from UTF-16 or a byte-order mark, and
 // yet can't tip it between compatible encodings, even by way of its neighbors. The first round
 // picks each folder's compatible encoding without them. The second sets that against the other
 // encodings.
 fn elect_encodings(tree: Tree, votes: [Vote], price: u32) -> List<Habit> {
+  // Where a folder gets a compatible encoding, it's the one that the files other than ASCII choose.
+  claim every at, habit in result {
+    if habits.ascii_compatible.has(habit) {
+      habit == tree.elect(habits.ascii_compatible, without_ascii(votes), price)[at]
+    }
+  }
+
   nominees = tree.elect(habits.ascii_compatible, without_ascii(votes), price)
-  incompatible = Axis.encoding.habits().without(habits.ascii_compatible)
   seats = List.filled_by(nominees.size, at => Seat {
     parent: tree.parents[at],
-    candidates: incompatible.union(HabitSet.of([nominees[at]])),
+    candidates: incompatible.plus(nominees[at]),
   })
+
+  prove every at, seat in seats {
+    every habit: Habit {
+      if seat.candidates.has(habit) and habits.ascii_compatible.has(habit) { habit == nominees[at] }
+    }
+  }
 
   election.elect(seats, votes, price)
 }
 
 fn without_ascii(votes: [Vote]) -> List<Vote> { votes.filter(vote => not vote.fits.has(:ascii)) }
+
+pub proof fn ascii_files_are_left_out(
+  before: [Vote],
+  after: [Vote],
+  folder: Size,
+  profile: Profile,
+) {
+  require profile.encoding.runs.is_empty(), before.size + after.size < Size.max_items()
+
+  claim without_ascii(before + [Vote { folder, fits: profile.fits(:encoding) }] + after)
+    == without_ascii(before + after)
+}
 
 // The folders that have votes in or below them, numbered as an election needs.
 data Tree { numbers: Map<Text, Size>, parents: List<Size> }
