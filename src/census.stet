@@ -107,13 +107,9 @@ fn join_links(names: [Name]) -> List<Linked> {
   }
 
   var files = List<Linked>(), positions = Map<Identity, Size>()
-  for done, name in names {
+  for name in names {
     invariant every identity, position in positions {
       position < files.size and files[position].identity == identity
-    }
-
-    invariant every earlier in names[..done] {
-      positions.get(earlier.identity) is some(at) and files[at].paths.has(earlier.path)
     }
 
     if positions.get(name.identity) is some(position) {

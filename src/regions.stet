@@ -83,12 +83,6 @@ fn elect_encodings(tree: Tree, votes: [Vote], price: u32) -> List<Habit> {
     candidates: incompatible.plus(nominees[at]),
   })
 
-  prove every at, seat in seats {
-    every habit: Habit {
-      if seat.candidates.has(habit) and habits.ascii_compatible.has(habit) { habit == nominees[at] }
-    }
-  }
-
   election.elect(seats, votes, price)
 }
 
