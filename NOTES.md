@@ -20,3 +20,34 @@ SPEC.md is a short brief, so these were decided here. The owner may want them ot
 5. A switch of habit is reported at the lines where it happens, however the file was read.
 6. Whatever couldn't be examined is named, and the exit code says so.
 7. The survey changes nothing in the tree, and follows no link out of it.
+
+## Other rules
+- A file is binary if it begins with `%PDF-`, has a zero character, is broken UTF-16, or has at least
+  two stray control characters that make up over a twentieth of it. UTF-32 counts as binary.
+- Symbolic links, pipes, sockets, devices and the folders `.git`, `.hg`, `.svn` and `.bzr` are set
+  aside. The top of the tree may itself be a link.
+- A file that's replaced, removed or written during the survey may be reported as unreadable.
+- A file fits every setting that its evidence allows. So Latin-1 text is no exception in a
+  Windows-1252 region, a file with no indentation is none anywhere, and an empty file fits everything.
+- A file that switches habit doesn't vote on that count, and is an exception wherever it is.
+- The regions minimize the exceptions plus a price for each setting that a folder changes, separately
+  for encoding, line endings and indentation. In a tie, a folder keeps its parent's setting. The rule
+  about ASCII files comes before compactness.
+- A run of lines goes from the first line that shows its habit to the last. The paste itself may be
+  anywhere in the gap between two runs. "A mixture" is a line that changes encoding within itself.
+- A byte-order mark anywhere but at the start of a file is a switch. UTF-16 with and without a mark
+  count as the same encoding.
+- A line is indented with tabs if its margin has one, and with spaces if it has two or more and no
+  tab. Blank lines don't count.
+- The width of spaces is a step from 2 to 8 that makes up at least half of the steps inward, leaving
+  out continued lines. With no such step, the file fits any width.
+- The width switches where three equal steps in a row, the first from the left edge, replace another
+  such width, provided that each side takes one width in three quarters of its steps.
+- A file that switches only in indentation, and more than twice, is listed as one whose indentation
+  keeps changing, and not as pasted.
+- In the `.editorconfig`, a count on which a file switches is `unset`, with its runs in a comment.
+- Encodings that EditorConfig doesn't define, such as `windows-1252` and `cp850`, are written under
+  their real names. An editor that doesn't know one should ignore it, where `latin1` would mislead it.
+- A character that an `.editorconfig` can't hold, such as a Latin-1 byte in a name, becomes a wildcard
+  that matches no sibling. If two names differ only in such characters, their sections are comments.
+- An `.editorconfig` that's already in the tree is surveyed like any other text file, and isn't obeyed.
