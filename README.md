@@ -57,7 +57,8 @@ Proved, given what was measured of each file:
   exception. Every exception is real, and gives the file's own habit or all of its runs. Finding a
   name's region, and printing the result, are only tested.
 - Where a folder is given an ASCII-compatible encoding, it's the one chosen by a vote that ASCII files
-  are left out of. That an ASCII file's folder changes nothing by existing is only tested.
+  are left out of. The whole effect, that adding ASCII files to a tree moves no folder from one such
+  encoding to another, is only tested.
 - The names that the walk found are joined into one file for each inode, and none is lost. Recording
   a file adds one voter if it's text, and none if it's binary or unreadable. That the count of votes
   ignores further names is only tested.
@@ -67,10 +68,10 @@ The compiler checks that the program can only read, and the runtime that it read
 Only tested:
 - The measuring itself: text or binary, encodings, line endings, indentation, and the lines of each
   switch, however the file is cut into pieces.
-- That each vote finds the cheapest division, by comparing it with every other on small trees.
+- That the regions are the cheapest that the rules allow, by trying every choice on small trees.
 - That the `.editorconfig` is exact. A script writes random trees with Python's codecs and awkward
   names, reads the settings back by its own matcher, and rebuilds each file's bytes from them.
 - Unreadable and replaced files, pipes, links, very long paths, 30,000 files and a 50 MB line.
 
-A file is read in pieces, at 300 MB a second or more, and files are spread over the cores. Memory
-grows with the number of names and of switches, and not with the size of a file.
+A file is read in pieces, at about 300 MB a second for French text, and files are spread over the
+cores. Memory grows with the number of names and of switches, and not with the size of a file.
