@@ -1,16 +1,7 @@
 # Notes
 
 ## Open questions
-SPEC.md is a short brief, so these were decided here. The owner may want them otherwise.
-
-- **Is a region always a folder?** Here it is: a folder and all below it, less the regions inside
-  it. A habit that follows a file type, such as CR LF in every `.bat`, shows up as exceptions.
-- **How few is "a few regions"?** A folder gets a setting of its own only if that spares at least
-  three exceptions. `--min-files` changes the number.
-- **Is UTF-8 with a byte-order mark compatible with ASCII?** Here it isn't, and nor is UTF-16, since
-  an editor with that setting would change an ASCII file's bytes.
-- **Where does a file vote if its hard links are in different folders?** At the name that the walk
-  meets first. Each of its names is still compared with its own region.
+None.
 
 ## Rules that must always hold
 1. The settings and the exceptions together describe every examined text file exactly.
@@ -27,6 +18,14 @@ SPEC.md is a short brief, so these were decided here. The owner may want them ot
 - Symbolic links, pipes, sockets, devices and the folders `.git`, `.hg`, `.svn` and `.bzr` are set
   aside. The top of the tree may itself be a link.
 - A file that's replaced, removed or written during the survey may be reported as unreadable.
+- A file with hard links in different folders votes at the name that the walk meets first. Each of
+  its names is still compared with its own region.
+- A region is a folder and all below it, less the regions inside it. A habit that follows a file
+  type, such as CR LF in every `.bat`, shows up as exceptions.
+- A folder gets a setting of its own only if that spares at least three exceptions, or the number
+  that `--min-files` gives.
+- UTF-8 with a byte-order mark isn't compatible with ASCII, and nor is UTF-16, since an editor with
+  that setting would change an ASCII file's bytes.
 - A file fits every setting that its evidence allows. So Latin-1 text is no exception in a
   Windows-1252 region, a file with no indentation is none anywhere, and an empty file fits everything.
 - A file that switches habit doesn't vote on that count, and is an exception wherever it is.
