@@ -1,6 +1,6 @@
 // These tests run the real main on a simulated machine.
 import server/scenarios { CommandResult, main_host, run_command, start_command, write_file }
-import ./samples { raw }
+import ./samples { pasted, raw }
 
 fn with_department(scene: fn()) {
   scenarios.run(main, autostart: false, () => {
@@ -69,6 +69,70 @@ const department_settings = """
 test "--editorconfig prints the same survey as settings" with scenarios {
   with_department(() => {
     expect run_command("--editorconfig tree") == CommandResult { stdout: department_settings }
+  })
+}
+
+// Surveys a tree of one file, and returns what the report says of that file's switches.
+fn switches_in(contents: [u8]) -> Text {
+  write_file("tree/a.txt", contents)
+  result = run_command("tree")
+  expect result.exit_code == 0
+  (_, switches) = result.stdout.cut_text("as if pasted together\n  a.txt\n")
+  (switches else "").trim()
+}
+
+const text_a = "Le ministère a été créé à Montréal.\nPremière révision, déjà approuvée.\n"
+
+const text_b = """
+  Le rapport a été publié.
+  Il a été approuvé par le comité.
+  Copie à la direction.
+  Bureau de Québec
+
+  """
+
+test "a paste between single-byte encodings is reported where it is" with scenarios {
+  scenarios.run(main, autostart: false, () => {
+    expect switches_in(pasted([(text_a, :latin1), (text_b, :dos_850)]))
+      == "encoding: latin1 in lines 1-2, cp850 in lines 3-6"
+    expect switches_in(pasted([(text_a, :dos_850), (text_b, :latin1)]))
+      == "encoding: cp850 in lines 1-2, latin1 in lines 3-6"
+    expect switches_in(pasted([(text_a, :latin1), (text_b, :dos_850), (text_b, :latin1)]))
+      == "encoding: latin1 in lines 1-2, cp850 in lines 3-6, latin1 in lines 7-10"
+  })
+}
+
+const utf8_settings = "root = true\n\n[*]\ncharset = utf-8\nend_of_line = lf\n"
+
+test "unusual text in UTF-8 isn't a paste" with scenarios {
+  middle = each(
+    "40 €\nOttawa → Gatineau\nᓄᓇᕗᑦ\nᐃᖃᓗᐃᑦ\n",
+    "Voir InfoÉtat\nRÉSUMÉ DES DÉPENSES\ndateÉchéance\n",
+  )
+
+  scenarios.run(main, autostart: false, () => {
+    write_file("t/a.txt", "{text_a}{middle}{text_b}")
+    expect run_command("--editorconfig t") == CommandResult { stdout: utf8_settings }
+  })
+}
+
+test "a paste in UTF-8 shows by its mark or its line endings" with scenarios {
+  (rest, section) = each(
+    (
+      "See the annex.\n\u{feff}{text_b}",
+      "# encoding: utf-8 in lines 1-2, utf-8-bom in lines 4-7\ncharset = unset\n",
+    ),
+    (
+      text_b.replace("\n", "\r\n"),
+      "# line endings: lf in lines 1-2, crlf in lines 3-6\nend_of_line = unset\n",
+    ),
+  )
+
+  scenarios.run(main, autostart: false, () => {
+    write_file("t/a.txt", text_a)
+    write_file("t/b.txt", "{text_a}{rest}")
+    expect run_command("--editorconfig t")
+      == CommandResult { stdout: "{utf8_settings}\n# Exceptions\n\n[/b.txt]\n{section}" }
   })
 }
 

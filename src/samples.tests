@@ -1,4 +1,5 @@
 // Helpers for the tests of measuring.
+import ./habits { Habit }
 import ./meter { Contents, Meter }
 import ./profiles { Profile }
 import ./trails { Trail }
@@ -35,4 +36,39 @@ pub fn raw(text: Str) -> List<u8> {
   }
 
   bytes
+}
+
+const characters = "àâçèéêëîôùûÉÈÀ«»\u{a0}’“”…œ™½²°áäíñóöüÄÚŽŠ‡"
+
+// Two hex digits for each of `characters`, as Python's codecs have them.
+table codes(encoding: Habit) -> Str {
+  :latin1       => "e0e2e7e8e9eaebeef4f9fbc9c8c0abbba0------------bdb2b0e1e4edf1f3f6fcc4da------"
+  :windows_1252 => "e0e2e7e8e9eaebeef4f9fbc9c8c0abbba0929394859c99bdb2b0e1e4edf1f3f6fcc4da8e8a87"
+  :latin9       => "e0e2e7e8e9eaebeef4f9fbc9c8c0abbba0--------bd----b2b0e1e4edf1f3f6fcc4dab4a6--"
+  :dos_850      => "8583878a8288898c93979690d4b7aeafff------------abfdf8a084a1a4a294818ee9------"
+  :dos_863      => "8583878a8288898c93979690918eaeafff------------abfdf8--------a2--81----------"
+  :mac_roman    => "88898d8f8e909194999d9e83e9cbc7c8cad5d2d3c9cfaa----a1878a9296979a9f80f2----e0"
+  else          => ""
+}
+
+// Returns a text's bytes, or none if the encoding lacks one of its characters.
+pub fn encode(text: Str, encoding: Habit) -> List<u8>? {
+  if encoding is :utf8 { return copy text.bytes }
+  var bytes = List<u8>()
+  for character in text.chars {
+    if Int(character) < 0x80 {
+      bytes.push(u8(Int(character)))
+    } else {
+      at = characters.char_list().find(character) else panic("expected one of `characters`")
+      digits = try codes(encoding).slice(2 * at, 2 * at + 2)
+      bytes.push(u8(try digits.parse_digits(16)))
+    }
+  }
+
+  bytes
+}
+
+// Joins texts, each in its own encoding.
+pub fn pasted(pieces: [(Str, Habit)]) -> List<u8> {
+  pieces.flat_map(((text, encoding)) => encode(text, encoding) else panic("can't encode a piece"))
 }
