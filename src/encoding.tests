@@ -1,4 +1,5 @@
-import ./samples { outline, profile_of, raw }
+import ./habits { Habit }
+import ./samples { encode, outline, pasted, profile_of, raw }
 
 fn encodings(text: Str) -> Text { outline(profile_of(raw(text)).encoding) }
 
@@ -49,4 +50,47 @@ test "a byte-order mark covers the UTF-8 after it" {
 test "a byte-order mark further down is where a file was pasted on" {
   expect encodings("%EF%BB%BFa\n%EF%BB%BFb\n") == "utf-8-bom 1-1, utf-8-bom 2-2"
   expect encodings("a\nb\n%EF%BB%BFc\n") == "ascii 1-2, utf-8-bom 3-3"
+}
+
+type Encoding = Habit where habits.ascii_compatible.has(it) and it != :ascii
+
+// Each of these passes for text in some wrong encoding, so it takes its neighbors to place it.
+table Sentence | text: Str {
+  english      | "See the annex."
+  last_letter  | "Le rapport a été publié."
+  first_letter | "une école"
+  preposition  | "Copie à la direction."
+  adverb       | "Le voilà."
+  cost         | "Où est le coût?"
+  capital      | "Échec"
+  capitals     | "RÉSUMÉ DES DÉPENSES"
+  verb         | "Il doit être prêt."
+  ellipsis     | "Attendez…"
+  apostrophe   | "l’été"
+  guillemets   | "« oui »"
+  valid_utf8   | "terminé\u{a0}»"
+}
+
+// A stretch of text that clearly shows its encoding, by the sentence in its middle.
+data Piece { encoding: Encoding, before: List<Sentence>, after: List<Sentence> }
+
+fn Piece.lines(self) -> List<Str> {
+  lines = @before.map(sentence => sentence.text)
+    + ["Première révision à Québec"]
+    + @after.map(sentence => sentence.text)
+  lines.filter(line => encode(line, @encoding) is not none)
+}
+
+// Pastes lines together, and expects each one's run to have an encoding that gives its text back.
+fn expect_converts_back(lines: [(Str, Habit)]) {
+  written = lines.map(line => pasted([line]))
+  runs = profile_of(written.join("\n")).encoding.runs
+  for index, (text, _) in lines {
+    run = runs.first_where(run => run.first_line <= index + 1 <= run.last_line)
+    expect encode(text, run?.fits.preferred() else :ascii) == written[index]
+  }
+}
+
+test "converting each run gives back the pieces that were pasted" (pieces: List<Piece>) {
+  expect_converts_back(pieces.flat_map(piece => piece.lines().map(line => (line, piece.encoding))))
 }
