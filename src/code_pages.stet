@@ -1,12 +1,18 @@
 // Tells the single-byte encodings apart, by how natural each one's reading is in French or English.
+import ./division { Cost }
 import ./habits { Habit, HabitSet }
 
 // How a character behaves in text. A `joiner` may stand inside a word, and `symbol`s may not.
 // `neutral` is ASCII other than letters.
 type Role = lower | upper | joiner | symbol | box | neutral | unassigned
 
-// `is_word` is for à, the one accented letter that stands alone, and that no letter follows.
-data Glyph { role: Role, is_rare: Bool = false, is_word: Bool = false }
+// The characters above ASCII that are common in French and English, the most frequent first.
+const common = "éà’\u{a0}è«»êÉçôîâùû…À“”–—°ïëœ•€©®§·ÈÊÇÔÎÂŒ".char_list()
+
+// A character's rarity is its place in `common`, or this if it isn't there.
+pub const rare = common.size
+
+data Glyph { character: Char, role: Role, rarity: Int = 0 }
 
 // `glyphs` has an item for each byte.
 data Page { habit: Habit, glyphs: List<Glyph> }
@@ -61,6 +67,7 @@ fn page(habit: Habit, upper_half: [Str]) -> Page {
 
 fn ascii_glyph(byte: u8) -> Glyph {
   Glyph {
+    character: Char(byte),
     role: match byte {
       'a'..='z' => :lower
       'A'..='Z' => :upper
@@ -80,8 +87,7 @@ fn glyph(character: Char) -> Glyph {
     else => :symbol
   }
 
-  common = "àâçèéêëîïôùûœÀÂÇÈÉÊÎÔŒ’–—…\u{a0}«»“”•·°€©®§"
-  Glyph { role, is_rare: not common.contains("{character}"), is_word: character is 'à' | 'À' }
+  Glyph { character, role, rarity: common.find(character) else rare }
 }
 
 // An `unusual` character counts against a page. One that's `out_of_place` rules the page out, if
@@ -89,6 +95,18 @@ fn glyph(character: Char) -> Glyph {
 type Verdict = natural | unusual | out_of_place | impossible
 
 fn Glyph.is_letter(self) -> Bool { @role is :lower | :upper }
+
+// Whether a common character is where French spelling doesn't put it, as in "Attendezà" and
+// "êchec".
+fn is_misspelled(before: Glyph, glyph: Glyph, after: Glyph) -> Bool {
+  match glyph.character {
+    'à' => after.is_letter()
+      or (before.is_letter() and before.character is not ('l' | 'L' | 'j' | 'ç'))
+    'À' => after.is_letter()
+    'ê' => not before.is_letter() and after.character != 't'
+    else => false
+  }
+}
 
 fn verdict(before: Glyph, glyph: Glyph, after: Glyph) -> Verdict {
   is_in_word = before.is_letter() and after.is_letter()
@@ -98,19 +116,19 @@ fn verdict(before: Glyph, glyph: Glyph, after: Glyph) -> Verdict {
     :upper if before.role is :lower => return :out_of_place
     :upper if before.role is :upper and after.role is :lower => return :unusual
     :lower if before.role is :upper and after.role is :upper => return :unusual
-    :lower | :upper if is_alone and not glyph.is_word => return :unusual
-    :lower | :upper if glyph.is_word and after.is_letter() => return :unusual
+    :lower | :upper if is_alone and glyph.character is not ('à' | 'À') => return :unusual
     :symbol | :box if is_in_word => return :out_of_place
     :box if before.role is :box or after.role is :box => return :natural
     else => {}
   }
 
-  if glyph.is_rare { :unusual } else { :natural }
+  if glyph.rarity == rare or is_misspelled(before, glyph, after) { :unusual } else { :natural }
 }
 
 // How well each page reads some bytes.
 pub type Scores {
   penalties: [Int; page_count] = [0; page_count],
+  rarities: [Int; page_count] = [0; page_count],
   out_of_place: HabitSet = HabitSet {},
   impossible: HabitSet = HabitSet {},
 }
@@ -120,6 +138,7 @@ pub fn Scores.new() -> Scores { Scores {} }
 // Scores a byte above 0x7f, given its neighbors.
 pub fn Scores.add_byte(edit self, before: u8, byte: u8, after: u8) {
   for index, page in pages {
+    @rarities[index] += page.glyphs[byte].rarity
     match verdict(page.glyphs[before], page.glyphs[byte], page.glyphs[after]) {
       :natural => {}
       :unusual => @penalties[index] += 1
@@ -132,8 +151,12 @@ pub fn Scores.add_byte(edit self, before: u8, byte: u8, after: u8) {
   }
 }
 
-pub fn Scores.add_penalties(edit self, other: Scores) {
-  for index in 0..page_count { @penalties[index] += other.penalties[index] }
+const page_numbers = Habit.all.map(habit => pages.find_where(page => page.habit == habit))
+
+// Returns none for an encoding that isn't a page.
+pub fn Scores.cost_in(self, encoding: Habit) -> Cost? {
+  index = try page_numbers[Int(encoding)]
+  Cost { penalty: @penalties[index], rarity: @rarities[index] }
 }
 
 pub const all = HabitSet.of(pages.map(page => page.habit))
@@ -154,18 +177,4 @@ pub fn Scores.flawless(self) -> HabitSet {
   }
 
   found.without(@impossible)
-}
-
-// Removes from `fits` each page that reads less naturally than another in it.
-pub fn Scores.keep_likeliest(self, fits: HabitSet) -> HabitSet {
-  var least = Int.max_value(), worse = HabitSet {}
-  for index, page in pages {
-    if fits.has(page.habit) { least = min(least, @penalties[index]) }
-  }
-
-  for index, page in pages {
-    if @penalties[index] > least { worse.add(page.habit) }
-  }
-
-  fits.without(worse)
 }

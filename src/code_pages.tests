@@ -1,3 +1,4 @@
+import ./division { Division }
 import ./samples { raw }
 
 fn scores_of(bytes: [u8]) -> Scores {
@@ -11,9 +12,15 @@ fn scores_of(bytes: [u8]) -> Scores {
   scores
 }
 
+fn likeliest_pages(bytes: [u8]) -> HabitSet {
+  scores = scores_of(bytes)
+  var line = Division.new()
+  line.add_line(1, scores.plausible(), page => scores.cost_in(page) else panic("expected a page"))
+  line.finish()[0].fits
+}
+
 fn likeliest(text: Str) -> List<Habit> {
-  scores = scores_of(raw(text))
-  fits = scores.keep_likeliest(scores.plausible())
+  fits = likeliest_pages(raw(text))
   Habit.all.filter(habit => fits.has(habit))
 }
 
@@ -65,6 +72,5 @@ test "a lone symbol isn't taken for another page's letter" {
 }
 
 test "some page is plausible for any bytes" (bytes: List<u8>) {
-  scores = scores_of(bytes)
-  expect not scores.keep_likeliest(scores.plausible()).is_empty()
+  expect not likeliest_pages(bytes).is_empty()
 }

@@ -1,7 +1,8 @@
 // Works out a file's encoding from the evidence on each of its lines. A line of ASCII has none.
 import ./code_pages { Scores }
+import ./division { Cost, Division }
 import ./forms { Form }
-import ./habits { HabitSet }
+import ./habits { Habit, HabitSet }
 import ./trails { Trail }
 
 // The start of what was once a file of its own: a byte-order mark, or a change of form.
@@ -13,9 +14,15 @@ data Evidence {
   is_split: Bool = false,  // A part begins in the middle of the line.
   has_utf8_mark: Bool = false,
   has_stray_byte: Bool = false,  // one that can't be UTF-8
-  has_utf8: Bool = false,
+  utf8_count: Int = 0,
   has_western_utf8: Bool = false,
   scores: Scores = Scores.new(),
+}
+
+// A line that can be both UTF-8 and a page's has no Western UTF-8, so its characters there are
+// rare.
+fn Evidence.cost_in(self, encoding: Habit) -> Cost {
+  @scores.cost_in(encoding) else Cost { rarity: @utf8_count * code_pages.rare }
 }
 
 // Whether a UTF-8 sequence is a Western letter or punctuation mark. Those are gibberish in every
@@ -28,7 +35,7 @@ pub type Tracker {
   trail: Trail = Trail {},
   line: Evidence? = none,
   part_fits: HabitSet? = none,  // what every line of the current part shows, even one of ASCII
-  run_scores: Scores = Scores.new(),
+  division: Division = Division.new(),  // the lines that aren't in `trail` yet
 }
 
 pub fn Tracker.new() -> Tracker { Tracker {} }
@@ -39,7 +46,7 @@ pub fn Tracker.begin_part(edit self, part: Part) {
     begins_part: true,
     is_split: part.is_inside_line,
     has_utf8_mark,
-    has_utf8: has_utf8_mark,
+    utf8_count: Int(has_utf8_mark),
     has_western_utf8: has_utf8_mark,
   }
 
@@ -56,7 +63,7 @@ pub fn Tracker.read_non_ascii(edit self, before: u8, bytes: [u8]) -> Int {
   var line = @line else Evidence {}, size = 1
   if bytes.decode_char(0) is some((_, sequence_size)) {
     size = sequence_size
-    line.has_utf8 = true
+    line.utf8_count += 1
     if is_western(bytes[..size]) { line.has_western_utf8 = true }
   } else {
     line.has_stray_byte = true
@@ -77,36 +84,35 @@ pub fn Tracker.end_line(edit self, number: Int) {
   if @line is none and @part_fits is none { return }
   line = @line.take() else Evidence {}
   fits = @fits_of(line)
-  if line.begins_part or not @trail.continues_with(fits) {
-    @settle_page()
+  if line.begins_part or fits.is_empty() { @settle() }
 
-    // The plain ASCII that a part was pasted onto gets a run too, so that the switch shows.
-    if line.begins_part and number > 1 and @trail.runs.is_empty() {
-      @trail.note(1, habits.ascii_compatible)
-      @trail.note(number - 1, habits.ascii_compatible)
-    }
+  // The plain ASCII that a part was pasted onto gets a run too, so that the switch shows.
+  if line.begins_part and number > 1 and @trail.runs.is_empty() {
+    @trail.note(1, habits.ascii_compatible)
+    @trail.note(number - 1, habits.ascii_compatible)
+  }
 
+  if not fits.is_empty() {
+    @division.add_line(number, fits, encoding => line.cost_in(encoding))
+  } else if line.begins_part {
     @trail.begin_run(number, fits)
   } else {
     @trail.note(number, fits)
   }
-
-  @run_scores.add_penalties(line.scores)
 }
 
 pub fn Tracker.finish(take self) -> Trail {
-  @settle_page()
+  @settle()
   @trail
 }
 
 fn Tracker.fits_of(self, line: Evidence) -> HabitSet {
   if line.is_split or (line.has_stray_byte and line.has_western_utf8) { return HabitSet {} }
   if line.has_stray_byte { return line.scores.plausible() }
-  if not line.has_utf8 and @part_fits is some(fits) { return fits }
+  if line.utf8_count == 0 and @part_fits is some(fits) { return fits }
 
-  marked = HabitSet.of([:utf8_bom])
-  utf8 = if line.has_utf8_mark or @trail.continues_with(marked) {
-    marked
+  utf8 = if line.has_utf8_mark or @division.fits.has(:utf8_bom) {
+    HabitSet.of([:utf8_bom])
   } else {
     HabitSet.of([:utf8])
   }
@@ -115,9 +121,7 @@ fn Tracker.fits_of(self, line: Evidence) -> HabitSet {
   if line.has_western_utf8 { utf8 } else { utf8.union(line.scores.flawless()) }
 }
 
-// Narrows the current run to the pages that read all of it best.
-fn Tracker.settle_page(edit self) {
-  run = @trail.runs.last() else return
-  @trail.narrow_last_run(@run_scores.keep_likeliest(run.fits))
-  @run_scores = Scores.new()
+// Adds the lines so far to the trail, where no later line can join their runs.
+fn Tracker.settle(edit self) {
+  @trail.runs.append(replace(edit @division, Division.new()).finish())
 }

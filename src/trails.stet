@@ -8,7 +8,7 @@ pub data Run { first_line: Int, last_line: Int, fits: HabitSet }
 pub data Trail { runs: List<Run> = [] }
 
 // Whether a line with this evidence would belong to the last run.
-pub fn Trail.continues_with(self, fits: HabitSet) -> Bool {
+fn Trail.continues_with(self, fits: HabitSet) -> Bool {
   run = @runs.last() else return false
   run.fits == fits or not run.fits.intersection(fits).is_empty()
 }
@@ -16,12 +16,8 @@ pub fn Trail.continues_with(self, fits: HabitSet) -> Bool {
 // Adds a line's evidence. A run lasts for as long as some habit fits all of its lines.
 pub fn Trail.note(edit self, line: Int, fits: HabitSet) {
   if not @continues_with(fits) { return @begin_run(line, fits) }
-  @runs[@runs.size - 1].last_line = line
-  @narrow_last_run(fits)
-}
-
-pub fn Trail.narrow_last_run(edit self, fits: HabitSet) {
   edit run = @runs[@runs.size - 1]
+  run.last_line = line
   run.fits = run.fits.intersection(fits)
 }
 

@@ -27,8 +27,10 @@ assert config.count("/**]") == 1 and config.count("end_of_line = cr\n") == 30, c
 
 line = "Le ministère a été créé à Montréal, il y a trente ans."
 write("big/pasted", (line + "\r\n").encode("latin1") * 500_000 + (line + "\n").encode() * 500_000)
+write("big/stripes", ((line + "\n").encode("latin1") + (line + "\n").encode("cp850")) * 250_000)
 write("big/one-line", b"x" * 50_000_000 + b"\xe9\r\n")
 write("big/late-zero", b"text\n" * 2_000_000 + b"\0")
 report = survey("big")
-assert "Examined 2 text files.\nSet aside 1 binary file." in report, report
+assert "Examined 3 text files.\nSet aside 1 binary file." in report, report
 assert "latin1 in lines 1-500000, utf-8 in lines 500001-1000000" in report, report
+assert "cp850 in line 6, and 499,994 more switches" in report, report
