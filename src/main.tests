@@ -102,6 +102,16 @@ test "a paste between single-byte encodings is reported where it is" with scenar
   })
 }
 
+test "a paste is found though none of its lines rules out the other encoding" with scenarios {
+  piece = text_b.trim_suffix("Bureau de Québec\n").repeat(20)
+  runs = "encoding: latin1 in lines 1-2, cp850 in lines 3-62"
+  scenarios.run(main, autostart: false, () => {
+    expect switches_in(pasted([(text_a, :latin1), (piece, :dos_850)])) == runs
+    expect run_command("--editorconfig tree").stdout
+      .ends_with("[/a.txt]\n# {runs}\ncharset = unset\n")
+  })
+}
+
 const utf8_settings = "root = true\n\n[*]\ncharset = utf-8\nend_of_line = lf\n"
 
 test "unusual text in UTF-8 isn't a paste" with scenarios {
