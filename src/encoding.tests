@@ -94,3 +94,58 @@ fn expect_converts_back(lines: [(Str, Habit)]) {
 test "converting each run gives back the pieces that were pasted" (pieces: List<Piece>) {
   expect_converts_back(pieces.flat_map(piece => piece.lines().map(line => (line, piece.encoding))))
 }
+
+// The wrong encodings make gibberish of these, though not all make it out of place.
+table Word | text: Str {
+  last     | "publié"
+  first    | "une école"
+  second   | "Décembre"
+  capitals | "DÉPENSES"
+  verb     | "Il doit être là."
+}
+
+test "three lines of gibberish get a run of their own" (words: [Word; 3], has_before: Bool) {
+  (outer, inner) = (each(Habit.all), each(Habit.all))
+  if Encoding.of(outer) is none or Encoding.of(inner) is none { return }
+  around = [("Première révision à Québec", outer)]
+  piece = words.map(word => (word.text, inner))
+  expect_converts_back(if has_before { around + piece } else { piece + around })
+  expect_converts_back(around + piece + around)
+}
+
+// Each of these is natural in the encodings that have its characters.
+table Oddity | text: Str {
+  spanish    | "García, Muñoz, Bogotá"
+  spanish_n  | "Muñoz"
+  german     | "Müller, Köln, Bär"
+  initial_a  | "Änderung"
+  initial_u  | "Úrsula"
+  initial_z  | "Žilina"
+  initial_s  | "Škoda"
+  initial_e  | "Ève"
+  trademark  | "Acme™"
+  measures   | "5½ m², 20°"
+  footnote   | "Smith‡"
+  quotes     | "He said “don’t”"
+  pause      | "et … puis"
+}
+
+// A sentence or an oddity, some number of times in a row.
+data Stanza { line: StanzaLine, count: Count }
+type StanzaLine = sentence(Sentence) | oddity(Oddity) | clear
+type Count = Int where 1 <= it <= 12
+
+test "a file in one encoding has no switch" (encoding: Encoding, stanzas: List<Stanza>) {
+  var bytes = List<u8>()
+  for stanza in stanzas {
+    text = match stanza.line {
+      :sentence(sentence) => sentence.text
+      :oddity(oddity) => oddity.text
+      :clear => "Première révision à Québec"
+    }
+
+    if encode("{text}\n".repeat(stanza.count), encoding) is some(lines) { bytes.extend(lines) }
+  }
+
+  expect not profile_of(bytes).encoding.is_mixed()
+}
