@@ -96,6 +96,9 @@ type Verdict = natural | unusual | out_of_place | impossible
 
 fn Glyph.is_letter(self) -> Bool { @role is :lower | :upper }
 
+// The letters that come after an accented capital in names.
+const name_letters = "aàeiouyhlnrsv".char_list()
+
 // Whether a common character is where French spelling doesn't put it, as in "Attendezà" and
 // "êchec".
 fn is_misspelled(before: Glyph, glyph: Glyph, after: Glyph) -> Bool {
@@ -103,7 +106,25 @@ fn is_misspelled(before: Glyph, glyph: Glyph, after: Glyph) -> Bool {
     'à' => after.is_letter()
       or (before.is_letter() and before.character is not ('l' | 'L' | 'j' | 'ç'))
     'À' => after.is_letter()
-    'ê' => not before.is_letter() and after.character != 't'
+    'ê' => if before.is_letter() { not after.is_letter() } else { after.character != 't' }
+    'È' | 'Ç' => after.role is :lower and not could_begin_name(before, glyph, after)
+    '…' => before.role is :upper and after.role is :upper
+    else => false
+  }
+}
+
+// "Ève", "Ärzte" and "Úrsula" could be meant, whereas "Ècole" and "Ätat" are misreadings.
+fn could_begin_name(before: Glyph, glyph: Glyph, after: Glyph) -> Bool {
+  not before.is_letter() and glyph.role is :upper and name_letters.has(after.character)
+}
+
+// These make up most of French's accents, and another page seldom has an everyday character in
+// their place. That isn't so of è, which is the Mac's ä, or of an ô that ends a word, which is a ™.
+fn is_telltale(before: Glyph, glyph: Glyph, after: Glyph) -> Bool {
+  match glyph.character {
+    'é' | 'É' | 'à' | 'ê' => true
+    'â' | 'ô' => before.is_letter() and after.is_letter()
+    'ç' => after.character is 'a' | 'o'
     else => false
   }
 }
@@ -127,6 +148,7 @@ fn verdict(before: Glyph, glyph: Glyph, after: Glyph) -> Verdict {
 
 // How well each page reads some bytes.
 pub type Scores {
+  garbled: [Int; page_count] = [0; page_count],
   penalties: [Int; page_count] = [0; page_count],
   rarities: [Int; page_count] = [0; page_count],
   out_of_place: HabitSet = HabitSet {},
@@ -135,12 +157,18 @@ pub type Scores {
 
 pub fn Scores.new() -> Scores { Scores {} }
 
-// Scores a byte above 0x7f, given its neighbors.
+// Scores a byte above 0x7f, given its neighbors. It's garbled in a page where it's unnatural, if
+// another page reads it as a telltale letter in its place. So a foreign letter or a symbol, however
+// often it comes, is no reason for a switch.
 pub fn Scores.add_byte(edit self, before: u8, byte: u8, after: u8) {
+  var has_telltale = false, is_odd = [false; page_count]
   for index, page in pages {
-    @rarities[index] += page.glyphs[byte].rarity
-    match verdict(page.glyphs[before], page.glyphs[byte], page.glyphs[after]) {
-      :natural => {}
+    (left, glyph, right) = (page.glyphs[before], page.glyphs[byte], page.glyphs[after])
+    found = verdict(left, glyph, right)
+    is_odd[index] = found is not :natural and not could_begin_name(left, glyph, right)
+    @rarities[index] += glyph.rarity
+    match found {
+      :natural => if is_telltale(left, glyph, right) { has_telltale = true }
       :unusual => @penalties[index] += 1
       :out_of_place => {
         @penalties[index] += 4
@@ -149,6 +177,9 @@ pub fn Scores.add_byte(edit self, before: u8, byte: u8, after: u8) {
       :impossible => @impossible.add(page.habit)
     }
   }
+
+  if not has_telltale { return }
+  for index in 0..page_count { @garbled[index] += Int(is_odd[index]) }
 }
 
 const page_numbers = Habit.all.map(habit => pages.find_where(page => page.habit == habit))
@@ -156,7 +187,7 @@ const page_numbers = Habit.all.map(habit => pages.find_where(page => page.habit 
 // Returns none for an encoding that isn't a page.
 pub fn Scores.cost_in(self, encoding: Habit) -> Cost? {
   index = try page_numbers[Int(encoding)]
-  Cost { penalty: @penalties[index], rarity: @rarities[index] }
+  Cost { points: @garbled[index], penalty: @penalties[index], rarity: @rarities[index] }
 }
 
 pub const all = HabitSet.of(pages.map(page => page.habit))

@@ -4,13 +4,15 @@
 import ./habits { Habit, HabitSet }
 import ./trails { Run }
 
-// What a reading has against it. Each field matters more than those after it.
-pub data Cost { switches: Int = 0, penalty: Int = 0, rarity: Int = 0 }
+// What a reading has against it. Each field matters more than those after it. There's a point for
+// each garbled accent and each switch, so a switch has to spare more than one such accent.
+pub data Cost { points: Int = 0, switches: Int = 0, penalty: Int = 0, rarity: Int = 0 }
 
 Cost is Ordered
 
 fn Cost.plus(self, other: Cost) -> Cost {
   Cost {
+    points: @points + other.points,
     switches: @switches + other.switches,
     penalty: @penalty + other.penalty,
     rarity: @rarity + other.rarity,
@@ -20,7 +22,7 @@ fn Cost.plus(self, other: Cost) -> Cost {
 // Rarity only places a join. It's too slight a reason to say that a run doesn't fit an encoding.
 fn Cost.is_level_with(self, other: Cost) -> Bool { Cost { ..self, rarity: other.rarity } == other }
 
-const switch_cost = Cost { switches: 1 }
+const switch_cost = Cost { points: 1, switches: 1 }
 
 // Runs that have ended, latest first. Readings share them, so that memory doesn't grow with lines.
 data History { run: Run, earlier: Frozen<History>? }

@@ -1,7 +1,7 @@
 type Small = Int where 0 <= it <= 3
 
 // How one encoding reads a line.
-data Score { penalty: Small, rarity: Small }
+data Score { garbled: Small, penalty: Small, rarity: Small }
 
 // A line's score in each of `choices`, or none where it can't be in that one.
 data Line { scores: [Score?; 3] } where scores.any(score => score is not none)
@@ -11,7 +11,7 @@ const choices: List<Habit> = [:latin1, :dos_850, :mac_roman]
 
 fn Line.cost_in(self, encoding: Habit) -> Cost? {
   score = try @scores[try choices.find(encoding)]
-  Cost { penalty: score.penalty, rarity: score.rarity }
+  Cost { points: score.garbled, penalty: score.penalty, rarity: score.rarity }
 }
 
 fn runs_of(lines: [Line]) -> List<Run> {
@@ -29,7 +29,9 @@ fn cost_of(lines: [Line], picks: [Habit]) -> Cost? {
   var total = Cost {}
   for index, line in lines {
     cost = try line.cost_in(picks[index])
-    total.switches += Int(index > 0 and picks[index] != picks[index - 1])
+    switches = Int(index > 0 and picks[index] != picks[index - 1])
+    total.points += cost.points + switches
+    total.switches += switches
     total.penalty += cost.penalty
     total.rarity += cost.rarity
   }

@@ -19,6 +19,16 @@ test "pasted encodings make separate runs" {
     == "latin1 1-1, utf-8 3-3, cp850 4-4, macintosh 5-5"
 }
 
+test "a switch has to spare more than one garbled accent" {
+  (latin1, dos) = ("Premi%E8re r%E9vision\n", "publi%82\n")
+  expect encodings("{latin1}{dos}") == "windows-1252 1-2"
+  expect encodings("{latin1}{dos.repeat(2)}") == "latin1 1-1, cp850 2-3"
+  expect encodings("{dos.repeat(2)}{latin1}") == "cp850 1-2, latin1 3-3"
+  expect encodings("{latin1}{dos.repeat(2)}{latin1}") == "windows-1252 1-4"
+  expect encodings("{latin1}{dos.repeat(3)}{latin1}") == "latin1 1-1, cp850 2-4, latin1 5-5"
+  expect encodings("{latin1}Qu%82bec\n{latin1}") == "latin1 1-1, cp850 2-2, latin1 3-3"
+}
+
 test "two encodings in one line fit neither" {
   expect encodings("été\nété, %E9t%E9\nété\n") == "utf-8 1-1, mixed 2-2, utf-8 3-3"
   expect encodings("%EF%BB%BF%E9t%E9\n") == "mixed 1-1"
@@ -102,6 +112,8 @@ table Word | text: Str {
   second   | "Décembre"
   capitals | "DÉPENSES"
   verb     | "Il doit être là."
+  cedilla  | "Français"
+  control  | "le contrôle"
 }
 
 test "three lines of gibberish get a run of their own" (words: [Word; 3], has_before: Bool) {
@@ -117,6 +129,7 @@ test "three lines of gibberish get a run of their own" (words: [Word; 3], has_be
 table Oddity | text: Str {
   spanish    | "García, Muñoz, Bogotá"
   spanish_n  | "Muñoz"
+  spanish_a  | "Sánchez, Cláudia"
   german     | "Müller, Köln, Bär"
   initial_a  | "Änderung"
   initial_u  | "Úrsula"
