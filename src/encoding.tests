@@ -29,6 +29,10 @@ test "a switch has to spare more than one garbled accent" {
   expect encodings("{latin1}Qu%82bec\n{latin1}") == "latin1 1-1, cp850 2-2, latin1 3-3"
 }
 
+test "an É that begins a word inside a name isn't a switch" {
+  expect encodings("Premi%E8re r%E9vision\nVoir Info%C9tat\nQu%E9bec\n") == "latin1 1-3"
+}
+
 test "two encodings in one line fit neither" {
   expect encodings("été\nété, %E9t%E9\nété\n") == "utf-8 1-1, mixed 2-2, utf-8 3-3"
   expect encodings("%EF%BB%BF%E9t%E9\n") == "mixed 1-1"
