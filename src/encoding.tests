@@ -152,17 +152,20 @@ data Stanza { line: StanzaLine, count: Count }
 type StanzaLine = sentence(Sentence) | oddity(Oddity) | clear
 type Count = Int where 1 <= it <= 12
 
-test "a file in one encoding has no switch" (encoding: Encoding, stanzas: List<Stanza>) {
-  var bytes = List<u8>()
-  for stanza in stanzas {
-    text = match stanza.line {
-      :sentence(sentence) => sentence.text
-      :oddity(oddity) => oddity.text
-      :clear => "Première révision à Québec"
-    }
-
-    if encode("{text}\n".repeat(stanza.count), encoding) is some(lines) { bytes.extend(lines) }
+fn Stanza.text(self) -> Text {
+  line = match @line {
+    :sentence(sentence) => sentence.text
+    :oddity(oddity) => oddity.text
+    :clear => "Première révision à Québec"
   }
 
+  "{line}\n".repeat(@count)
+}
+
+test "a file in one encoding has no switch" (before: List<Stanza>, after: List<Stanza>) {
+  encoding = Encoding.of(each(Habit.all)) else return
+  name = each("", "Voir InfoÉtat\n", "dateÉchéance\n")
+  texts = before.map(stanza => stanza.text()) + [name] + after.map(stanza => stanza.text())
+  bytes = texts.flat_map(text => encode(text, encoding) else [])
   expect not profile_of(bytes).encoding.is_mixed()
 }
