@@ -134,7 +134,10 @@ fn verdict(before: Glyph, glyph: Glyph, after: Glyph) -> Verdict {
   is_alone = not before.is_letter() and not after.is_letter()
   match glyph.role {
     :unassigned => return :impossible
-    :upper if before.role is :lower => return :out_of_place
+    :upper if before.role is :lower => {
+      // É begins so many words that it turns up in joined names, such as "InfoÉtat".
+      return if glyph.character == 'É' and after.role is :lower { :unusual } else { :out_of_place }
+    }
     :upper if before.role is :upper and after.role is :lower => return :unusual
     :lower if before.role is :upper and after.role is :upper => return :unusual
     :lower | :upper if is_alone and glyph.character is not ('à' | 'À') => return :unusual

@@ -31,6 +31,9 @@ test "a switch has to spare more than one garbled accent" {
 
 test "an É that begins a word inside a name isn't a switch" {
   expect encodings("Premi%E8re r%E9vision\nVoir Info%C9tat\nQu%E9bec\n") == "latin1 1-3"
+
+  // This is "tâche" from DOS, which a Mac reads as "tÉche".
+  expect encodings("Premi%8Fre r%8Evision\nt%83che\nt%83che\n") == "macintosh 1-1, cp850 2-3"
 }
 
 test "two encodings in one line fit neither" {
