@@ -45,6 +45,12 @@ pub fn Division.new() -> Division { Division {} }
 pub fn Division.add_line(edit self, number: Int, fits: HabitSet, cost_in: fn(Habit) -> Cost) {
   require not fits.is_empty()
 
+  // With one encoding for both lines, as all through most UTF-8, there's nothing to weigh.
+  if fits == @fits and fits.is_single() {
+    @last_line = number
+    return
+  }
+
   var switched = Reading { first_line: number }
   if @best() is some(best) {
     switched.cost = best.cost.plus(switch_cost)

@@ -61,6 +61,8 @@ pub fn HabitSet.plus(self, habit: Habit) -> HabitSet {
 
 pub fn HabitSet.is_empty(self) -> Bool { @bits == 0 }
 
+pub fn HabitSet.is_single(self) -> Bool { @bits.count_ones() == 1 }
+
 pub fn HabitSet.intersection(self, other: HabitSet) -> HabitSet {
   HabitSet { bits: @bits & other.bits }
 }
