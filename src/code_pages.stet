@@ -103,9 +103,9 @@ const name_letters = "aàeiouyhlnrsv".char_list()
 // "êchec".
 fn is_misspelled(before: Glyph, glyph: Glyph, after: Glyph) -> Bool {
   match glyph.character {
-    'à' => after.is_letter()
-      or (before.is_letter() and before.character is not ('l' | 'L' | 'j' | 'ç'))
-    'À' => after.is_letter()
+    'à' if before.is_letter() and after.role is :neutral =>
+      before.character is not ('l' | 'L' | 'j' | 'ç')
+    'à' | 'À' => after.is_letter()
     'ê' => if before.is_letter() { not after.is_letter() } else { after.character != 't' }
     'È' | 'Ç' => after.role is :lower and not could_begin_name(before, glyph, after)
     '…' => before.role is :upper and after.role is :upper

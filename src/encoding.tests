@@ -44,6 +44,7 @@ test "two encodings in one line fit neither" {
 test "French that happens to be valid UTF-8 isn't a switch" {
   expect encodings("%AB%A0Il a\ntermin%E9%A0%BB\nCAF%C9%A0:\n") == "latin1 1-3"
   expect encodings("Qu%8Ebec, premi%8Fre\nbarre d%D5%8Etat\n") == "macintosh 1-2"
+  expect encodings("%AB%A0La\nPiet%E0%A0%BB\n") == "latin1 1-2"
   fits = profile_of(raw("CAF%C9%A0:\n")).encoding.runs[0].fits
   expect fits.has(:utf8) and fits.has(:latin1)
 }
