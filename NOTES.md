@@ -11,6 +11,10 @@ None.
 5. A switch of habit is reported at the lines where it happens, however the file was read.
 6. Whatever couldn't be examined is named, and the exit code says so.
 7. The survey changes nothing in the tree, and follows no link out of it.
+8. When pieces that each clearly show their encoding are pasted together, converting each reported
+   run from its reported encoding gives back their text.
+9. A file that one encoding reads naturally throughout, with no byte-order mark after its start, has
+   no switch of encoding.
 
 ## Other rules
 - A file is binary if it begins with `%PDF-`, has a zero character, is broken UTF-16, or has at least
@@ -34,6 +38,14 @@ None.
   about ASCII files comes before compactness.
 - A run of lines goes from the first line that shows its habit to the last. The paste itself may be
   anywhere in the gap between two runs. "A mixture" is a line that changes encoding within itself.
+- Where two runs of encoding meet, the lines at the join belong to the one that reads them more
+  naturally, whichever comes first. If both are natural, the commoner characters win, and lines that
+  read alike in both go to the earlier run.
+- An accent is garbled if it's unnatural in its run's encoding, and another reads it as a natural é,
+  É, à or ê, as â or ô inside a word, or as ç before a or o. A capital that could begin a name isn't.
+- A character is out of place if it's a symbol between letters, or a capital after a small letter,
+  other than the É of a name such as "InfoÉtat". That rules out an encoding for the line, unless the
+  line has such a character in all of them.
 - A byte-order mark anywhere but at the start of a file is a switch. UTF-16 with and without a mark
   count as the same encoding.
 - A line is indented with tabs if its margin has one, and with spaces if it has two or more and no

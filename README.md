@@ -49,7 +49,18 @@ or a tree that can't be opened, and 3 if the output couldn't be written.
 It knows UTF-8 with and without a byte-order mark, UTF-16, Latin-1, Windows-1252, ISO 8859-15, the
 DOS pages 850 and 863, and Mac Roman. The single-byte ones are told apart by which reads most
 naturally as French or English. That's a judgment: it can err on a file with very few accents, and
-it means nothing for another language's legacy encoding. NOTES.md has the finer rules.
+it means nothing for another language's legacy encoding.
+
+A switch between single-byte encodings has to spare more than one garbled accent, such as the one in
+"publi‚" for "publié". So a pasted piece is found if it has two of them at the start or end of a
+file, or three in the middle. A character that's plainly out of place, as in "Qu‚bec", is enough by
+itself. That rule has limits:
+- A piece with less stays in the run around it. A misreading that could have been meant doesn't
+  count, however often it comes, as with "Copie … la direction" and "Ärable".
+- Text in one encoding is called pasted if it really has such characters, and another encoding reads
+  them as French. Two lone "‡" at the end of a Mac file pass for "à" in Latin-1.
+
+NOTES.md has the finer rules.
 
 ## What's proved, and what's tested
 Proved, given what was measured of each file:
@@ -68,10 +79,14 @@ The compiler checks that the program can only read, and the runtime that it read
 Only tested:
 - The measuring itself: text or binary, encodings, line endings, indentation, and the lines of each
   switch, however the file is cut into pieces.
+- That pasted pieces convert back to their text, and that a file in one encoding has no switch, on
+  files drawn from sample sentences. That no division of the lines reads better is tested by trying
+  every one on short files.
 - That the regions are the cheapest that the rules allow, by trying every choice on small trees.
 - That the `.editorconfig` is exact. A script writes random trees with Python's codecs and awkward
   names, reads the settings back by its own matcher, and rebuilds each file's bytes from them.
 - Unreadable and replaced files, pipes, links, very long paths, 30,000 files and a 50 MB line.
 
-A file is read in pieces, at about 300 MB a second for French text, and files are spread over the
-cores. Memory grows with the number of names and of switches, and not with the size of a file.
+A file is read in pieces, at about 600 MB a second for French in UTF-8 and 300 MB in a single-byte
+encoding, and files are spread over the cores. Memory grows with the number of names and of
+switches, and not with the size of a file.
