@@ -18,20 +18,53 @@ pub fn Settings.on(self, axis: Axis) -> Habit {
 // `inner` has the regions other than the top, by folder. Each comes after those that it's inside.
 pub data Regions { top: Settings, inner: Map<Text, Settings> = Map() }
 
+// Whether a path is anywhere inside a folder other than the top.
+pub spec fn is_below(path: [u8], folder: [u8]) -> Bool {
+  0 < folder.size < path.size and path[folder.size] == '/' and path[..folder.size] == folder
+}
+
 // Returns the folder that a path is in, which is "" for the top.
 pub fn parent_of(path: Str) -> Str {
+  claim result.is_empty() or is_below(path, result)
+  claim every at in result.size + 1..path.size { path[at] != '/' }
+
   (before, name) = path.cut_last('/')
   if name is none { "" } else { before }
 }
 
+// Whether no region around a path is deeper than `folder`, which is one of them or else the top.
+pub spec fn Regions.is_innermost(self, folder: Text, path: [u8]) -> Bool {
+  (folder.is_empty() or (@inner.has(folder) and is_below(path, folder)))
+    and every other, _ in @inner {
+      if is_below(path, other) { other.size <= folder.size }
+    }
+}
+
 // Returns the folder of the innermost region that a file or a folder is in.
 pub fn Regions.around(self, path: Str) -> Text {
+  claim @is_innermost(result, path)
+
   var folder = parent_of(path)
-  while not folder.is_empty() and not @inner.has(folder) { folder = parent_of(folder) }
+  while not folder.is_empty() and not @inner.has(folder) {
+    invariant folder.is_empty() or is_below(path, folder)
+    invariant every other, _ in @inner {
+      if is_below(path, other) { other.size <= folder.size }
+    }
+
+    folder = parent_of(folder)
+  }
+
   folder
 }
 
-pub fn Regions.settings_around(self, path: Str) -> Settings { @inner.get(@around(path)) else @top }
+pub fn Regions.settings_around(self, path: Str) -> Settings {
+  claim any folder: Text {
+    @is_innermost(folder, path) and result == if folder.is_empty() { @top } else { @inner[folder] }
+  }
+
+  folder = @around(path)
+  if folder.is_empty() { @top } else { @inner[folder] }
+}
 
 // How many exceptions a folder's own setting has to spare.
 pub type MinFiles = u32 where it >= 1
