@@ -13,6 +13,19 @@ pub type Paths = List<Text> where it.size > 0
 
 pub data TextFile { paths: Paths, profile: Profile }
 
+// Whether no name is given twice, for one file or for two.
+pub spec fn has_distinct_names(files: [TextFile]) -> Bool {
+  every i, file in files {
+    every j, other in files {
+      every at, path in file.paths {
+        every other_at, other_path in other.paths {
+          if path == other_path { i == j and at == other_at }
+        }
+      }
+    }
+  }
+}
+
 pub table Omission | title: Str                      | plural: Str {
   binary           | "binary file"                   | "binary files"
   symbolic_link    | "symbolic link"                 | "symbolic links"

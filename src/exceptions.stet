@@ -21,11 +21,13 @@ spec fn describes(habit: Habit, profile: Profile, axis: Axis) -> Bool {
     or (habit.axis == :encoding and habit is not (:utf8_bom | :utf16_le | :utf16_be))
 }
 
-// Whether a finding gives the file's one habit, or else all of its runs.
+// Whether a finding gives the file's one habit, or else all of its runs. A file switches only if no
+// habit describes it, so it has several runs, or one whose lines are mixtures.
 spec fn is_true_of(finding: Finding, profile: Profile, axis: Axis) -> Bool {
   match finding {
     :differs(habit) => describes(habit, profile, axis)
     :switches(runs) => runs == profile.trail(axis).runs
+      and (runs.size > 1 or (runs.size == 1 and every habit: Habit { not runs[0].fits.has(habit) }))
   }
 }
 
@@ -60,6 +62,31 @@ fn finding_for(profile: Profile, axis: Axis, setting: Habit) -> Finding? {
   }
 }
 
+spec fn has_no_repeat(listed: [Exception]) -> Bool {
+  every j in 0..listed.size {
+    every i in 0..j {
+      listed[i].path != listed[j].path or listed[i].axis != listed[j].axis
+    }
+  }
+}
+
+fn find_for(path: Text, profile: Profile, regions: Regions) -> List<Exception> {
+  claim every axis: Axis { is_covered(path, profile, axis, regions, result) }
+  claim every item in result { item.path == path and is_real(item, profile, regions) }
+  claim has_no_repeat(result)
+
+  settings = regions.settings_around(path)
+  var found = List<Exception>()
+  for axis in Axis.all {
+    setting = settings.on(axis)
+    if finding_for(profile, axis, setting) is some(finding) {
+      found.push(Exception { path, axis, setting, finding })
+    }
+  }
+
+  found
+}
+
 // Every name of a file is compared with its own region. A name's exceptions are next to each other.
 pub fn find(files: [TextFile], regions: Regions) -> List<Exception> {
   // Each name of each file is described on each axis, by its region or by an exception.
@@ -76,16 +103,30 @@ pub fn find(files: [TextFile], regions: Regions) -> List<Exception> {
     }
   }
 
+  // None is listed twice.
+  claim if census.has_distinct_names(files) { has_no_repeat(result) }
+
   var found = List<Exception>()
-  for file in files {
-    for path in file.paths {
-      settings = regions.settings_around(path)
-      for axis in Axis.all {
-        setting = settings.on(axis)
-        if finding_for(file.profile, axis, setting) is some(finding) {
-          found.push(Exception { path, axis, setting, finding })
-        }
+  for index, file in files {
+    invariant every item in found {
+      any earlier in 0..index { files[earlier].paths.has(item.path) }
+    }
+
+    invariant if census.has_distinct_names(files) { has_no_repeat(found) }
+
+    for at, path in file.paths {
+      invariant every item in found {
+        file.paths[..at].has(item.path)
+          or any earlier in 0..index { files[earlier].paths.has(item.path) }
       }
+
+      invariant if census.has_distinct_names(files) { has_no_repeat(found) }
+
+      prove if census.has_distinct_names(files) {
+        every item in found { item.path != path }
+      }
+
+      found.append(find_for(path, file.profile, regions))
     }
   }
 
