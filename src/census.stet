@@ -52,16 +52,46 @@ data Linked { identity: Identity, paths: Paths }
 const version_control_folders: List<Text> = [".git", ".hg", ".svn", ".bzr"]
 const piece_size = 1 << 16
 
+// The names of one file, in the order of the walk.
+spec fn paths_for(identity: Identity, names: [Name]) -> [Text] {
+  names.filter(name => name.identity == identity).map(name => name.path)
+}
+
+spec fn has_distinct_paths(names: [Name]) -> Bool {
+  every j in 0..names.size {
+    every i in 0..j { names[i].path != names[j].path }
+  }
+}
+
+spec fn Census.mentions(self, path: Text) -> Bool {
+  (any file in @files { file.paths.has(path) })
+    or (any item in @set_aside { item.path == path })
+    or (any item in @unreadable { item.path == path })
+}
+
+// Whether no name is lost, and each text file is there once, with all the names of its inode.
+spec fn Census.accounts_for(self, names: [Name]) -> Bool {
+  (every name in names { @mentions(name.path) })
+    and (every file in @files {
+      any name in names { file.paths == paths_for(name.identity, names) }
+    })
+    and if has_distinct_paths(names) { has_distinct_names(@files) }
+}
+
 // Fails only if the top itself can't be read.
 pub fn take_census(top_path: Path, stays_on_one_file_system: Bool) -> Census {
   claim never uses files except [files.read]
+  claim if succeeds {
+    any list_files returned names { result.accounts_for(names) }
+  }
 
   top = io.Folder.open_to_read(top_path)
   device = if stays_on_one_file_system { file_details.metadata_of(top).device } else { none }
   var census = Census {}
-  files = join_links(list_files(top, device, edit census))
-  outcomes = cores.map(files, file => examine(top, file))
-  for index, outcome in take outcomes { census.record(files[index].paths, outcome) }
+  names = list_files(top, device, edit census)
+  files = join_links(names)
+  census.record_all(files, cores.map(files, file => examine(top, file)))
+  prove census.accounts_for(names)
   census.set_aside.sort_by(item => item.path[..])
   census.unreadable.sort_by(item => item.path[..])
   census
@@ -69,6 +99,8 @@ pub fn take_census(top_path: Path, stays_on_one_file_system: Bool) -> Census {
 
 // Returns the regular files, and records everything else but folders in `census`.
 fn list_files(top: io.Folder, only_device: Int?, edit census: Census) -> List<Name> {
+  claim census.files == old census.files
+
   var names = List<Name>()
   file_trees.walk_in(top, entry => {
     path = system.decode_file_name(entry.relative_path)
@@ -109,6 +141,18 @@ fn omission(name: [u8], kind: system.FileKind, is_elsewhere: Bool) -> Omission? 
   }
 }
 
+spec fn share_no_name(files: [Linked]) -> Bool {
+  every i, file in files {
+    every j, other in files {
+      every at, path in file.paths {
+        every other_at, other_path in other.paths {
+          if path == other_path { i == j and at == other_at }
+        }
+      }
+    }
+  }
+}
+
 // Returns each file once, with all of its names.
 fn join_links(names: [Name]) -> List<Linked> {
   claim every i in 0..result.size {
@@ -119,11 +163,30 @@ fn join_links(names: [Name]) -> List<Linked> {
     any file in result { file.identity == name.identity and file.paths.has(name.path) }
   }
 
+  // A file has just the names of its own inode, each as often as the walk met it.
+  claim every file in result { file.paths == paths_for(file.identity, names) }
+  claim every file in result {
+    any name in names { name.identity == file.identity }
+  }
+
+  claim if has_distinct_paths(names) { share_no_name(result) }
+
   var files = List<Linked>(), positions = Map<Identity, Size>()
-  for name in names {
+  for at, name in names {
     invariant every identity, position in positions {
       position < files.size and files[position].identity == identity
     }
+
+    invariant every position, file in files { positions.get(file.identity) == position }
+    invariant every earlier in names[..at] { positions.has(earlier.identity) }
+    invariant every file in files { file.paths == paths_for(file.identity, names[..at]) }
+    invariant every file in files {
+      every path in file.paths {
+        any i in 0..at { names[i].path == path }
+      }
+    }
+
+    invariant if has_distinct_paths(names) { share_no_name(files) }
 
     if positions.get(name.identity) is some(position) {
       files[position].paths.push(name.path)
@@ -163,12 +226,53 @@ fn measure(top: io.Folder, linked: Linked) -> Contents {
   })
 }
 
-fn Census.record(edit self, paths: Paths, take outcome: Outcome) {
+// Whether a file is in the list where its outcome belongs, under all of its names.
+spec fn Census.has_record(self, paths: [Text], outcome: Outcome) -> Bool {
+  match outcome {
+    :measured(:text(profile)) => any file in @files {
+      file.paths == paths and identical(file.profile, profile)
+    }
+    :measured(:binary) => every path in paths { @set_aside.has(SetAside { path, reason: :binary }) }
+    :failed(reason) => every path in paths { @unreadable.has(Unreadable { path, reason }) }
+  }
+}
+
+fn Census.record_all(edit self, files: [Linked], take outcomes: List<Outcome>) {
+  proved require @files.is_empty() and outcomes.size == files.size
+  claim every at, file in files { @has_record(file.paths, (old outcomes)[at]) }
+
   // Only a text file gets a vote, and it gets one however many names it has.
+  claim every text in @files {
+    any at, file in files {
+      file.paths == text.paths and (old outcomes)[at] is :measured(:text(_))
+    }
+  }
+
+  claim if share_no_name(files) { has_distinct_names(@files) }
+
+  for index, outcome in take outcomes {
+    invariant every at in 0..index { @has_record(files[at].paths, (old outcomes)[at]) }
+    invariant every text in @files {
+      any at in 0..index {
+        files[at].paths == text.paths and (old outcomes)[at] is :measured(:text(_))
+      }
+    }
+
+    invariant if share_no_name(files) { has_distinct_names(@files) }
+
+    @record(files[index].paths, outcome)
+  }
+}
+
+fn Census.record(edit self, paths: Paths, take outcome: Outcome) {
   claim match old outcome {
     :measured(:text(profile)) => @files == old @files + [TextFile { paths, profile }]
     else => @files == old @files
   }
+
+  claim @has_record(paths, old outcome)
+  claim (old @files).is_prefix_of(@files)
+  claim (old @set_aside).is_prefix_of(@set_aside) and (old @unreadable).is_prefix_of(@unreadable)
 
   match take outcome {
     :measured(:text(profile)) => @files.push(TextFile { paths, profile })
