@@ -2,6 +2,7 @@
 // there.
 import ./census { TextFile }
 import ./election { Seat, Vote }
+import ./folders { Tree, is_below, parent_of }
 import ./habits { Axis, Habit, HabitSet }
 import ./profiles { Profile }
 
@@ -17,20 +18,6 @@ pub fn Settings.on(self, axis: Axis) -> Habit {
 
 // `inner` has the regions other than the top, by folder. Each comes after those that it's inside.
 pub data Regions { top: Settings, inner: Map<Text, Settings> = Map() }
-
-// Whether a path is anywhere inside a folder other than the top.
-pub spec fn is_below(path: [u8], folder: [u8]) -> Bool {
-  0 < folder.size < path.size and path[folder.size] == '/' and path[..folder.size] == folder
-}
-
-// Returns the folder that a path is in, which is "" for the top.
-pub fn parent_of(path: Str) -> Str {
-  claim result.is_empty() or is_below(path, result)
-  claim every at in result.size + 1..path.size { path[at] != '/' }
-
-  (before, name) = path.cut_last('/')
-  if name is none { "" } else { before }
-}
 
 // Whether no region around a path is deeper than `folder`, which is one of them or else the top.
 pub spec fn Regions.is_innermost(self, folder: Text, path: [u8]) -> Bool {
@@ -70,13 +57,13 @@ pub fn Regions.settings_around(self, path: Str) -> Settings {
 pub type MinFiles = u32 where it >= 1
 
 pub fn divide(files: [TextFile], min_files: MinFiles) -> Regions {
-  var tree = Tree { numbers: Map.of_pairs([("", 0)]), parents: [0] }
+  var tree = Tree.new()
   homes = files.map(file => tree.number(parent_of(file.paths[0])))
   price = min_files - 1
 
   encodings = elect_encodings(tree, votes_on(:encoding, files, homes), price)
-  endings = tree.elect(Axis.line_ending.habits(), votes_on(:line_ending, files, homes), price)
-  indents = tree.elect(Axis.indentation.habits(), votes_on(:indentation, files, homes), price)
+  endings = elect_in(tree, Axis.line_ending.habits(), votes_on(:line_ending, files, homes), price)
+  indents = elect_in(tree, Axis.indentation.habits(), votes_on(:indentation, files, homes), price)
   settings = List.filled_by(tree.parents.size, at => Settings {
     encoding: encodings[at],
     line_ending: endings[at],
@@ -106,11 +93,11 @@ fn elect_encodings(tree: Tree, votes: [Vote], price: u32) -> List<Habit> {
   // Where a folder gets a compatible encoding, it's the one that the files other than ASCII choose.
   claim every at, habit in result {
     if habits.ascii_compatible.has(habit) {
-      habit == tree.elect(habits.ascii_compatible, without_ascii(votes), price)[at]
+      habit == elect_in(tree, habits.ascii_compatible, without_ascii(votes), price)[at]
     }
   }
 
-  nominees = tree.elect(habits.ascii_compatible, without_ascii(votes), price)
+  nominees = elect_in(tree, habits.ascii_compatible, without_ascii(votes), price)
   seats = List.filled_by(nominees.size, at => Seat {
     parent: tree.parents[at],
     candidates: incompatible.plus(nominees[at]),
@@ -133,27 +120,6 @@ pub proof fn ascii_files_are_left_out(
     == without_ascii(before + after)
 }
 
-// The folders that have votes in or below them, numbered as an election needs.
-data Tree { numbers: Map<Text, Size>, parents: List<Size> }
-
-// Returns a folder's number, after adding it and the folders above it if they're new.
-fn Tree.number(edit self, folder: Str) -> Size {
-  var missing = List<Text>(), known = folder
-  while not @numbers.has(known) {
-    missing.push(known)
-    known = parent_of(known)
-  }
-
-  var number = @numbers[known]
-  for path in reverse missing {
-    @parents.push(number)
-    number = @parents.size - 1
-    @numbers[path] = number
-  }
-
-  number
-}
-
-fn Tree.elect(self, candidates: HabitSet, votes: [Vote], price: u32) -> List<Habit> {
-  election.elect(@parents.map(parent => Seat { parent, candidates }), votes, price)
+fn elect_in(tree: Tree, candidates: HabitSet, votes: [Vote], price: u32) -> List<Habit> {
+  election.elect(tree.parents.map(parent => Seat { parent, candidates }), votes, price)
 }
