@@ -14,6 +14,14 @@ pub fn parent_of(path: Str) -> Str {
   if name is none { "" } else { before }
 }
 
+// What a folder has in `values`, or else what the nearest one above it has.
+pub spec fn inherited<V: Copy>(values: Map<Text, V>, folder: Str) -> V? {
+  decreases folder.size
+
+  if values.has(folder) or folder.is_empty() { return values.get(folder) }
+  inherited(values, parent_of(folder))
+}
+
 // Some folders and all those above them, numbered as an election needs.
 pub type Tree {
   pub readonly numbers: Map<Text, Size> = Map.of_pairs([("", 0)]),
@@ -28,15 +36,21 @@ pub type Tree {
         and @parents[at] < at)
   }
 
-pub fn Tree.new() -> Tree {
-  claim every folder, _ in result.numbers { folder.is_empty() }
+// Numbers the folders in the order given, and each after those above it.
+pub fn Tree.of(folders: [Str]) -> Tree {
+  claim every folder in folders { result.numbers.has(folder) }
+  claim every known, _ in result.numbers {
+    known.is_empty() or any folder in folders { known == folder or is_below(folder, known) }
+  }
 
-  Tree {}
+  var tree = Tree {}
+  for folder in folders { tree.add(folder) }
+  tree
 }
 
-// Returns a folder's number, after adding it and the folders above it if they're new.
-pub fn Tree.number(edit self, folder: Str) -> Size {
-  claim @numbers.get(folder) == result
+// Adds a folder and those above it, if they're new.
+fn Tree.add(edit self, folder: Str) {
+  claim @numbers.has(folder)
   claim every known, at in old @numbers { @numbers.get(known) == at }
   claim every known, _ in @numbers {
     (old @numbers).has(known) or known == folder or is_below(folder, known)
@@ -82,6 +96,12 @@ pub fn Tree.number(edit self, folder: Str) -> Size {
     number = @parents.size - 1
     @numbers[path] = number
   }
+}
 
-  number
+pub proof fn outer_folders_come_first(tree: Tree, folder: Text, outer: Text) {
+  require tree.numbers.has(folder), is_below(folder, outer)
+  decreases folder.size
+  claim tree.numbers.has(outer) and tree.numbers[outer] < tree.numbers[folder]
+
+  if parent_of(folder) != outer { outer_folders_come_first(tree, parent_of(folder), outer) }
 }
