@@ -1,8 +1,10 @@
 // Divides a stretch of lines among encodings, in the way that costs least as a whole. A line can't
 // be placed until the later ones are known, so this keeps the best reading so far that ends in each
 // encoding, as Viterbi's algorithm does.
+part proofs/division
+
 import ./habits { Habit, HabitSet }
-import ./trails { Run }
+import ./trails { Clue, Run, accounts_for, are_in_order, has_line }
 
 // What a reading has against it. Each field matters more than those after it. There's a point for
 // each garbled accent and each switch, so a switch has to spare more than one such accent.
@@ -34,8 +36,20 @@ const encodings = Habit.all.filter(habit => habit.axis is :encoding)
 
 pub type Division {
   pub readonly fits: HabitSet = HabitSet {},  // what the last line may be in
-  last_line: Int = 0,
+  pub readonly last_line: Int = 0,
   readings: List<Reading> = List.filled(encodings.size, Reading {}),  // Only those in `fits` count.
+  pub readonly clues: ProofOnly<List<Clue>> = proof_only([]),         // every line that was added
+}
+  claim @readings.size == encodings.size and @last_line >= 0
+  claim @fits.is_empty() == @clues.is_empty()
+  claim @clues.is_empty() or (has_line(@clues, @last_line) and has_encoding(@fits))
+  claim every clue in @clues { 1 <= clue.line <= @last_line and not clue.fits.is_empty() }
+  claim every index, encoding in encodings {
+    if @fits.has(encoding) { @readings[index].accounts_for(@clues, encoding) }
+  }
+
+pub spec fn has_encoding(fits: HabitSet) -> Bool {
+  any habit: Habit { habit.axis is :encoding and fits.has(habit) }
 }
 
 pub fn Division.new() -> Division { Division {} }
@@ -43,11 +57,14 @@ pub fn Division.new() -> Division { Division {} }
 // Adds a line that may be in any of `fits`. If it reads equally well in the runs on both sides of a
 // join, it goes to the earlier.
 pub fn Division.add_line(edit self, number: Int, fits: HabitSet, cost_in: fn(Habit) -> Cost) {
-  require not fits.is_empty()
+  require number > @last_line, encodings.any(encoding => fits.has(encoding))
+  claim @clues == old @clues + [Clue { line: number, fits }]
+  claim @last_line == number and @fits == fits
 
   // With one encoding for both lines, as all through most UTF-8, there's nothing to weigh.
   if fits == @fits and fits.is_single() {
     @last_line = number
+    @clues = proof_only(@clues + [Clue { line: number, fits }])
     return
   }
 
@@ -57,7 +74,22 @@ pub fn Division.add_line(edit self, number: Int, fits: HabitSet, cost_in: fn(Hab
     switched.earlier = Frozen.of(@history_of(best))
   }
 
+  spec clues = @clues + [Clue { line: number, fits }]
+  prove every index, encoding in encodings {
+    if fits.has(encoding) {
+      switched.accounts_for(clues, encoding)
+        and if @fits.has(encoding) { @readings[index].accounts_for(clues, encoding) }
+    }
+  }
+
   for index, encoding in encodings {
+    invariant @readings.size == encodings.size
+    invariant every at in 0..encodings.size {
+      if fits.has(encodings[at]) and (at < index or @fits.has(encodings[at])) {
+        @readings[at].accounts_for(clues, encodings[at])
+      }
+    }
+
     if not fits.has(encoding) { continue }
     edit reading = @readings[index]
     if not @fits.has(encoding) or switched.cost <= reading.cost { reading = copy switched }
@@ -66,12 +98,18 @@ pub fn Division.add_line(edit self, number: Int, fits: HabitSet, cost_in: fn(Hab
 
   @fits = fits
   @last_line = number
+  @clues = proof_only(clues)
 }
 
 pub fn Division.finish(take self) -> List<Run> {
+  claim accounts_for(result, old @clues)
+
   best = @best() else return []
   var history = @history_of(best), runs: List<Run> = [history.run]
+  spec all = runs_in(history.earlier) + [history.run]
   while history.earlier is some(earlier) {
+    invariant runs_in(history.earlier) + runs.reversed() == all
+
     history = earlier.value
     runs.push(history.run)
   }
@@ -81,6 +119,9 @@ pub fn Division.finish(take self) -> List<Run> {
 }
 
 fn Division.best(self) -> read Reading? {
+  claim (result is none) == @clues.is_empty()
+  claim if result is some(best) { @has_reading(best) }
+
   var best: Int? = none
   for index, encoding in encodings {
     if not @fits.has(encoding) { continue }
@@ -92,8 +133,20 @@ fn Division.best(self) -> read Reading? {
 
 // Ends a reading's last run, which fits every encoding that reads the same lines as well.
 fn Division.history_of(self, best: Reading) -> History {
+  proved require @has_reading(best)
+  claim accounts_for(runs_in(result.earlier) + [result.run], @clues)
+
   var run = Run { first_line: best.first_line, last_line: @last_line, fits: HabitSet {} }
   for index, encoding in encodings {
+    invariant run.first_line == best.first_line and run.last_line == @last_line
+    invariant every clue in @clues {
+      if clue.line >= best.first_line { run.fits.is_within(clue.fits) }
+    }
+
+    invariant every at in 0..index {
+      if @fits.has(encodings[at]) and identical(@readings[at], best) { run.fits.has(encodings[at]) }
+    }
+
     reading = @readings[index]
     if @fits.has(encoding)
         and reading.first_line == best.first_line

@@ -42,6 +42,8 @@ pub data HabitSet { bits: u32 = 0 }
 fn Habit.bit(self) -> u32 { u32(1) << Int(self) }
 
 pub fn HabitSet.of(members: [Habit]) -> HabitSet {
+  claim every habit: Habit { result.has(habit) == members.has(habit) }
+
   var set = HabitSet {}
   for habit in members { set.add(habit) }
   set
@@ -49,7 +51,11 @@ pub fn HabitSet.of(members: [Habit]) -> HabitSet {
 
 pub fn HabitSet.everything() -> HabitSet { HabitSet { bits: u32.max_value() } }
 
-pub fn HabitSet.add(edit self, habit: Habit) { @bits |= habit.bit() }
+pub fn HabitSet.add(edit self, habit: Habit) {
+  claim every other: Habit { @has(other) == ((old self).has(other) or other == habit) }
+
+  @bits |= habit.bit()
+}
 
 pub fn HabitSet.has(self, habit: Habit) -> Bool { (@bits & habit.bit()) != 0 }
 
@@ -64,6 +70,8 @@ pub fn HabitSet.is_empty(self) -> Bool { @bits == 0 }
 pub fn HabitSet.is_single(self) -> Bool { @bits.count_ones() == 1 }
 
 pub fn HabitSet.intersection(self, other: HabitSet) -> HabitSet {
+  claim every habit: Habit { result.has(habit) == (@has(habit) and other.has(habit)) }
+
   HabitSet { bits: @bits & other.bits }
 }
 
@@ -71,6 +79,12 @@ pub fn HabitSet.union(self, other: HabitSet) -> HabitSet { HabitSet { bits: @bit
 
 pub fn HabitSet.without(self, other: HabitSet) -> HabitSet {
   HabitSet { bits: @bits & ~other.bits }
+}
+
+pub spec fn HabitSet.is_within(self, other: HabitSet) -> Bool {
+  every habit: Habit {
+    if @has(habit) { other.has(habit) }
+  }
 }
 
 pub fn HabitSet.preferred(self) -> Habit? {
