@@ -4,7 +4,7 @@
 part proofs/division
 
 import ./habits { Habit, HabitSet }
-import ./trails { Clue, Run, accounts_for, are_in_order, has_line }
+import ./trails { Clue, Run, accounts_for, are_in_order, are_on, has_line }
 
 // What a reading has against it. Each field matters more than those after it. There's a point for
 // each garbled accent and each switch, so a switch has to spare more than one such accent.
@@ -57,7 +57,7 @@ pub fn Division.new() -> Division { Division {} }
 // Adds a line that may be in any of `fits`. If it reads equally well in the runs on both sides of a
 // join, it goes to the earlier.
 pub fn Division.add_line(edit self, number: Int, fits: HabitSet, cost_in: fn(Habit) -> Cost) {
-  require number > @last_line, encodings.any(encoding => fits.has(encoding))
+  proved require number > @last_line and has_encoding(fits)
   claim @clues == old @clues + [Clue { line: number, fits }]
   claim @last_line == number and @fits == fits
 
@@ -102,7 +102,7 @@ pub fn Division.add_line(edit self, number: Int, fits: HabitSet, cost_in: fn(Hab
 }
 
 pub fn Division.finish(take self) -> List<Run> {
-  claim accounts_for(result, old @clues)
+  claim accounts_for(result, old @clues) and are_on(result, :encoding)
 
   best = @best() else return []
   var history = @history_of(best), runs: List<Run> = [history.run]
@@ -135,9 +135,11 @@ fn Division.best(self) -> read Reading? {
 fn Division.history_of(self, best: Reading) -> History {
   proved require @has_reading(best)
   claim accounts_for(runs_in(result.earlier) + [result.run], @clues)
+  claim are_on(runs_in(result.earlier) + [result.run], :encoding)
 
   var run = Run { first_line: best.first_line, last_line: @last_line, fits: HabitSet {} }
   for index, encoding in encodings {
+    invariant run.fits.is_on(:encoding)
     invariant run.first_line == best.first_line and run.last_line == @last_line
     invariant every clue in @clues {
       if clue.line >= best.first_line { run.fits.is_within(clue.fits) }

@@ -1,9 +1,9 @@
 // Works out a file's encoding from the evidence on each of its lines. A line of ASCII has none.
 import ./code_pages { Scores }
-import ./division { Cost, Division }
+import ./division { Cost, Division, has_encoding }
 import ./forms { Form }
 import ./habits { Habit, HabitSet }
-import ./trails { Trail }
+import ./trails { Builder, Clue, Trail, accounts_for, are_on }
 
 // The start of what was once a file of its own: a byte-order mark, or a change of form.
 pub data Part { form: Form, has_mark: Bool, is_inside_line: Bool }
@@ -32,13 +32,27 @@ fn is_western(sequence: [u8]) -> Bool {
 }
 
 pub type Tracker {
-  trail: Trail = Trail {},
+  trail: Builder = Builder.new(),
   line: Evidence? = none,
   part_fits: HabitSet? = none,  // what every line of the current part shows, even one of ASCII
   division: Division = Division.new(),  // the lines that aren't in `trail` yet
 }
+  claim are_on(@trail.runs, :encoding)
+  claim every clue in @division.clues { @trail.ends_before(clue.line) }
+  claim if @part_fits is some(fits) { has_encoding(fits) }
 
-pub fn Tracker.new() -> Tracker { Tracker {} }
+pub fn Tracker.new() -> Tracker {
+  claim result.clues().is_empty() and result.ends_before(1)
+
+  Tracker {}
+}
+
+// The lines so far that have evidence.
+pub spec fn Tracker.clues(self) -> [Clue] { @trail.clues + @division.clues }
+
+pub spec fn Tracker.ends_before(self, line: Int) -> Bool {
+  @trail.ends_before(line) and @division.last_line < line
+}
 
 pub fn Tracker.begin_part(edit self, part: Part) {
   has_utf8_mark = part.form is :bytes and part.has_mark
@@ -81,6 +95,14 @@ pub fn Tracker.read_non_ascii(edit self, before: u8, bytes: [u8]) -> Int {
 }
 
 pub fn Tracker.end_line(edit self, number: Int) {
+  proved require @ends_before(number)
+  claim @ends_before(number + 1) and (old self).clues().is_prefix_of(@clues())
+
+  // A line with a mark or a byte above 0x7f is never passed over, and nor is one in UTF-16.
+  claim if old @line is not none or old @part_fits is not none {
+    @clues().last() == Clue { line: number, fits: (old self).fits_of(old @line else Evidence {}) }
+  }
+
   if @line is none and @part_fits is none { return }
   line = @line.take() else Evidence {}
   fits = @fits_of(line)
@@ -89,7 +111,7 @@ pub fn Tracker.end_line(edit self, number: Int) {
   // The plain ASCII that a part was pasted onto gets a run too, so that the switch shows.
   if line.begins_part and number > 1 and @trail.runs.is_empty() {
     @trail.note(1, habits.ascii_compatible)
-    @trail.note(number - 1, habits.ascii_compatible)
+    if number > 2 { @trail.note(number - 1, habits.ascii_compatible) }
   }
 
   if not fits.is_empty() {
@@ -102,11 +124,15 @@ pub fn Tracker.end_line(edit self, number: Int) {
 }
 
 pub fn Tracker.finish(take self) -> Trail {
+  claim accounts_for(result.runs, (old self).clues()) and are_on(result.runs, :encoding)
+
   @settle()
-  @trail
+  @trail.finish()
 }
 
 fn Tracker.fits_of(self, line: Evidence) -> HabitSet {
+  claim result.is_empty() or has_encoding(result)
+
   if line.is_split or (line.has_stray_byte and line.has_western_utf8) { return HabitSet {} }
   if line.has_stray_byte { return line.scores.plausible() }
   if line.utf8_count == 0 and @part_fits is some(fits) { return fits }
@@ -123,5 +149,11 @@ fn Tracker.fits_of(self, line: Evidence) -> HabitSet {
 
 // Adds the lines so far to the trail, where no later line can join their runs.
 fn Tracker.settle(edit self) {
-  @trail.runs.append(replace(edit @division, Division.new()).finish())
+  claim @clues() == (old self).clues() and @division.clues.is_empty()
+  claim every line: Int {
+    if (old self).ends_before(line) { @ends_before(line) }
+  }
+
+  clues = @division.clues
+  @trail.append(replace(edit @division, Division.new()).finish(), clues)
 }

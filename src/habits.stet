@@ -87,6 +87,12 @@ pub spec fn HabitSet.is_within(self, other: HabitSet) -> Bool {
   }
 }
 
+pub spec fn HabitSet.is_on(self, axis: Axis) -> Bool {
+  every habit: Habit {
+    if @has(habit) { habit.axis == axis }
+  }
+}
+
 pub fn HabitSet.preferred(self) -> Habit? {
   for habit in Habit.all {
     if @has(habit) { return habit }

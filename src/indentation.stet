@@ -3,8 +3,10 @@
 // Every indented line shows tabs or spaces. The width of a level shows only in the *steps* by which
 // the margin grows from one line to the next. Alignment makes odd steps, so one step decides
 // little.
+part proofs/indentation
+
 import ./habits { Habit, HabitSet }
-import ./trails { Run, Trail }
+import ./trails { Builder, Clue, Run, Trail, accounts_for, are_on, has_line }
 
 // The blanks at the start of a line.
 pub data Margin { spaces: Int = 0, has_tab: Bool = false }
@@ -21,6 +23,7 @@ const widths: List<Habit> = [
 ]
 
 const any_spaces = HabitSet.of(widths).plus(:spaces)
+const only_tabs = HabitSet.of([:tabs])
 
 // This many equal steps in a row establish a width. The first has to be from the left edge,
 // where a pasted file would begin, or every list inside a comment would count.
@@ -39,22 +42,49 @@ data Stretch { first_line: Int, last_line: Int, counts: Map<Habit, Int> = Map() 
 data Passage { stretches: List<Stretch> = [], streak: Streak? = none, established: Habit? = none }
 
 pub type Tracker {
-  trail: Trail = Trail {},
+  trail: Builder = Builder.new(),
   passage: Passage = Passage {},
   depth: Int? = 0,  // The last line's margin, if a step can be measured from it.
+  passage_clues: ProofOnly<List<Clue>> = proof_only([]),
+}
+  claim are_on(@trail.runs, :indentation) and @passage.accounts_for(@passage_clues)
+  claim every clue in @passage_clues { @trail.ends_before(clue.line) }
+
+pub fn Tracker.new() -> Tracker {
+  claim result.clues().is_empty() and result.ends_before(1)
+
+  Tracker {}
 }
 
-pub fn Tracker.new() -> Tracker { Tracker {} }
+// The lines so far that are indented.
+pub spec fn Tracker.clues(self) -> [Clue] { @trail.clues + @passage_clues }
+
+pub spec fn Tracker.ends_before(self, line: Int) -> Bool {
+  @trail.ends_before(line) and every clue in @passage_clues { clue.line < line }
+}
 
 // Adds a line that isn't blank. `last` is its last character.
 pub fn Tracker.add_line(edit self, line: Int, margin: Margin, last: u8) {
+  proved require @ends_before(line)
+  claim @ends_before(line + 1)
+  claim @clues()
+    == (old self).clues()
+      + if margin.has_tab {
+        [Clue { line, fits: only_tabs }]
+      } else if margin.spaces >= 2 {
+        [Clue { line, fits: any_spaces }]
+      } else {
+        []
+      }
+
   if margin.has_tab {
     @end_passage()
-    @trail.note(line, HabitSet.of([:tabs]))
+    @trail.note(line, only_tabs)
   } else if margin.spaces >= 2 {
     // A single space shows nothing, as comments and prose have one in files of every kind.
     step = if @depth is some(depth) { widths.get(margin.spaces - depth - 2) } else { none }
-    @passage.add_line(line, step, is_from_edge: @depth == 0)
+    @passage.add_line(line, step, is_from_edge: @depth == 0, clues: @passage_clues)
+    @passage_clues = proof_only(@passage_clues + [Clue { line, fits: any_spaces }])
   }
 
   is_level = not margin.has_tab and margin.spaces != 1 and not continuing.has(last)
@@ -62,16 +92,35 @@ pub fn Tracker.add_line(edit self, line: Int, margin: Margin, last: u8) {
 }
 
 pub fn Tracker.finish(take self) -> Trail {
+  claim accounts_for(result.runs, (old self).clues()) and are_on(result.runs, :indentation)
+
   @end_passage()
-  @trail
+  @trail.finish()
 }
 
 fn Tracker.end_passage(edit self) {
+  claim @clues() == (old self).clues() and @passage_clues.is_empty()
+  claim every line: Int {
+    if (old self).ends_before(line) { @ends_before(line) }
+  }
+
   if @passage.stretches.is_empty() { return }
-  @trail.runs.append(runs_of(replace(edit @passage, Passage {}).stretches))
+  stretches = replace(edit @passage, Passage {}).stretches
+  @trail.append(runs_of(stretches, @passage_clues), @passage_clues)
+  @passage_clues = proof_only([])
 }
 
-fn Passage.add_line(edit self, line: Int, step: Habit?, is_from_edge: Bool) {
+fn Passage.add_line(
+  edit self,
+  line: Int,
+  step: Habit?,
+  is_from_edge: Bool,
+  clues: ProofOnly<List<Clue>>,
+) {
+  proved require @accounts_for(clues) and line >= 1 and every clue in clues { clue.line < line }
+  proved require if step is some(width) { any_spaces.has(width) }
+  claim @accounts_for(clues + [Clue { line, fits: any_spaces }])
+
   if @stretches.is_empty() {
     @stretches.push(Stretch { first_line: line, last_line: line })
   }
@@ -103,6 +152,10 @@ fn Passage.add_step(edit self, line: Int, width: Habit, is_from_edge: Bool) {
 
 // The widths that make up at least this many quarters of the steps.
 fn Stretch.widths_with(self, quarters: Int) -> HabitSet {
+  claim every width: Habit {
+    if result.has(width) { @counts.has(width) }
+  }
+
   total = @counts.values().sum()
   var found = HabitSet {}
   for width, count in @counts {
@@ -114,7 +167,10 @@ fn Stretch.widths_with(self, quarters: Int) -> HabitSet {
 
 // Laid-out prose has streaks of many widths by chance. So the stretches stand as separate runs only
 // if each clearly has a width of its own.
-fn runs_of(stretches: [Stretch]) -> List<Run> {
+fn runs_of(stretches: [Stretch], clues: ProofOnly<List<Clue>>) -> List<Run> {
+  proved require not stretches.is_empty() and cover(stretches, clues)
+  claim accounts_for(result, clues) and are_on(result, :indentation)
+
   runs = stretches.map(stretch => Run {
     first_line: stretch.first_line,
     last_line: stretch.last_line,
@@ -126,7 +182,13 @@ fn runs_of(stretches: [Stretch]) -> List<Run> {
 
   var whole = Stretch { first_line: runs[0].first_line, last_line: runs[runs.size - 1].last_line }
   for stretch in stretches {
-    for width, count in stretch.counts { whole.counts.get_or_insert(width, 0) += count }
+    invariant whole.counts_only_widths()
+
+    for width, count in stretch.counts {
+      invariant whole.counts_only_widths()
+
+      whole.counts.get_or_insert(width, 0) += count
+    }
   }
 
   common = whole.widths_with(quarters: 2)

@@ -5,7 +5,7 @@ import ./forms { Form }
 import ./habits { Habit, HabitSet }
 import ./indentation { Margin }
 import ./profiles { Profile }
-import ./trails { Trail }
+import ./trails { Builder, Clue, accounts_for, are_on }
 
 pub type Contents = text(Profile) | binary
 
@@ -29,9 +29,11 @@ pub type Meter {
   control_count: Int = 0,
   pub readonly is_binary: Bool = false,  // Once this is true, the rest of the file doesn't matter.
   encoding: encoding.Tracker = encoding.Tracker.new(),
-  line_ending: Trail = Trail {},
+  line_ending: Builder = Builder.new(),
   indentation: indentation.Tracker = indentation.Tracker.new(),
 }
+  claim @encoding.ends_before(@line_number) and @indentation.ends_before(@line_number)
+  claim @line_ending.ends_before(@line_number) and are_on(@line_ending.runs, :line_ending)
 
 pub fn Meter.new() -> Meter { Meter {} }
 
@@ -47,13 +49,17 @@ pub fn Meter.finish(take self) -> Contents {
   _ = @scan(bytes, bytes.size)
   if @is_binary or @has_many_controls() { return :binary }
   is_empty = @line_number == 1 and not @line.has_begun
-  if @line.has_begun { @close_line() }
-  :text(Profile {
-    encoding: @encoding.finish(),
-    line_ending: @line_ending,
-    indentation: @indentation.finish(),
-    is_empty,
-  })
+  if @line.has_begun { @end_line(none) }
+  :text(@profile(is_empty))
+}
+
+fn Meter.profile(take self, is_empty: Bool) -> Profile {
+  // On each axis, the runs hold every line that showed something.
+  claim accounts_for(result.encoding.runs, (old @encoding).clues())
+  claim accounts_for(result.line_ending.runs, old @line_ending.clues)
+  claim accounts_for(result.indentation.runs, (old @indentation).clues())
+
+  Profile.new(@encoding.finish(), @line_ending.finish(), @indentation.finish(), is_empty)
 }
 
 fn Meter.has_many_controls(self) -> Bool {
@@ -152,14 +158,18 @@ fn Meter.read_non_ascii(edit self, code: Int, bytes: [u8]) -> Int? {
   2
 }
 
-fn Meter.end_line(edit self, ending: Habit) {
-  @line_ending.note(@line_number, HabitSet.of([ending]))
-  @close_line()
-  @line_number += 1
-}
+// Only a file's last line can have no ending.
+fn Meter.end_line(edit self, ending: Habit?) {
+  proved require if ending is some(habit) { habit.axis is :line_ending }
+  claim @line_number == old @line_number + 1
+  claim if ending is some(habit) {
+    @line_ending.clues
+      == old @line_ending.clues + [Clue { line: old @line_number, fits: HabitSet {}.plus(habit) }]
+  }
 
-fn Meter.close_line(edit self) {
+  if ending is some(habit) { @line_ending.note(@line_number, HabitSet {}.plus(habit)) }
   if @line.last is some(last) { @indentation.add_line(@line_number, @line.margin, last) }
   @encoding.end_line(@line_number)
   @line = Line {}
+  @line_number += 1
 }

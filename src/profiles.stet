@@ -1,8 +1,29 @@
 // What was measured of one text file, and which settings describe it.
 import ./habits { Axis, HabitSet }
-import ./trails { Trail }
+import ./trails { Trail, are_on }
 
-pub data Profile { encoding: Trail, line_ending: Trail, indentation: Trail, is_empty: Bool = false }
+pub type Profile {
+  pub readonly encoding: Trail,
+  pub readonly line_ending: Trail,
+  pub readonly indentation: Trail,
+  pub readonly is_empty: Bool,
+}
+  claim are_on(@encoding.runs, :encoding)
+    and are_on(@line_ending.runs, :line_ending)
+    and are_on(@indentation.runs, :indentation)
+
+pub fn Profile.new(
+  take encoding: Trail,
+  take line_ending: Trail,
+  take indentation: Trail,
+  is_empty: Bool,
+) -> Profile {
+  proved require are_on(encoding.runs, :encoding)
+    and are_on(line_ending.runs, :line_ending)
+    and are_on(indentation.runs, :indentation)
+
+  Profile { encoding, line_ending, indentation, is_empty }
+}
 
 pub fn Profile.trail(self, axis: Axis) -> read Trail {
   match axis {

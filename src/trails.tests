@@ -1,9 +1,7 @@
-import ./habits { Habit }
-
 fn trail_of(lines: [List<Habit>]) -> Trail {
-  var trail = Trail {}
+  var trail = Builder.new()
   for index, fits in lines { trail.note(index + 1, HabitSet.of(fits)) }
-  trail
+  trail.finish()
 }
 
 test "a run narrows to the habits that fit all of its lines" {

@@ -11,6 +11,7 @@ spec fn runs_in(history: Frozen<History>?) -> [Run] {
 spec fn Reading.accounts_for(self, clues: [Clue], encoding: Habit) -> Bool {
   ended = runs_in(@earlier)
   are_in_order(ended)
+    and are_on(ended, :encoding)
     and has_line(clues, @first_line)
     and (every run in ended {
       run.last_line < @first_line
