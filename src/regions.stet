@@ -17,8 +17,23 @@ pub fn Settings.on(self, axis: Axis) -> Habit {
   }
 }
 
-// `inner` has the regions other than the top, by folder. Each comes after those that it's inside.
-pub data Regions { top: Settings, inner: Map<Text, Settings> = Map() }
+pub spec fn Settings.is_valid(self) -> Bool {
+  every axis: Axis { @on(axis).axis == axis }
+}
+
+// `inner` has the regions other than the top, by folder.
+pub type Regions { pub readonly top: Settings, pub readonly inner: Map<Text, Settings> = Map() }
+  claim @top.is_valid()
+    and every folder, settings in @inner { not folder.is_empty() and settings.is_valid() }
+  // Each comes after those that it's inside.
+  claim has_outer_first(@inner)
+
+pub spec fn has_outer_first(inner: Map<Text, Settings>) -> Bool {
+  entries = inner.entry_list()
+  every j in 0..entries.size {
+    every i in 0..j { not is_below(entries[i].key, entries[j].key) }
+  }
+}
 
 // Whether no region around a path is deeper than `folder`, which is one of them or else the top.
 pub spec fn Regions.is_innermost(self, folder: Text, path: [u8]) -> Bool {
@@ -151,6 +166,10 @@ spec fn is_as_nominated(encoding: Habit, nominees: Map<Text, Habit>, folder: Str
   if habits.ascii_compatible.has(encoding) { inherited(nominees, folder) == encoding }
 }
 
+const line_endings = Axis.line_ending.habits()
+const indentations = Axis.indentation.habits()
+const incompatible = Axis.encoding.habits().without(habits.ascii_compatible)
+
 // The encodings take two rounds, so that ASCII files can keep a folder from UTF-16 or a byte-order
 // mark, and yet can't tip it between compatible encodings, even by way of its neighbors. The first
 // round picks each folder's compatible encoding without them. The second sets that against the
@@ -168,8 +187,8 @@ fn regions_for(voters: [Voter], price: u32) -> Regions {
   nominees = nominate(without_ascii(voters), price)
   encodings =
     election.elect(encoding_seats(tree, nominees), votes_on(:encoding, voters, tree), price)
-  endings = elect_in(tree, Axis.line_ending.habits(), votes_on(:line_ending, voters, tree), price)
-  indents = elect_in(tree, Axis.indentation.habits(), votes_on(:indentation, voters, tree), price)
+  endings = elect_in(tree, line_endings, votes_on(:line_ending, voters, tree), price)
+  indents = elect_in(tree, indentations, votes_on(:indentation, voters, tree), price)
   settings = List.filled_by(tree.parents.size, at => Settings {
     encoding: encodings[at],
     line_ending: endings[at],
@@ -220,11 +239,10 @@ fn nominate(voters: [Voter], price: u32) -> Map<Text, Habit> {
   nominees
 }
 
-const incompatible = Axis.encoding.habits().without(habits.ascii_compatible)
-
 // A folder that has only ASCII files goes by its parent's nominee.
 fn encoding_seats(tree: Tree, nominees: Map<Text, Habit>) -> List<Seat> {
-  proved require nominees.has("")
+  proved require nominees.has("") and every _, nominee in nominees { nominee.axis is :encoding }
+  claim every seat in result { seat.candidates.is_on(:encoding) }
   claim result.size == tree.parents.size
   claim every folder, at in tree.numbers {
     inherited(nominees, folder) is some(nominee)
@@ -233,7 +251,7 @@ fn encoding_seats(tree: Tree, nominees: Map<Text, Habit>) -> List<Seat> {
 
   var seats = List<Seat>()
   for at, entry in tree.numbers.entry_list() {
-    invariant seats.size == at
+    invariant seats.size == at and every seat in seats { seat.candidates.is_on(:encoding) }
     invariant every folder, number in tree.numbers {
       if number < at {
         inherited(nominees, folder) is some(nominee)
@@ -256,7 +274,7 @@ fn encoding_seats(tree: Tree, nominees: Map<Text, Habit>) -> List<Seat> {
 
 // Makes a region of each folder whose settings aren't its parent's.
 fn regions_of(tree: Tree, settings: [Settings]) -> Regions {
-  proved require settings.size == tree.parents.size
+  proved require settings.size == tree.parents.size and every own in settings { own.is_valid() }
 
   // That changes no path's settings.
   claim every path: Text {
@@ -265,11 +283,28 @@ fn regions_of(tree: Tree, settings: [Settings]) -> Regions {
       and result.settings_around(path) == settings[at]
   }
 
-  var regions = Regions { top: settings[0] }
-  for folder, at in tree.numbers {
-    if settings[at] != settings[tree.parents[at]] { regions.inner[folder] = settings[at] }
+  var inner = Map<Text, Settings>()
+  for at, entry in tree.numbers.entry_list() {
+    invariant has_outer_first(inner)
+    invariant every folder, own in inner {
+      not folder.is_empty()
+        and tree.numbers.get(folder) is some(number)
+        and number < at
+        and own == settings[number]
+    }
+
+    invariant every folder, number in tree.numbers {
+      number >= at or inner.has(folder) or settings[number] == settings[tree.parents[number]]
+    }
+
+    prove every folder, _ in inner { not is_below(folder, entry.key) } by {
+      if is_below(folder, entry.key) { folders.outer_folders_come_first(tree, folder, entry.key) }
+    }
+
+    if settings[at] != settings[tree.parents[at]] { inner[entry.key] = settings[at] }
   }
 
+  regions = Regions { top: settings[0], inner }
   prove marks_changes(regions, tree, settings)
   prove every path: Text {
     inherited(tree.numbers, parent_of(path)) is some(at)
