@@ -1,39 +1,38 @@
-// Writes the survey as an .editorconfig for the top of the tree. A later section overrides an
-// earlier one, so outer regions come first, then inner ones, and then single files.
+// Writes the survey as an .editorconfig for the top of the tree.
 import ./census { Census }
 import ./exceptions { Exception }
 import ./globs
-import ./habits { Axis, Habit }
+import ./habits { Habit }
 import ./regions { Regions }
+import ./sections { Scope, Section, Setting, silence_on }
 import ./wording
 
 // `left_out` has the paths whose sections are only comments, as no pattern can single them out.
 pub data Document { text: Text = "", left_out: List<Text> = [] }
 
 pub fn write(census: Census, regions: Regions, found: [Exception], lists_all: Bool) -> Document {
+  proved require exceptions.cover(found, census.files, regions)
+    and exceptions.are_real(found, census.files, regions)
+
   patterns = globs.for_tree(
     census.files.flat_map(file => file.paths)
       + census.set_aside.map(item => item.path)
       + census.unreadable.map(item => item.path)
   )
 
-  var document = Document { text: "root = true\n\n[*]\n" }
-  for axis in Axis.all {
-    habit = regions.top.on(axis)
-    if habit != silence_on(axis) { document.text.add(properties(habit)) }
-  }
+  var document = Document { text: "root = true\n" }, is_past_regions = false
+  for section in sections.of_survey(proof_only(census.files), regions, found) {
+    if section.scope is :file(_) and not replace(edit is_past_regions, true) {
+      document.text.add("\n# Exceptions\n")
+    }
 
-  for folder, settings in regions.inner {
-    outer = regions.settings_around(folder)
-    changed = Axis.all.filter(axis => settings.on(axis) != outer.on(axis))
-    body = changed.map(axis => properties(settings.on(axis))).join("")
-    document.add_section(folder, patterns.get(folder).map(pattern => "{pattern}/**"), body)
-  }
-
-  if not found.is_empty() { document.text.add("\n# Exceptions\n") }
-  for group in found.chunks_by(item => item.path[..]) {
-    body = group.map(item => override(item, lists_all)).join("")
-    document.add_section(group[0].path, patterns.get(group[0].path), body)
+    body = section.settings.map(setting => lines_for(setting, lists_all)).join("")
+    match section.scope {
+      :everything => document.add_section("", "*", body)
+      :folder(path) =>
+        document.add_section(path, patterns.get(path).map(pattern => "{pattern}/**"), body)
+      :file(path) => document.add_section(path, patterns.get(path), body)
+    }
   }
 
   document
@@ -46,19 +45,9 @@ fn Document.add_section(edit self, path: Str, pattern: Text?, body: Str) {
   @left_out.push(path)
 }
 
-// No setting describes a file that switches, so it gets none, and a comment says what it has.
-fn override(item: Exception, lists_all: Bool) -> Text {
-  match item.finding {
-    :differs(habit) => properties(habit)
-    :switches(runs) =>
-      "# {item.axis.title}: {wording.runs(runs, lists_all)}\n{properties(silence_on(item.axis))}"
-  }
-}
-
-table silence_on(axis: Axis) -> Habit {
-  :encoding    => :ascii
-  :line_ending => :unbroken
-  :indentation => :unindented
+fn lines_for(setting: Setting, lists_all: Bool) -> Text {
+  if setting.runs.is_empty() { return properties(setting.habit) }
+  "# {setting.habit.axis.title}: {wording.runs(setting.runs, lists_all)}\n{properties(setting.habit)}"
 }
 
 // An indentation always sets both properties, so that no width is left over from an outer section.

@@ -13,7 +13,7 @@ pub data Exception { path: Text, axis: Axis, setting: Habit, finding: Finding }
 
 // Whether a file keeps to one habit throughout. With no evidence it keeps to any, except that ASCII
 // text isn't UTF-16 and has no mark.
-spec fn describes(habit: Habit, profile: Profile, axis: Axis) -> Bool {
+pub spec fn describes(habit: Habit, profile: Profile, axis: Axis) -> Bool {
   runs = profile.trail(axis).runs
   if runs.size > 0 { return runs.size == 1 and runs[0].fits.has(habit) }
   axis != :encoding
@@ -23,9 +23,9 @@ spec fn describes(habit: Habit, profile: Profile, axis: Axis) -> Bool {
 
 // Whether a finding gives the file's one habit, or else all of its runs. A file switches only if no
 // habit describes it, so it has several runs, or one whose lines are mixtures.
-spec fn is_true_of(finding: Finding, profile: Profile, axis: Axis) -> Bool {
+pub spec fn is_true_of(finding: Finding, profile: Profile, axis: Axis) -> Bool {
   match finding {
-    :differs(habit) => describes(habit, profile, axis)
+    :differs(habit) => habit.axis == axis and describes(habit, profile, axis)
     :switches(runs) => runs == profile.trail(axis).runs
       and (runs.size > 1 or (runs.size == 1 and every habit: Habit { not runs[0].fits.has(habit) }))
   }
@@ -47,6 +47,23 @@ spec fn is_real(item: Exception, profile: Profile, regions: Regions) -> Bool {
   item.setting == regions.settings_around(item.path).on(item.axis)
     and not describes(item.setting, profile, item.axis)
     and is_true_of(item.finding, profile, item.axis)
+}
+
+// Whether each name of each file is described on each axis, by its region or by an exception.
+pub spec fn cover(listed: [Exception], files: [TextFile], regions: Regions) -> Bool {
+  every file in files {
+    every path in file.paths {
+      every axis: Axis { is_covered(path, file.profile, axis, regions, listed) }
+    }
+  }
+}
+
+pub spec fn are_real(listed: [Exception], files: [TextFile], regions: Regions) -> Bool {
+  every item in listed {
+    any file in files {
+      file.paths.has(item.path) and is_real(item, file.profile, regions)
+    }
+  }
 }
 
 fn finding_for(profile: Profile, axis: Axis, setting: Habit) -> Finding? {
@@ -89,25 +106,15 @@ fn find_for(path: Text, profile: Profile, regions: Regions) -> List<Exception> {
 
 // Every name of a file is compared with its own region. A name's exceptions are next to each other.
 pub fn find(files: [TextFile], regions: Regions) -> List<Exception> {
-  // Each name of each file is described on each axis, by its region or by an exception.
-  claim every file in files {
-    every path in file.paths {
-      every axis: Axis { is_covered(path, file.profile, axis, regions, result) }
-    }
-  }
-
-  // Every exception is real.
-  claim every item in result {
-    any file in files {
-      file.paths.has(item.path) and is_real(item, file.profile, regions)
-    }
-  }
+  claim cover(result, files, regions)
+  claim are_real(result, files, regions)
 
   // None is listed twice.
   claim if census.has_distinct_names(files) { has_no_repeat(result) }
 
   var found = List<Exception>()
   for index, file in files {
+    invariant cover(found, files[..index], regions) and are_real(found, files, regions)
     invariant every item in found {
       any earlier in 0..index { files[earlier].paths.has(item.path) }
     }
@@ -115,6 +122,11 @@ pub fn find(files: [TextFile], regions: Regions) -> List<Exception> {
     invariant if census.has_distinct_names(files) { has_no_repeat(found) }
 
     for at, path in file.paths {
+      invariant cover(found, files[..index], regions) and are_real(found, files, regions)
+      invariant every done in file.paths[..at] {
+        every axis: Axis { is_covered(done, file.profile, axis, regions, found) }
+      }
+
       invariant every item in found {
         file.paths[..at].has(item.path)
           or any earlier in 0..index { files[earlier].paths.has(item.path) }

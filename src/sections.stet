@@ -1,0 +1,172 @@
+// The sections of an .editorconfig, before they're spelled out. A later section overrides an
+// earlier one, so outer regions come first, then inner ones, and then single files.
+part proofs/sections
+
+import ./census { TextFile }
+import ./exceptions { Exception }
+import ./folders { is_below }
+import ./habits { Axis, Habit }
+import ./profiles { Profile }
+import ./regions { Regions, Settings }
+import ./trails { Run }
+
+pub type Scope = everything | folder(Text) | file(Text)
+
+// No setting describes a file that switches, so it gets none, and `runs` says what it has.
+pub data Setting { habit: Habit, runs: List<Run> = [] }
+
+pub data Section { scope: Scope, settings: List<Setting> }
+
+// What a file has when nothing is set.
+pub table silence_on(axis: Axis) -> Habit {
+  :encoding    => :ascii
+  :line_ending => :unbroken
+  :indentation => :unindented
+}
+
+spec fn Scope.matches(self, path: Text) -> Bool {
+  match self {
+    :everything => true
+    :folder(folder) => is_below(path, folder)
+    :file(name) => path == name
+  }
+}
+
+// What an editor ends up with: the last setting on this axis, of the sections that match the path.
+pub spec fn resolve(sections: [Section], path: Text, axis: Axis) -> Setting {
+  last = sections.last() else return Setting { habit: silence_on(axis) }
+  if last.scope.matches(path)
+      and last.settings.last_where(setting => setting.habit.axis == axis) is some(setting) {
+    return setting
+  }
+
+  resolve(sections[..sections.size - 1], path, axis)
+}
+
+// Whether a setting is a habit that the file keeps to, or is unset and gives the file's switches.
+spec fn Setting.suits(self, profile: Profile, axis: Axis) -> Bool {
+  if @runs.is_empty() { return exceptions.describes(@habit, profile, axis) }
+  @habit == silence_on(axis) and exceptions.is_true_of(:switches(@runs), profile, axis)
+}
+
+pub spec fn suit(sections: [Section], files: [TextFile]) -> Bool {
+  every file in files {
+    every path in file.paths {
+      every axis: Axis { resolve(sections, path, axis).suits(file.profile, axis) }
+    }
+  }
+}
+
+pub fn of_survey(
+  files: ProofOnly<List<TextFile>>,
+  regions: Regions,
+  found: [Exception],
+) -> List<Section> {
+  proved require exceptions.cover(found, files, regions)
+    and exceptions.are_real(found, files, regions)
+
+  // An editor that reads these in order gets settings that suit every name of every file.
+  claim if census.has_distinct_names(files) { suit(result, files) }
+
+  var sections = of_regions(regions)
+  for at, item in found {
+    invariant every path: Text {
+      every axis: Axis {
+        resolve(sections, path, axis) == intended(regions, found[..at], path, axis)
+      }
+    }
+
+    add_exception(edit sections, item.path, setting_for(item))
+  }
+
+  prove if census.has_distinct_names(files) { suit(sections, files) } by {
+    prove every file in files {
+      every path in file.paths {
+        every axis: Axis {
+          intended(regions, found, path, axis).suits(file.profile, axis)
+        }
+      }
+    } by {
+      intended_suits(files, regions, found, file, path, axis)
+    }
+  }
+
+  sections
+}
+
+fn of_regions(regions: Regions) -> List<Section> {
+  claim every path: Text {
+    every axis: Axis {
+      resolve(result, path, axis) == Setting { habit: regions.settings_around(path).on(axis) }
+    }
+  }
+
+  unset = Settings { encoding: :ascii, line_ending: :unbroken, indentation: :unindented }
+  var sections: List<Section> = [
+    Section { scope: :everything, settings: changes(unset, regions.top) },
+  ]
+  for at, entry in regions.inner.entry_list() {
+    invariant every path: Text {
+      every axis: Axis {
+        resolve(sections, path, axis) == Setting { habit: last_around(regions, at, path).on(axis) }
+      }
+    }
+
+    outer = regions.settings_around(entry.key)
+    prove every path: Text {
+      if is_below(path, entry.key) { last_around(regions, at, path) == outer }
+    } by {
+      outer_is_last(regions, at, path)
+    }
+
+    sections.push(Section { scope: :folder(entry.key), settings: changes(outer, entry.value) })
+  }
+
+  prove every path: Text {
+    last_around(regions, regions.inner.size, path) == regions.settings_around(path)
+  } by {
+    innermost_is_last(regions, path)
+  }
+
+  sections
+}
+
+// A section sets only what differs from the one around it.
+fn changes(outer: Settings, own: Settings) -> List<Setting> {
+  proved require own.is_valid()
+  claim every axis: Axis {
+    result.last_where(setting => setting.habit.axis == axis)
+      == if own.on(axis) == outer.on(axis) { none } else { Setting { habit: own.on(axis) } }
+  }
+
+  Axis.all
+    .filter(axis => own.on(axis) != outer.on(axis))
+    .map(axis => Setting { habit: own.on(axis) })
+}
+
+fn setting_for(item: Exception) -> Setting {
+  match item.finding {
+    :differs(habit) => Setting { habit }
+    :switches(runs) => Setting { habit: silence_on(item.axis), runs }
+  }
+}
+
+// A name's exceptions come together, and share a section.
+fn add_exception(edit sections: List<Section>, path: Text, take setting: Setting) {
+  claim every other: Text {
+    every axis: Axis {
+      resolve(sections, other, axis)
+        == if other == path and axis == (old setting).habit.axis {
+          old setting
+        } else {
+          resolve(old sections, other, axis)
+        }
+    }
+  }
+
+  if sections.last()?.scope is some(:file(name)) and name == path {
+    sections[sections.size - 1].settings.push(setting)
+  } else {
+    sections.push(Section { scope: :file(path), settings: [setting] })
+  }
+}
