@@ -25,6 +25,17 @@ test "a file that no pattern can single out is left out, and named" {
   expect document.text.ends_with("single out \\x82, which needs:\n#   charset = cp850\n")
 }
 
+test "each habit is written as an editor knows it" {
+  charsets =
+    "unset utf-8 latin1 windows-1252 iso-8859-15 cp850 cp863 macintosh utf-8-bom utf-16le utf-16be"
+  indents = [("unset", "unset"), ("tab", "tab"), ("space", "unset")]
+  expect Habit.all.map(properties)
+    == charsets.words().map(name => "charset = {name}\n")
+      + ["unset", "lf", "crlf", "cr"].map(name => "end_of_line = {name}\n")
+      + indents.map(((style, size)) => "indent_style = {style}\nindent_size = {size}\n")
+      + [2, 3, 4, 5, 6, 7, 8].map(width => "indent_style = space\nindent_size = {width}\n")
+}
+
 // Reads the settings as an editor would, for names that need no escapes.
 fn resolve(text: Str, path: Str) -> Map<Text, Text> {
   var settings = Map<Text, Text>(), applies = false

@@ -29,6 +29,21 @@ const not_started: u8 = 2
 const output_lost: u8 = 3
 
 fn main() -> u8 {
+  // The survey only reads.
+  claim never uses files except [files.read]
+
+  // An .editorconfig that comes with exit code 0 is complete, and is all that's printed.
+  claim if result == 0 {
+    every editorconfig.write returned document {
+      document.left_out.is_empty() and io.printed() == document.text.bytes
+    }
+  }
+
+  // Exit code 0 means that everything was read.
+  claim if result == 0 {
+    every census.take_census returned taken { taken.unreadable.is_empty() }
+  }
+
   options = cli.read<Options>("habits") catch e { return cli.report(e) }
   taken = census.take_census(options.tree.path(), options.one_file_system) catch e {
     return io.report(not_started, "habits: {e}")
