@@ -46,6 +46,8 @@ None.
 - A character is out of place if it's a symbol between letters, or a capital after a small letter,
   other than the É of a name such as "InfoÉtat". That rules out an encoding for the line, unless the
   line has such a character in all of them.
+- Bytes that spell a Western letter or punctuation mark in UTF-8 are taken for UTF-8, unless they're
+  part of a longer DOS ruling, such as "─┬┐".
 - A byte-order mark anywhere but at the start of a file is a switch. UTF-16 with and without a mark
   count as the same encoding.
 - A line is indented with tabs if its margin has one, and with spaces if it has two or more and no

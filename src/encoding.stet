@@ -27,9 +27,20 @@ fn Evidence.cost_in(self, encoding: Habit) -> Cost {
 
 // Whether a UTF-8 sequence is a Western letter or punctuation mark. Those are gibberish in every
 // single-byte page, whereas other sequences turn up there by accident.
-fn is_western(sequence: [u8]) -> Bool {
-  sequence[0] is 0xc2 | 0xc3 | 0xc5 or sequence.starts_with([0xe2, 0x80])
+fn is_western(before: u8, sequence: [u8], after: u8) -> Bool {
+  if sequence[0] is 0xc2 | 0xc3 | 0xc5 { return not is_in_ruling(before, sequence[1], after) }
+  sequence.starts_with([0xe2, 0x80])
 }
+
+// Those first bytes are ┬, ├ and ┼ in DOS, so a table's "─┬┐" ends in what UTF-8 reads as "¿".
+fn is_in_ruling(before: u8, second: u8, after: u8) -> Bool {
+  is_dos_box(second)
+    and (is_dos_box(before) or is_dos_box(after))
+    and not before.is_letter()
+    and not after.is_letter()
+}
+
+fn is_dos_box(byte: u8) -> Bool { byte is 0xb0..=0xdf }
 
 pub type Tracker {
   trail: Builder = Builder.new(),
@@ -78,7 +89,7 @@ pub fn Tracker.read_non_ascii(edit self, before: u8, bytes: [u8]) -> Int {
   if bytes.decode_char(0) is some((_, sequence_size)) {
     size = sequence_size
     line.utf8_count += 1
-    if is_western(bytes[..size]) { line.has_western_utf8 = true }
+    if is_western(before, bytes[..size], bytes.get(size) else '\n') { line.has_western_utf8 = true }
   } else {
     line.has_stray_byte = true
   }

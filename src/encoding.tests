@@ -49,6 +49,17 @@ test "French that happens to be valid UTF-8 isn't a switch" {
   expect fits.has(:utf8) and fits.has(:latin1)
 }
 
+test "a ruled DOS table that happens to be valid UTF-8 isn't a switch" {
+  // These are ┌─┬┐, ├─┼┤, ├░░░┤ and ┬┐│.
+  ruling = each("%DA%C4%C2%BF", "%C3%C4%C5%B4", "%C3%B0%B0%B0%B4", "%C2%BF%B3")
+  expect encodings("Qu%82bec\n{ruling}\nQu%82bec\n") == "cp850 1-3"
+}
+
+test "UTF-8 whose bytes are DOS boxes is still a paste" {
+  line = each("contrôle", "allô»", "où»", "20°", "5 m²", "»")
+  expect encodings("Qu%82bec\n{line}\nQu%82bec\n") == "cp850 1-1, utf-8 2-2, cp850 3-3"
+}
+
 test "UTF-8 that isn't Western is still only UTF-8" {
   expect profile_of(each("5 €", "a → b", "Acme™", "e\u{301}te\u{301}", "漢")).encoding.runs[0].fits
     == HabitSet.of([:utf8])
