@@ -48,6 +48,7 @@ None.
   line has such a character in all of them.
 - Bytes that spell a Western letter or punctuation mark in UTF-8 are taken for UTF-8, unless they're
   part of a longer DOS ruling, such as "─┬┐".
+- In a UTF-16 file, a row of symbols such as "═══" or "………" is never taken for pasted bytes.
 - A byte-order mark anywhere but at the start of a file is a switch. UTF-16 with and without a mark
   count as the same encoding.
 - A line is indented with tabs if its margin has one, and with spaces if it has two or more and no

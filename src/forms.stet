@@ -59,7 +59,7 @@ fn is_western(form: Form, sample: [u8]) -> Bool {
 
 // Whether what follows in a UTF-16 file is ordinary text, as after `cat` or `>>`. Western text in
 // UTF-16 has a zero in nearly every unit, so this looks at the stretch before the next one.
-pub fn is_byte_text(bytes: [u8]) -> Bool {
+pub fn is_byte_text(form: Form, bytes: [u8]) -> Bool {
   var stretch = bytes.first_items(lookahead)
   if stretch.find(0) is some(zero) {
     // The byte before a zero may be half of a unit, and a mark may come before that.
@@ -68,7 +68,12 @@ pub fn is_byte_text(bytes: [u8]) -> Bool {
     if not stretch.ends_with("\n") { return false }
   }
 
-  (stretch.ends_with("\n") or stretch.size >= 16)
+  (stretch.ends_with("\n") or (stretch.size >= 16 and not is_all_symbols(form, stretch)))
     and not stretch.any(byte => is_stray_control(Int(byte)))
     and 4 * stretch.count(byte => byte >= 0x80) <= stretch.size + 4
+}
+
+// A ruling or a row of dots has no zero either, and its bytes are printable, as "═══" is "P%P%P%".
+fn is_all_symbols(form: Form, stretch: [u8]) -> Bool {
+  stretch.chunks(2).all(unit => form.unit(unit, 0) is some(0x2000..=0x27ff))
 }

@@ -27,6 +27,18 @@ test "other scripts in UTF-16 aren't taken for pasted bytes" {
   expect encodings([utf16(:utf16_le, "\u{feff}a\n{text}")]) == "utf-16le 1-2"
 }
 
+test "a row of symbols in UTF-16 isn't taken for pasted bytes" {
+  (form, title) = each((Form.utf16_le, "utf-16le"), (Form.utf16_be, "utf-16be"))
+  row = each("═", "…", "•", "╔═╗", "★").repeat(each(8, 132))
+  expect encodings([utf16(form, "\u{feff}été\n{row}{each("", "\n")}")]) == "{title} 1-2"
+}
+
+test "bytes pasted after UTF-16 are found, though they begin with blanks or have no line break" {
+  wide = utf16(each(Form.utf16_le, :utf16_be), "\u{feff}un\n")
+  rest = each("{" ".repeat(20)}Title", "{"#".repeat(21)}\n", "a line that has no ending")
+  expect encodings([wide, raw(rest)]).ends_with(" 1-1, ascii 2-2")
+}
+
 test "a surrogate pair is text, and broken UTF-16 is binary" {
   expect encodings([raw("%FF%FE%3D%D8%00%DEa%00")]) == "utf-16le 1-1"
   expect measure(raw(each("%FF%FE%3D%D8a%00", "%FF%FE%00%DE", "%FF%FEa%00b", "%FF%FE%00%00")))

@@ -107,7 +107,7 @@ fn Meter.unmarked_form(self, bytes: [u8], is_inside_line: Bool) -> Form? {
     return if is_inside_line { none } else { forms.unmarked_utf16(bytes) }
   }
 
-  if not @has_east_asian_text and forms.is_byte_text(bytes) { :bytes } else { none }
+  if not @has_east_asian_text and forms.is_byte_text(@form, bytes) { :bytes } else { none }
 }
 
 fn Meter.begin_part(edit self, part: Part) {
