@@ -203,12 +203,25 @@ pub fn Scores.plausible(self) -> HabitSet {
   if natural.is_empty() { possible } else { natural }
 }
 
-// The pages in which every character is natural.
-pub fn Scores.flawless(self) -> HabitSet {
+// The pages in which no character is worse than unusual, and at most `limit` are that. The limit
+// has to be less than what one that's out of place costs.
+pub fn Scores.with_at_most(self, limit: Int) -> HabitSet {
   var found = HabitSet {}
   for index, page in pages {
-    if @penalties[index] == 0 { found.add(page.habit) }
+    if @penalties[index] <= limit { found.add(page.habit) }
   }
 
   found.without(@impossible)
+}
+
+// The pages in which a byte above 0x7f is natural, given its neighbors.
+pub fn natural_in(before: u8, byte: u8, after: u8) -> HabitSet {
+  var found = HabitSet {}
+  for page in pages {
+    if verdict(page.glyphs[before], page.glyphs[byte], page.glyphs[after]) is :natural {
+      found.add(page.habit)
+    }
+  }
+
+  found
 }

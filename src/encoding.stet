@@ -17,6 +17,15 @@ data Evidence {
   utf8_count: Int = 0,
   has_western_utf8: Bool = false,
   scores: Scores = Scores.new(),
+
+  // The pages that read each UTF-8 sequence as a natural character and just one more.
+  lenient_pages: HabitSet = code_pages.all,
+}
+
+// The pages that a line may be in, though it's valid UTF-8. Ordinary French can be, as "é »" is in
+// Latin-1, and "d’état" on a Mac. It may have one unusual character, as "COMITÉ²" does.
+fn Evidence.pages_by_accident(self) -> HabitSet {
+  @scores.with_at_most(0).union(@scores.with_at_most(1).intersection(@lenient_pages))
 }
 
 // A line that can be both UTF-8 and a page's has no Western UTF-8, so its characters there are
@@ -99,6 +108,16 @@ pub fn Tracker.read_non_ascii(edit self, before: u8, bytes: [u8]) -> Int {
       // The end of the file counts as a line break.
       line.scores.add_byte(bytes.get(at - 1) else before, bytes[at], bytes.get(at + 1) else '\n')
     }
+
+    if size > 1 and not line.lenient_pages.is_empty() {
+      natural = if size == 2 {
+        code_pages.natural_in(before, bytes[0], bytes[1])
+      } else {
+        HabitSet {}
+      }
+
+      line.lenient_pages = line.lenient_pages.intersection(natural)
+    }
   }
 
   @line = line
@@ -154,8 +173,7 @@ fn Tracker.fits_of(self, line: Evidence) -> HabitSet {
     HabitSet.of([:utf8])
   }
 
-  // Ordinary French can be valid UTF-8, as "é »" is in Latin-1, and "d’état" on a Mac.
-  if line.has_western_utf8 { utf8 } else { utf8.union(line.scores.flawless()) }
+  if line.has_western_utf8 { utf8 } else { utf8.union(line.pages_by_accident()) }
 }
 
 // Adds the lines so far to the trail, where no later line can join their runs.

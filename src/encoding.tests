@@ -3,6 +3,10 @@ import ./samples { encode, outline, pasted, profile_of, raw }
 
 fn encodings(text: Str) -> Text { outline(profile_of(raw(text)).encoding) }
 
+fn encodings_of(pieces: [(Str, Habit)]) -> Text { outline(profile_of(pasted(pieces)).encoding) }
+
+const around = "Première révision à Québec\n"
+
 test "plain ASCII is no evidence" { expect encodings("plain\ntext\n") == "" }
 
 test "a run reaches from the first line with evidence to the last" {
@@ -47,6 +51,25 @@ test "French that happens to be valid UTF-8 isn't a switch" {
   expect encodings("%AB%A0La\nPiet%E0%A0%BB\n") == "latin1 1-2"
   fits = profile_of(raw("CAF%C9%A0:\n")).encoding.runs[0].fits
   expect fits.has(:utf8) and fits.has(:latin1)
+}
+
+test "one unusual character after a natural one doesn't make a line UTF-8" {
+  (line, encoding) = each(
+    ("COMITÉ²", Habit.latin1),
+    ("NESCAFÉ™", Habit.windows_1252),
+    ("TOTAL PAYÉ‡", Habit.windows_1252),
+    ("“Änderung", Habit.mac_roman),
+  )
+
+  expect encodings_of([(around, encoding), ("{line}\n", encoding), (around, encoding)])
+    == "{encoding.title} 1-3"
+}
+
+test "UTF-8 that isn't Western is still a paste among single bytes" {
+  encoding = each(Habit.latin1, :dos_850, :mac_roman)
+  line = each("5 €", "a → b", "10 Ω", "Petrović", "Привет", "ᓄᓇᕗᑦ", "漢")
+  expect encodings_of([(around, encoding), ("{line}\n", :utf8), (around, encoding)])
+    .contains(", utf-8 2-2, ")
 }
 
 test "a ruled DOS table that happens to be valid UTF-8 isn't a switch" {
@@ -138,10 +161,10 @@ table Word | text: Str {
 test "three lines of gibberish get a run of their own" (words: [Word; 3], has_before: Bool) {
   (outer, inner) = (each(Habit.all), each(Habit.all))
   if Encoding.of(outer) is none or Encoding.of(inner) is none { return }
-  around = [("Première révision à Québec", outer)]
+  clear = [("Première révision à Québec", outer)]
   piece = words.map(word => (word.text, inner))
-  expect_converts_back(if has_before { around + piece } else { piece + around })
-  expect_converts_back(around + piece + around)
+  expect_converts_back(if has_before { clear + piece } else { piece + clear })
+  expect_converts_back(clear + piece + clear)
 }
 
 // Each of these is natural in the encodings that have its characters.
@@ -160,6 +183,8 @@ table Oddity | text: Str {
   footnote   | "Smith‡"
   quotes     | "He said “don’t”"
   pause      | "et … puis"
+  note       | "COMITÉ²"
+  brand      | "NESCAFÉ™"
 }
 
 // A sentence or an oddity, some number of times in a row.
