@@ -151,7 +151,7 @@ fn verdict(before: Glyph, glyph: Glyph, after: Glyph) -> Verdict {
 
 // How well each page reads some bytes.
 pub type Scores {
-  garbled: [Int; page_count] = [0; page_count],
+  garbled: [Size; page_count] = [0; page_count],
   penalties: [Int; page_count] = [0; page_count],
   rarities: [Int; page_count] = [0; page_count],
   out_of_place: HabitSet = HabitSet {},

@@ -8,7 +8,7 @@ import ./trails { Clue, Run, accounts_for, are_in_order, are_on, has_line }
 
 // What a reading has against it. Each field matters more than those after it. There's a point for
 // each garbled accent and each switch, so a switch has to spare more than one such accent.
-pub data Cost { points: Int = 0, switches: Int = 0, penalty: Int = 0, rarity: Int = 0 }
+pub data Cost { points: Size = 0, switches: Int = 0, penalty: Int = 0, rarity: Int = 0 }
 
 Cost is Ordered
 
@@ -47,6 +47,15 @@ pub type Division {
   claim every index, encoding in encodings {
     if @fits.has(encoding) { @readings[index].accounts_for(@clues, encoding) }
   }
+  // A reading pays a point for a switch.
+  claim every reading in @readings { reading.earlier is none or reading.cost.points >= 1 }
+
+// Whether an encoding fits every line so far, with no garbled accent.
+pub spec fn Division.is_natural_in(self, encoding: Habit) -> Bool {
+  @clues.is_empty() or any index, other in encodings {
+    other == encoding and @fits.has(encoding) and @readings[index].cost.points == 0
+  }
+}
 
 pub spec fn has_encoding(fits: HabitSet) -> Bool {
   any habit: Habit { habit.axis is :encoding and fits.has(habit) }
@@ -60,6 +69,11 @@ pub fn Division.add_line(edit self, number: Int, fits: HabitSet, cost_in: fn(Hab
   proved require number > @last_line and has_encoding(fits)
   claim @clues == old @clues + [Clue { line: number, fits }]
   claim @last_line == number and @fits == fits
+  claim every encoding in encodings {
+    if (old self).is_natural_in(encoding) and fits.has(encoding) and cost_in(encoding).points == 0 {
+      @is_natural_in(encoding)
+    }
+  }
 
   // With one encoding for both lines, as all through most UTF-8, there's nothing to weigh.
   if fits == @fits and fits.is_single() {
@@ -84,6 +98,17 @@ pub fn Division.add_line(edit self, number: Int, fits: HabitSet, cost_in: fn(Hab
 
   for index, encoding in encodings {
     invariant @readings.size == encodings.size
+    invariant every reading in @readings { reading.earlier is none or reading.cost.points >= 1 }
+    invariant every at in index..encodings.size { @readings[at].cost == (old @readings)[at].cost }
+    invariant every at in 0..index {
+      if fits.has(encodings[at])
+          and (@clues.is_empty()
+            or (@fits.has(encodings[at]) and (old @readings)[at].cost.points == 0))
+          and cost_in(encodings[at]).points == 0 {
+        @readings[at].cost.points == 0
+      }
+    }
+
     invariant every at in 0..encodings.size {
       if fits.has(encodings[at]) and (at < index or @fits.has(encodings[at])) {
         @readings[at].accounts_for(clues, encodings[at])
@@ -104,6 +129,11 @@ pub fn Division.add_line(edit self, number: Int, fits: HabitSet, cost_in: fn(Hab
 pub fn Division.finish(take self) -> List<Run> {
   claim accounts_for(result, old @clues) and are_on(result, :encoding)
 
+  // Lines that one encoding reads naturally have no switch.
+  claim every encoding: Habit {
+    if (old self).is_natural_in(encoding) { trails.has_no_switch(result) }
+  }
+
   best = @best() else return []
   var history = @history_of(best), runs: List<Run> = [history.run]
   spec all = runs_in(history.earlier) + [history.run]
@@ -121,9 +151,21 @@ pub fn Division.finish(take self) -> List<Run> {
 fn Division.best(self) -> read Reading? {
   claim (result is none) == @clues.is_empty()
   claim if result is some(best) { @has_reading(best) }
+  claim every index, encoding in encodings {
+    if result is some(best) and @fits.has(encoding) {
+      best.cost.points <= @readings[index].cost.points
+    }
+  }
 
   var best: Int? = none
   for index, encoding in encodings {
+    invariant if best is some(at) { 0 <= at < index and @fits.has(encodings[at]) }
+    invariant every other in 0..index {
+      if @fits.has(encodings[other]) {
+        best is some(at) and @readings[at].cost.points <= @readings[other].cost.points
+      }
+    }
+
     if not @fits.has(encoding) { continue }
     if @readings[index].cost <= @readings[best else index].cost { best = index }
   }
@@ -136,6 +178,7 @@ fn Division.history_of(self, best: Reading) -> History {
   proved require @has_reading(best)
   claim accounts_for(runs_in(result.earlier) + [result.run], @clues)
   claim are_on(runs_in(result.earlier) + [result.run], :encoding)
+  claim identical(result.earlier, best.earlier) and not result.run.fits.is_empty()
 
   var run = Run { first_line: best.first_line, last_line: @last_line, fits: HabitSet {} }
   for index, encoding in encodings {

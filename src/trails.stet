@@ -43,11 +43,19 @@ pub spec fn are_on(runs: [Run], axis: Axis) -> Bool {
   every run in runs { run.fits.is_on(axis) }
 }
 
+pub spec fn has_no_switch(runs: [Run]) -> Bool {
+  runs.size <= 1 and every run in runs { not run.fits.is_empty() }
+}
+
 pub type Trail { pub readonly runs: List<Run> }
   claim are_in_order(@runs)
 
 // Whether no one habit accounts for the whole file.
-pub fn Trail.is_mixed(self) -> Bool { @runs.size > 1 or @runs.any(run => run.fits.is_empty()) }
+pub fn Trail.is_mixed(self) -> Bool {
+  claim result == not has_no_switch(@runs)
+
+  @runs.size > 1 or @runs.any(run => run.fits.is_empty())
+}
 
 // A trail that lines are still being added to.
 pub type Builder {
