@@ -158,14 +158,48 @@ pub type Scores {
   impossible: HabitSet = HabitSet {},
 }
 
-pub fn Scores.new() -> Scores { Scores {} }
+// Whether an encoding is a page in which a byte is natural, given its neighbors.
+pub spec fn is_natural(encoding: Habit, before: u8, byte: u8, after: u8) -> Bool {
+  all.has(encoding) and every page in pages {
+    if page.habit == encoding {
+      verdict(page.glyphs[before], page.glyphs[byte], page.glyphs[after]) is :natural
+    }
+  }
+}
+
+// Whether nothing counts against an encoding.
+pub spec fn Scores.is_clean_in(self, encoding: Habit) -> Bool {
+  not @out_of_place.has(encoding) and not @impossible.has(encoding) and every index, page in pages {
+    if page.habit == encoding { @garbled[index] == 0 and @penalties[index] == 0 }
+  }
+}
+
+pub fn Scores.new() -> Scores {
+  claim every encoding: Habit { result.is_clean_in(encoding) }
+
+  Scores {}
+}
 
 // Scores a byte above 0x7f, given its neighbors. It's garbled in a page where it's unnatural, if
 // another page reads it as a telltale letter in its place. So a foreign letter or a symbol, however
 // often it comes, is no reason for a switch.
 pub fn Scores.add_byte(edit self, before: u8, byte: u8, after: u8) {
+  claim every encoding: Habit {
+    if (old self).is_clean_in(encoding) and is_natural(encoding, before, byte, after) {
+      @is_clean_in(encoding)
+    }
+  }
+
   var has_telltale = false, is_odd = [false; page_count]
   for index, page in pages {
+    invariant every encoding: Habit {
+      if (old self).is_clean_in(encoding) and is_natural(encoding, before, byte, after) {
+        @is_clean_in(encoding) and every at, other in pages {
+          if other.habit == encoding { not is_odd[at] }
+        }
+      }
+    }
+
     (left, glyph, right) = (page.glyphs[before], page.glyphs[byte], page.glyphs[after])
     found = verdict(left, glyph, right)
     is_odd[index] = found is not :natural and not could_begin_name(left, glyph, right)
@@ -189,6 +223,9 @@ const page_numbers = Habit.all.map(habit => pages.find_where(page => page.habit 
 
 // Returns none for an encoding that isn't a page.
 pub fn Scores.cost_in(self, encoding: Habit) -> Cost? {
+  claim (result is not none) == all.has(encoding)
+  claim if result is some(cost) and @is_clean_in(encoding) { cost.points == 0 }
+
   index = try page_numbers[Int(encoding)]
   Cost { points: @garbled[index], penalty: @penalties[index], rarity: @rarities[index] }
 }
@@ -198,6 +235,11 @@ pub const all = HabitSet.of(pages.map(page => page.habit))
 // The pages that a line with these scores could be in. There's always one, as the DOS and Mac pages
 // have a character for every byte.
 pub fn Scores.plausible(self) -> HabitSet {
+  claim result.is_within(all) and (result.is_empty() or division.has_encoding(result))
+  claim every encoding: Habit {
+    if all.has(encoding) and @is_clean_in(encoding) { result.has(encoding) }
+  }
+
   possible = all.without(@impossible)
   natural = possible.without(@out_of_place)
   if natural.is_empty() { possible } else { natural }
@@ -205,7 +247,12 @@ pub fn Scores.plausible(self) -> HabitSet {
 
 // The pages in which no character is worse than unusual, and at most `limit` are that. The limit
 // has to be less than what one that's out of place costs.
-pub fn Scores.with_at_most(self, limit: Int) -> HabitSet {
+pub fn Scores.with_at_most(self, limit: Size) -> HabitSet {
+  claim result.is_within(all)
+  claim every encoding: Habit {
+    if all.has(encoding) and @is_clean_in(encoding) { result.has(encoding) }
+  }
+
   var found = HabitSet {}
   for index, page in pages {
     if @penalties[index] <= limit { found.add(page.habit) }

@@ -69,8 +69,11 @@ pub fn Division.add_line(edit self, number: Int, fits: HabitSet, cost_in: fn(Hab
   proved require number > @last_line and has_encoding(fits)
   claim @clues == old @clues + [Clue { line: number, fits }]
   claim @last_line == number and @fits == fits
-  claim every encoding in encodings {
-    if (old self).is_natural_in(encoding) and fits.has(encoding) and cost_in(encoding).points == 0 {
+  claim every encoding: Habit {
+    if encoding.axis is :encoding
+        and (old self).is_natural_in(encoding)
+        and fits.has(encoding)
+        and cost_in(encoding).points == 0 {
       @is_natural_in(encoding)
     }
   }

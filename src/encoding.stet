@@ -1,4 +1,6 @@
 // Works out a file's encoding from the evidence on each of its lines. A line of ASCII has none.
+part proofs/encoding
+
 import ./code_pages { Scores }
 import ./division { Cost, Division, has_encoding }
 import ./forms { Form }
@@ -14,7 +16,7 @@ data Evidence {
   is_split: Bool = false,  // A part begins in the middle of the line.
   has_utf8_mark: Bool = false,
   has_stray_byte: Bool = false,  // one that can't be UTF-8
-  utf8_count: Int = 0,
+  utf8_count: Size = 0,
   has_western_utf8: Bool = false,
   scores: Scores = Scores.new(),
 
@@ -25,12 +27,20 @@ data Evidence {
 // The pages that a line may be in, though it's valid UTF-8. Ordinary French can be, as "é »" is in
 // Latin-1, and "d’état" on a Mac. It may have one unusual character, as "COMITÉ²" does.
 fn Evidence.pages_by_accident(self) -> HabitSet {
+  claim result.is_within(code_pages.all) and not result.has(:utf8_bom)
+  claim every encoding: Habit {
+    if code_pages.all.has(encoding) and @scores.is_clean_in(encoding) { result.has(encoding) }
+  }
+
   @scores.with_at_most(0).union(@scores.with_at_most(1).intersection(@lenient_pages))
 }
 
 // A line that can be both UTF-8 and a page's has no Western UTF-8, so its characters there are
 // rare.
 fn Evidence.cost_in(self, encoding: Habit) -> Cost {
+  claim never panics
+  claim if @is_natural_in(encoding) { result.points == 0 }
+
   @scores.cost_in(encoding) else Cost { rarity: @utf8_count * code_pages.rare }
 }
 
@@ -51,6 +61,25 @@ fn is_in_ruling(before: u8, second: u8, after: u8) -> Bool {
 
 fn is_dos_box(byte: u8) -> Bool { byte is 0xb0..=0xdf }
 
+// Whether an encoding reads the character that `bytes` starts with naturally, where that isn't
+// ASCII. UTF-8 does if it's valid. A page does if each byte is natural, and they aren't Western
+// UTF-8 too.
+pub spec fn starts_naturally(encoding: Habit, before: u8, bytes: [u8]) -> Bool {
+  require not bytes.is_empty()
+
+  if encoding is :utf8 | :utf8_bom { return utf8_whole(bytes, 0) }
+  size = if utf8_whole(bytes, 0) { utf8_width(bytes[0]) } else { 1 }
+  (size == 1 or not is_western(before, bytes[..size], bytes.get(size) else '\n'))
+    and every at in 0..size {
+      code_pages.is_natural(
+        encoding,
+        bytes.get(at - 1) else before,
+        bytes[at],
+        bytes.get(at + 1) else '\n',
+      )
+    }
+}
+
 pub type Tracker {
   trail: Builder = Builder.new(),
   line: Evidence? = none,
@@ -63,6 +92,7 @@ pub type Tracker {
 
 pub fn Tracker.new() -> Tracker {
   claim result.clues().is_empty() and result.ends_before(1)
+  claim result.is_new()
 
   Tracker {}
 }
@@ -75,6 +105,13 @@ pub spec fn Tracker.ends_before(self, line: Int) -> Bool {
 }
 
 pub fn Tracker.begin_part(edit self, part: Part) {
+  claim if (old self).is_new()
+      and part.form is :bytes
+      and part.has_mark
+      and not part.is_inside_line {
+    @is_natural_in(:utf8_bom, 1)
+  }
+
   has_utf8_mark = part.form is :bytes and part.has_mark
   @line = Evidence {
     begins_part: true,
@@ -94,6 +131,17 @@ pub fn Tracker.begin_part(edit self, part: Part) {
 // Reads the byte above 0x7f that `bytes` starts with, along with the rest of its character if it's
 // UTF-8. Returns how many bytes that took.
 pub fn Tracker.read_non_ascii(edit self, before: u8, bytes: [u8]) -> Int {
+  proved require bytes.first() is some(first) and first >= 0x80
+  claim @line is not none
+  claim result == if utf8_whole(bytes, 0) { utf8_width(bytes[0]) } else { 1 }
+  claim every encoding: Habit {
+    every number: Int {
+      if (old self).is_natural_in(encoding, number) and starts_naturally(encoding, before, bytes) {
+        @is_natural_in(encoding, number)
+      }
+    }
+  }
+
   var line = @line else Evidence {}, size = 1
   if bytes.decode_char(0) is some((_, sequence_size)) {
     size = sequence_size
@@ -105,6 +153,14 @@ pub fn Tracker.read_non_ascii(edit self, before: u8, bytes: [u8]) -> Int {
 
   if not line.has_western_utf8 {
     for at in 0..size {
+      invariant every encoding: Habit {
+        if code_pages.all.has(encoding)
+            and (@line else Evidence {}).scores.is_clean_in(encoding)
+            and starts_naturally(encoding, before, bytes) {
+          line.scores.is_clean_in(encoding)
+        }
+      }
+
       // The end of the file counts as a line break.
       line.scores.add_byte(bytes.get(at - 1) else before, bytes[at], bytes.get(at + 1) else '\n')
     }
@@ -133,9 +189,17 @@ pub fn Tracker.end_line(edit self, number: Int) {
     @clues().last() == Clue { line: number, fits: (old self).fits_of(old @line else Evidence {}) }
   }
 
+  claim every encoding: Habit {
+    if (old self).is_natural_in(encoding, number) { @is_natural_in(encoding, number + 1) }
+  }
+
   if @line is none and @part_fits is none { return }
   line = @line.take() else Evidence {}
   fits = @fits_of(line)
+  prove every encoding: Habit {
+    if (old self).is_natural_in(encoding, number) { @expects(encoding, line) }
+  }
+
   if line.begins_part or fits.is_empty() { @settle() }
 
   // The plain ASCII that a part was pasted onto gets a run too, so that the switch shows.
@@ -144,8 +208,17 @@ pub fn Tracker.end_line(edit self, number: Int) {
     if number > 2 { @trail.note(number - 1, habits.ascii_compatible) }
   }
 
+  prove every encoding: Habit {
+    if (old self).is_natural_in(encoding, number) {
+      @trail.runs.is_empty() and @division.is_natural_in(encoding) and fits.has(encoding)
+    }
+  }
+
   if not fits.is_empty() {
     @division.add_line(number, fits, encoding => line.cost_in(encoding))
+    prove every encoding: Habit {
+      if (old self).is_natural_in(encoding, number) { @division.is_natural_in(encoding) }
+    }
   } else if line.begins_part {
     @trail.begin_run(number, fits)
   } else {
@@ -155,6 +228,11 @@ pub fn Tracker.end_line(edit self, number: Int) {
 
 pub fn Tracker.finish(take self) -> Trail {
   claim accounts_for(result.runs, (old self).clues()) and are_on(result.runs, :encoding)
+  claim every encoding: Habit {
+    every number: Int {
+      if (old self).is_natural_in(encoding, number) { trails.has_no_switch(result.runs) }
+    }
+  }
 
   @settle()
   @trail.finish()
@@ -162,6 +240,11 @@ pub fn Tracker.finish(take self) -> Trail {
 
 fn Tracker.fits_of(self, line: Evidence) -> HabitSet {
   claim result.is_empty() or has_encoding(result)
+  claim every encoding: Habit {
+    if @expects(encoding, line) {
+      result.has(encoding) and result.has(:utf8_bom) == (encoding is :utf8_bom)
+    }
+  }
 
   if line.is_split or (line.has_stray_byte and line.has_western_utf8) { return HabitSet {} }
   if line.has_stray_byte { return line.scores.plausible() }
@@ -179,6 +262,14 @@ fn Tracker.fits_of(self, line: Evidence) -> HabitSet {
 // Adds the lines so far to the trail, where no later line can join their runs.
 fn Tracker.settle(edit self) {
   claim @clues() == (old self).clues() and @division.clues.is_empty()
+  claim identical(@line, old @line) and @part_fits == old @part_fits
+  claim if (old @division).clues.is_empty() { @trail.runs == old @trail.runs }
+  claim every encoding: Habit {
+    if (old @trail).runs.is_empty() and (old @division).is_natural_in(encoding) {
+      trails.has_no_switch(@trail.runs)
+    }
+  }
+
   claim every line: Int {
     if (old self).ends_before(line) { @ends_before(line) }
   }

@@ -75,9 +75,15 @@ pub fn HabitSet.intersection(self, other: HabitSet) -> HabitSet {
   HabitSet { bits: @bits & other.bits }
 }
 
-pub fn HabitSet.union(self, other: HabitSet) -> HabitSet { HabitSet { bits: @bits | other.bits } }
+pub fn HabitSet.union(self, other: HabitSet) -> HabitSet {
+  claim every habit: Habit { result.has(habit) == (@has(habit) or other.has(habit)) }
+
+  HabitSet { bits: @bits | other.bits }
+}
 
 pub fn HabitSet.without(self, other: HabitSet) -> HabitSet {
+  claim every habit: Habit { result.has(habit) == (@has(habit) and not other.has(habit)) }
+
   HabitSet { bits: @bits & ~other.bits }
 }
 

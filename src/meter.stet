@@ -147,6 +147,8 @@ fn Meter.read_characters(edit self, bytes: [u8]) -> Int? {
 }
 
 fn Meter.read_non_ascii(edit self, code: Int, bytes: [u8]) -> Int? {
+  proved require @form.unit(bytes, 0) == code and code >= 0x80
+
   if @form is :bytes { return @encoding.read_non_ascii(@line.last else ' ', bytes) }
   match code {
     0xd800..=0xdbff => return if @form.unit(bytes, 2) is some(0xdc00..=0xdfff) { 4 } else { none }
