@@ -4,7 +4,8 @@ import file_details
 import file_trees
 import io
 import system
-import ./meter { Contents, Meter }
+import ./habits { Habit }
+import ./meter { Contents, Meter, reads_naturally }
 import ./profiles { Profile }
 
 // Every path here is relative to the top of the tree. A file has one for each of its hard links, in
@@ -215,15 +216,46 @@ fn measure(top: io.Folder, linked: Linked) -> Contents {
     fail file.error(:changed)
   }
 
-  file.fail_if_changed(() => {
-    var meter = Meter.new(), at = 0, piece = List.filled(piece_size, u8(0))
-    loop {
-      size = file.read_at(at, edit piece)
-      meter.feed(piece[..size])
-      at += size
-      if size < piece_size or meter.is_binary { return meter.finish() }
+  file.fail_if_changed(() => read_through(file))
+}
+
+fn read_through(file: io.File) -> Contents {
+  claim never uses files except [files.read]
+
+  // A file that one encoding reads naturally throughout has no switch of encoding.
+  claim every habit: Habit {
+    every contents: List<u8> {
+      if io.holds(file.name, contents)
+          and reads_naturally(habit, contents)
+          and succeeds
+          and result is :text(profile) {
+        not profile.encoding.is_mixed()
+      }
     }
-  })
+  }
+
+  var meter = Meter.new(), at = 0, piece = List.filled(piece_size, u8(0))
+  loop {
+    invariant piece.size == piece_size and at >= 0
+    invariant every habit: Habit {
+      every contents: List<u8> {
+        if io.holds(file.name, contents) and reads_naturally(habit, contents) {
+          at <= contents.size and meter.stays_natural(habit, contents[at..])
+        }
+      }
+    }
+
+    size = file.read_at(at, edit piece)
+    prove every contents: List<u8> {
+      if io.holds(file.name, contents) and at <= contents.size {
+        at + size <= contents.size and contents[at..] == piece[..size] + contents[at + size..]
+      }
+    }
+
+    meter.feed(piece[..size])
+    at += size
+    if size < piece_size or meter.is_binary { return meter.finish() }
+  }
 }
 
 // Whether a file is in the list where its outcome belongs, under all of its names.

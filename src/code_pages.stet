@@ -272,3 +272,12 @@ pub fn natural_in(before: u8, byte: u8, after: u8) -> HabitSet {
 
   found
 }
+
+pub proof fn blanks_are_alike(encoding: Habit, blank: u8, byte: u8, after: u8) {
+  require blank is '\t' | '\n' | '\r'
+  claim is_natural(encoding, blank, byte, after) == is_natural(encoding, ' ', byte, after)
+
+  prove every page in pages {
+    page.glyphs[blank].role is :neutral and page.glyphs[' '].role is :neutral
+  }
+}

@@ -23,9 +23,15 @@ pub fn is_stray_control(code: Int) -> Bool {
   code is 0x01..=0x06 | 0x0e..=0x19 | 0x1c..=0x1f | 0x7f
 }
 
+pub spec fn has_utf8_mark_at(bytes: [u8], at: Int) -> Bool {
+  bytes.get(at) == 0xef and bytes.get(at + 1) == 0xbb and bytes.get(at + 2) == 0xbf
+}
+
 // Returns the form whose byte-order mark `bytes` starts with. UTF-16's marks are also letters in
 // Latin-1, so inside a file they count only with a zero byte close behind.
 pub fn marked(bytes: [u8], is_start_of_file: Bool) -> Form? {
+  claim (result == :bytes) == has_utf8_mark_at(bytes, 0)
+
   for form in Form.all {
     if not bytes.starts_with(form.mark) { continue }
     if form is :bytes or is_start_of_file or bytes.first_items(8).has(0) { return form }

@@ -1,7 +1,10 @@
 // Measures one file, which arrives in pieces of any size. Only a little of it is held at a time,
 // however long its lines are.
+part proofs/meter
+
+import ./code_pages
 import ./encoding { Part }
-import ./forms { Form }
+import ./forms { Form, has_utf8_mark_at }
 import ./habits { Habit, HabitSet }
 import ./indentation { Margin }
 import ./profiles { Profile }
@@ -19,6 +22,31 @@ const plain = ascii_set_where(byte => byte is ' '..='~')
 // one that isn't ASCII, and is none until its text begins.
 data Line { has_begun: Bool = false, margin: Margin = Margin {}, last: u8? = none }
 
+// Whether one encoding reads a whole file naturally, with no mark after its start. This leaves out
+// UTF-16.
+pub spec fn reads_naturally(habit: Habit, file: [u8]) -> Bool {
+  if habit is :utf8_bom {
+    return has_utf8_mark_at(file, 0) and goes_on_naturally(habit, ' ', file[3..])
+  }
+
+  (habit is :utf8 or code_pages.all.has(habit))
+    and not appears_at(file, [0xff, 0xfe], 0)
+    and not appears_at(file, [0xfe, 0xff], 0)
+    and goes_on_naturally(habit, ' ', file)
+}
+
+spec fn goes_on_naturally(habit: Habit, before: u8, rest: [u8]) -> Bool {
+  (every at in 0..rest.size { rest[at] != 0 and not has_utf8_mark_at(rest, at) })
+    and if habit is :utf8 | :utf8_bom {
+      is_utf8(rest)
+    } else {
+      every at in 0..rest.size {
+        rest[at] < 0x80
+          or encoding.starts_naturally(habit, rest.get(at - 1) else before, rest[at..])
+      }
+    }
+}
+
 pub type Meter {
   unread: List<u8> = [],
   form: Form = :bytes,
@@ -35,9 +63,23 @@ pub type Meter {
   claim @encoding.ends_before(@line_number) and @indentation.ends_before(@line_number)
   claim @line_ending.ends_before(@line_number) and are_on(@line_ending.runs, :line_ending)
 
-pub fn Meter.new() -> Meter { Meter {} }
+pub fn Meter.new() -> Meter {
+  claim every habit: Habit {
+    every file: List<u8> {
+      if reads_naturally(habit, file) { result.stays_natural(habit, file) }
+    }
+  }
+
+  Meter {}
+}
 
 pub fn Meter.feed(edit self, piece: [u8]) {
+  claim every habit: Habit {
+    every later: List<u8> {
+      if (old self).stays_natural(habit, piece + later) { @stays_natural(habit, later) }
+    }
+  }
+
   var bytes = replace(edit @unread, [])
   bytes.extend(piece)
   used = @scan(bytes, bytes.size - forms.lookahead)
@@ -45,6 +87,12 @@ pub fn Meter.feed(edit self, piece: [u8]) {
 }
 
 pub fn Meter.finish(take self) -> Contents {
+  claim every habit: Habit {
+    if (old self).stays_natural(habit, []) and result is :text(profile) {
+      trails.has_no_switch(profile.encoding.runs)
+    }
+  }
+
   bytes = replace(edit @unread, [])
   _ = @scan(bytes, bytes.size)
   if @is_binary or @has_many_controls() { return :binary }
@@ -58,6 +106,11 @@ fn Meter.profile(take self, is_empty: Bool) -> Profile {
   claim accounts_for(result.encoding.runs, (old @encoding).clues())
   claim accounts_for(result.line_ending.runs, old @line_ending.clues)
   claim accounts_for(result.indentation.runs, (old @indentation).clues())
+  claim every habit: Habit {
+    if (old @encoding).is_natural_in(habit, old @line_number) or (old @encoding).is_new() {
+      trails.has_no_switch(result.encoding.runs)
+    }
+  }
 
   Profile.new(@encoding.finish(), @line_ending.finish(), @indentation.finish(), is_empty)
 }
@@ -68,14 +121,48 @@ fn Meter.has_many_controls(self) -> Bool {
 
 // Reads each character that begins before `end`, and returns how many bytes that took.
 fn Meter.scan(edit self, bytes: [u8], end: Int) -> Int {
+  proved require end <= bytes.size
+  claim 0 <= result <= bytes.size and (result >= end or @is_binary) and @unread == old @unread
+  claim every habit: Habit {
+    every later: List<u8> {
+      if (later.is_empty() or end <= bytes.size - forms.lookahead)
+          and (old self).can_read(habit, bytes + later) {
+        @can_read(habit, bytes[result..] + later)
+      }
+    }
+  }
+
   var at = 0
-  while at < end and not @is_binary { at += @read_next(bytes[at..]) }
+  while at < end and not @is_binary {
+    invariant 0 <= at <= bytes.size and @unread == old @unread
+    invariant every habit: Habit {
+      every later: List<u8> {
+        if (later.is_empty() or end <= bytes.size - forms.lookahead)
+            and (old self).can_read(habit, bytes + later) {
+          @can_read(habit, bytes[at..] + later)
+        }
+      }
+    }
+
+    at += @read_next(bytes[at..])
+  }
+
   at
 }
 
 // Reads a mark, or one character or more, from the start of `bytes`. Returns how many bytes that
 // took, which is 0 if it only changed the form.
 fn Meter.read_next(edit self, bytes: [u8]) -> Int {
+  proved require not bytes.is_empty() and not @is_binary
+  claim 0 <= result <= bytes.size and @unread == old @unread
+  claim every habit: Habit {
+    every later: List<u8> {
+      if sees_enough(bytes, later) and (old self).can_read(habit, bytes + later) {
+        @can_read(habit, bytes[result..] + later)
+      }
+    }
+  }
+
   is_inside_line = replace(edit @line.has_begun, true)
   is_start_of_file = @line_number == 1 and not is_inside_line
 
@@ -90,6 +177,18 @@ fn Meter.read_next(edit self, bytes: [u8]) -> Int {
   if @unmarked_form(bytes, is_inside_line) is some(form) {
     @begin_part(Part { form, has_mark: false, is_inside_line })
     return 0
+  }
+
+  prove every later: List<u8> {
+    if sees_enough(bytes, later) { not has_utf8_mark_at(bytes + later, 0) }
+  }
+
+  prove every habit: Habit {
+    every later: List<u8> {
+      if sees_enough(bytes, later) and (old self).can_read(habit, bytes + later) {
+        @can_go_on(habit, bytes + later)
+      }
+    }
   }
 
   size = @read_characters(bytes) else {
@@ -117,6 +216,20 @@ fn Meter.begin_part(edit self, part: Part) {
 
 // Returns how many bytes it read, or none if they can't be text.
 fn Meter.read_characters(edit self, bytes: [u8]) -> Int? {
+  proved require @line.has_begun
+  claim @unread == old @unread and (@line.has_begun or @line_number > 1)
+  claim if result is some(used) { 0 < used <= bytes.size }
+  claim every habit: Habit {
+    every later: List<u8> {
+      if sees_enough(bytes, later)
+          and (old self).can_go_on(habit, bytes + later)
+          and result is some(used) {
+        @can_go_on(habit, bytes[used..] + later)
+      }
+    }
+  }
+
+  spec before = @line.last else ' '
   code = try @form.unit(bytes, 0)
   var size = @form.unit_size
   match code {
@@ -138,8 +251,33 @@ fn Meter.read_characters(edit self, bytes: [u8]) -> Int? {
       @line.last = u8(code)
     }
     else => {
+      prove every habit: Habit {
+        every later: List<u8> {
+          if sees_enough(bytes, later) and @can_go_on(habit, bytes + later) {
+            encoding.starts_naturally(habit, before, bytes)
+          }
+        }
+      } by {
+        if sees_enough(bytes, later) and @can_go_on(habit, bytes + later) {
+          first_is_natural(habit, before, bytes, later)
+        }
+      }
+
       size = try @read_non_ascii(code, bytes)
       @line.last = bytes[size - 1] | 0x80
+    }
+  }
+
+  prove if @form is :bytes { is_step(bytes, size, @line.last else ' ') }
+  prove every habit: Habit {
+    every later: List<u8> {
+      if sees_enough(bytes, later) and (old self).can_go_on(habit, bytes + later) {
+        goes_on_naturally(habit, @line.last else ' ', bytes[size..] + later)
+      }
+    }
+  } by {
+    if sees_enough(bytes, later) and (old self).can_go_on(habit, bytes + later) {
+      rest_is_natural(habit, before, bytes, later, size, @line.last else ' ')
     }
   }
 
@@ -163,7 +301,14 @@ fn Meter.read_non_ascii(edit self, code: Int, bytes: [u8]) -> Int? {
 // Only a file's last line can have no ending.
 fn Meter.end_line(edit self, ending: Habit?) {
   proved require if ending is some(habit) { habit.axis is :line_ending }
-  claim @line_number == old @line_number + 1
+  claim @line_number == old @line_number + 1 and @line == Line {}
+  claim @form == old @form and @unread == old @unread and @is_binary == old @is_binary
+  claim every habit: Habit {
+    if (old @encoding).is_natural_in(habit, old @line_number) {
+      @encoding.is_natural_in(habit, @line_number)
+    }
+  }
+
   claim if ending is some(habit) {
     @line_ending.clues
       == old @line_ending.clues + [Clue { line: old @line_number, fits: HabitSet {}.plus(habit) }]
