@@ -1,14 +1,4 @@
-import ./samples { measure, outline, profile_of, raw }
-
-fn utf16(form: Form, text: Str) -> List<u8> {
-  var bytes = List<u8>()
-  for character in text.chars {
-    unit = u16(Int(character))
-    bytes.extend(if form is :utf16_le { unit.le_bytes() } else { unit.be_bytes() })
-  }
-
-  bytes
-}
+import ./samples { measure, outline, profile_of, raw, utf16 }
 
 fn encodings(parts: [List<u8>]) -> Text {
   outline(profile_of(parts.flat_map(part => part)).encoding)
@@ -25,6 +15,25 @@ test "UTF-16 is text, with or without its mark" {
 test "other scripts in UTF-16 aren't taken for pasted bytes" {
   text = each("ᐃᓄᒃᑎᑐᑦ ᐅᖃᐅᓯᖅ\n", "中文上不上海上午\n", "「こんにちは」と上\n", "• • •", "上海")
   expect encodings([utf16(:utf16_le, "\u{feff}a\n{text}")]) == "utf-16le 1-2"
+}
+
+table Phrase | text: Str {
+  word       | "Québec"
+  blank      | " "
+  line_break | "\r\n"
+  ligature   | "œ"
+  quotes     | "“’”"
+  dots       | "…"
+  dash       | "—"
+  ruling     | "╠═"
+  arrow      | "→"
+  euro       | "€"
+  syllabics  | "ᓄᓇᕗᑦ"
+}
+
+test "a file in UTF-16 has no switch" (phrases: List<(Phrase, u8)>) {
+  text = phrases.map(((phrase, count)) => phrase.text.repeat(Int(count))).join("")
+  expect not profile_of(utf16(each(Form.utf16_le, :utf16_be), "\u{feff}{text}")).encoding.is_mixed()
 }
 
 test "a row of symbols in UTF-16 isn't taken for pasted bytes" {

@@ -1,4 +1,4 @@
-import ./samples { measure, outline, profile_of }
+import ./samples { measure, outline, profile_of, utf16 }
 
 fn endings(bytes: [u8]) -> Text { outline(profile_of(bytes).line_ending) }
 
@@ -8,6 +8,31 @@ test "line endings are found line by line" {
   expect endings("a\nb\nc") == "lf 1-2"
   expect endings("a\r\n\r\nb\nc\rd\r") == "crlf 1-2, lf 3-3, cr 4-5"
   expect endings("a\r\r\n\n\r") == "cr 1-1, crlf 2-2, lf 3-3, cr 4-4"
+}
+
+table Ending | text: Str {
+  lf         | "\n"
+  crlf       | "\r\n"
+  cr         | "\r"
+}
+
+test "the runs of line endings are just those that were written" (
+  lines: List<(u8, Ending)>,
+  form: Form,
+  size: u8,
+) {
+  text = lines.map(((width, ending)) => "é{"a".repeat(Int(width))}{ending.text}").join("")
+  var expected = List<Text>(), done = 0
+  for run in lines.chunks_by(line => line.1) {
+    expected.push("{run[0].1.name} {done + 1}-{done + run.size}")
+    done += run.size
+  }
+
+  bytes = if form is :bytes { copy text.bytes } else { utf16(form, "\u{feff}{text}") }
+  var meter = Meter.new()
+  for piece in bytes.chunks(Int(size) + 1) { meter.feed(piece) }
+  :text(profile) = meter.finish() else panic("text was taken for a binary file")
+  expect outline(profile.line_ending) == expected.join(", ")
 }
 
 test "a zero byte anywhere makes a file binary" {

@@ -1,4 +1,5 @@
 // Helpers for the tests of measuring.
+import ./forms { Form }
 import ./habits { Habit }
 import ./meter { Contents, Meter }
 import ./profiles { Profile }
@@ -63,6 +64,16 @@ pub fn encode(text: Str, encoding: Habit) -> List<u8>? {
       digits = try codes(encoding).slice(2 * at, 2 * at + 2)
       bytes.push(u8(try digits.parse_digits(16)))
     }
+  }
+
+  bytes
+}
+
+pub fn utf16(form: Form, text: Str) -> List<u8> {
+  var bytes = List<u8>()
+  for character in text.chars {
+    unit = u16(Int(character))
+    bytes.extend(if form is :utf16_le { unit.le_bytes() } else { unit.be_bytes() })
   }
 
   bytes
