@@ -1,0 +1,63 @@
+import ./census { TextFile }
+import ./sample_trees { Group, Place, file, files_of, generated_files }
+import ./samples { profile_of, raw }
+
+fn report_for(files: [TextFile]) -> Text {
+  divided = regions.divide(files, 3)
+  text(Census { files }, divided, exceptions.find(files, divided), lists_all: true)
+}
+
+// Returns the lines under a title, without their margin.
+fn lines_under(report: Str, title: Str) -> List<Text> {
+  (_, some(rest)) = report.cut_text("\n{title}\n") else return []
+  rest.cut_text("\n\n").0.lines().map(line => "{line[2..]}")
+}
+
+const differing = "Files that differ from their region"
+const pasted = "Files that switch habit partway, as if pasted together"
+
+test "a tree with no text file has no regions" {
+  expect report_for([]) == "Examined 0 text files.\n"
+}
+
+test "hard links are counted once, in the region of their first name" {
+  report = report_for(files_of([(:top, :unix, 4), (:a, :dos, 3)]) + [file(["a/x", "x", "y"], :dos)])
+  expect report.starts_with("Examined 8 text files, under 10 names.\n")
+  expect lines_under(report, "Regions")[1..].map(row => row.words().list()[..2].join(" "))
+    == ["./ 4", "a/ 4"]
+  expect lines_under(report, "Hard links") == ["a/x = x = y"]
+}
+
+test "a file whose only run is a mixture is listed as pasted" {
+  files = [TextFile { paths: ["a"], profile: profile_of(raw("été, %E9t%E9\n")) }]
+  expect lines_under(report_for(files), pasted) == ["a", "  encoding: a mixture in line 1"]
+}
+
+test "the report has each exception once, and nothing else" (groups: List<Group>, place: Place) {
+  var files = generated_files(groups)
+  for index in 0..files.size by 3 { files[index].paths.push("{place.prefix}link{index}") }
+  var differences = List<Text>(), switches = List<Text>()
+  for item in exceptions.find(files, regions.divide(files, 3)) {
+    match item.finding {
+      :differs(habit) => differences.push("{item.path}: {habit.title}, not {item.setting.title}")
+      :switches(runs) => switches.push("{item.path}: {item.axis.title}: {wording.runs(runs, true)}")
+    }
+  }
+
+  report = report_for(files)
+  expect differences == lines_under(report, differing).flat_map(line => {
+    (path, phrases) = line.cut_text(": ")
+    (phrases else "").split_text("; ").map(phrase => "{path}: {phrase}")
+  })
+
+  var path = "", listed = List<Text>()
+  for line in lines_under(report, pasted) {
+    if line.strip_prefix("  ") is some(detail) {
+      listed.push("{path}: {detail}")
+    } else {
+      path = line
+    }
+  }
+
+  expect listed == switches
+}
