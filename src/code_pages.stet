@@ -129,7 +129,8 @@ fn is_telltale(before: Glyph, glyph: Glyph, after: Glyph) -> Bool {
   }
 }
 
-fn verdict(before: Glyph, glyph: Glyph, after: Glyph) -> Verdict {
+// Without `inline`, single-byte text is read a sixth slower.
+inline fn verdict(before: Glyph, glyph: Glyph, after: Glyph) -> Verdict {
   is_in_word = before.is_letter() and after.is_letter()
   is_alone = not before.is_letter() and not after.is_letter()
   match glyph.role {
@@ -261,11 +262,12 @@ pub fn Scores.with_at_most(self, limit: Size) -> HabitSet {
   found.without(@impossible)
 }
 
-// The pages in which a byte above 0x7f is natural, given its neighbors.
-pub fn natural_in(before: u8, byte: u8, after: u8) -> HabitSet {
+// The pages in which a byte above 0x7f is a natural letter, given its neighbors.
+pub fn with_natural_letter(before: u8, byte: u8, after: u8) -> HabitSet {
   var found = HabitSet {}
   for page in pages {
-    if verdict(page.glyphs[before], page.glyphs[byte], page.glyphs[after]) is :natural {
+    glyph = page.glyphs[byte]
+    if glyph.is_letter() and verdict(page.glyphs[before], glyph, page.glyphs[after]) is :natural {
       found.add(page.habit)
     }
   }

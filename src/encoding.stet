@@ -20,7 +20,7 @@ data Evidence {
   has_western_utf8: Bool = false,
   scores: Scores = Scores.new(),
 
-  // The pages that read each UTF-8 sequence as a natural character and just one more.
+  // The pages that read each UTF-8 sequence as a natural letter and just one more character.
   lenient_pages: HabitSet = code_pages.all,
 }
 
@@ -167,7 +167,7 @@ pub fn Tracker.read_non_ascii(edit self, before: u8, bytes: [u8]) -> Int {
 
     if size > 1 and not line.lenient_pages.is_empty() {
       natural = if size == 2 {
-        code_pages.natural_in(before, bytes[0], bytes[1])
+        code_pages.with_natural_letter(before, bytes[0], bytes[1])
       } else {
         HabitSet {}
       }

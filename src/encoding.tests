@@ -53,12 +53,11 @@ test "French that happens to be valid UTF-8 isn't a switch" {
   expect fits.has(:utf8) and fits.has(:latin1)
 }
 
-test "one unusual character after a natural one doesn't make a line UTF-8" {
+test "one unusual character after a natural letter doesn't make a line UTF-8" {
   (line, encoding) = each(
     ("COMITÉ²", Habit.latin1),
     ("NESCAFÉ™", Habit.windows_1252),
     ("TOTAL PAYÉ‡", Habit.windows_1252),
-    ("“Änderung", Habit.mac_roman),
   )
 
   expect encodings_of([(around, encoding), ("{line}\n", encoding), (around, encoding)])
@@ -67,9 +66,14 @@ test "one unusual character after a natural one doesn't make a line UTF-8" {
 
 test "UTF-8 that isn't Western is still a paste among single bytes" {
   encoding = each(Habit.latin1, :dos_850, :mac_roman)
-  line = each("5 €", "a → b", "10 Ω", "Petrović", "Привет", "ᓄᓇᕗᑦ", "漢")
+  line = each("5 €", "a → b", "10 Ω", "Petrović", "Привет", "альбом", "Șterge", "ᓄᓇᕗᑦ", "漢")
   expect encodings_of([(around, encoding), ("{line}\n", :utf8), (around, encoding)])
     .contains(", utf-8 2-2, ")
+}
+
+test "UTF-8 that the Mac reads as a space or a symbol and one more is still a paste" {
+  line = each("Gwichʼin\n", "Varakļānu\n")
+  expect encodings_of([(around, :mac_roman), (line, :utf8)]) == "macintosh 1-1, utf-8 2-2"
 }
 
 test "a ruled DOS table that happens to be valid UTF-8 isn't a switch" {
