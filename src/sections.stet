@@ -13,7 +13,7 @@ import ./trails { Run }
 pub type Scope = everything | folder(Text) | file(Text)
 
 // No setting describes a file that switches, so it gets none, and `runs` says what it has.
-pub data Setting { habit: Habit, runs: List<Run> = [] }
+pub data Setting { habit: Habit, runs: [Run] = [] }
 
 pub data Section { scope: Scope, settings: List<Setting> }
 
