@@ -290,8 +290,6 @@ fn Census.record_all(edit self, files: [Linked], take outcomes: List<Outcome>) {
       }
     }
 
-    invariant if share_no_name(files) { has_distinct_names(@files) }
-
     @record(files[index].paths, outcome)
   }
 }

@@ -193,14 +193,6 @@ pub fn Scores.add_byte(edit self, before: u8, byte: u8, after: u8) {
 
   var has_telltale = false, is_odd = [false; page_count]
   for index, page in pages {
-    invariant every encoding: Habit {
-      if (old self).is_clean_in(encoding) and is_natural(encoding, before, byte, after) {
-        @is_clean_in(encoding) and every at, other in pages {
-          if other.habit == encoding { not is_odd[at] }
-        }
-      }
-    }
-
     (left, glyph, right) = (page.glyphs[before], page.glyphs[byte], page.glyphs[after])
     found = verdict(left, glyph, right)
     is_odd[index] = found is not :natural and not could_begin_name(left, glyph, right)
@@ -278,8 +270,4 @@ pub fn with_natural_letter(before: u8, byte: u8, after: u8) -> HabitSet {
 pub proof fn blanks_are_alike(encoding: Habit, blank: u8, byte: u8, after: u8) {
   require blank is '\t' | '\n' | '\r'
   claim is_natural(encoding, blank, byte, after) == is_natural(encoding, ' ', byte, after)
-
-  prove every page in pages {
-    page.glyphs[blank].role is :neutral and page.glyphs[' '].role is :neutral
-  }
 }

@@ -162,7 +162,6 @@ fn Division.best(self) -> read Reading? {
 
   var best: Int? = none
   for index, encoding in encodings {
-    invariant if best is some(at) { 0 <= at < index and @fits.has(encodings[at]) }
     invariant every other in 0..index {
       if @fits.has(encodings[other]) {
         best is some(at) and @readings[at].cost.points <= @readings[other].cost.points

@@ -196,9 +196,6 @@ pub fn Tracker.end_line(edit self, number: Int) {
   if @line is none and @part_fits is none { return }
   line = @line.take() else Evidence {}
   fits = @fits_of(line)
-  prove every encoding: Habit {
-    if (old self).is_natural_in(encoding, number) { @expects(encoding, line) }
-  }
 
   if line.begins_part or fits.is_empty() { @settle() }
 
@@ -208,17 +205,8 @@ pub fn Tracker.end_line(edit self, number: Int) {
     if number > 2 { @trail.note(number - 1, habits.ascii_compatible) }
   }
 
-  prove every encoding: Habit {
-    if (old self).is_natural_in(encoding, number) {
-      @trail.runs.is_empty() and @division.is_natural_in(encoding) and fits.has(encoding)
-    }
-  }
-
   if not fits.is_empty() {
     @division.add_line(number, fits, encoding => line.cost_in(encoding))
-    prove every encoding: Habit {
-      if (old self).is_natural_in(encoding, number) { @division.is_natural_in(encoding) }
-    }
   } else if line.begins_part {
     @trail.begin_run(number, fits)
   } else {

@@ -119,8 +119,6 @@ pub fn find(files: [TextFile], regions: Regions) -> List<Exception> {
       any earlier in 0..index { files[earlier].paths.has(item.path) }
     }
 
-    invariant if census.has_distinct_names(files) { has_no_repeat(found) }
-
     for at, path in file.paths {
       invariant cover(found, files[..index], regions) and are_real(found, files, regions)
       invariant every done in file.paths[..at] {
@@ -133,10 +131,6 @@ pub fn find(files: [TextFile], regions: Regions) -> List<Exception> {
       }
 
       invariant if census.has_distinct_names(files) { has_no_repeat(found) }
-
-      prove if census.has_distinct_names(files) {
-        every item in found { item.path != path }
-      }
 
       found.append(find_for(path, file.profile, regions))
     }

@@ -134,7 +134,6 @@ fn Meter.scan(edit self, bytes: [u8], end: Int) -> Int {
 
   var at = 0
   while at < end and not @is_binary {
-    invariant 0 <= at <= bytes.size and @unread == old @unread
     invariant every habit: Habit {
       every later: List<u8> {
         if (later.is_empty() or end <= bytes.size - forms.lookahead)
@@ -177,10 +176,6 @@ fn Meter.read_next(edit self, bytes: [u8]) -> Int {
   if @unmarked_form(bytes, is_inside_line) is some(form) {
     @begin_part(Part { form, has_mark: false, is_inside_line })
     return 0
-  }
-
-  prove every later: List<u8> {
-    if sees_enough(bytes, later) { not has_utf8_mark_at(bytes + later, 0) }
   }
 
   prove every habit: Habit {

@@ -51,7 +51,6 @@ pub fn Regions.around(self, path: Str) -> Text {
   var folder = parent_of(path)
   while not folder.is_empty() and not @inner.has(folder) {
     invariant folder.is_empty() or is_below(path, folder)
-    invariant @settings_in(folder) == @settings_in(parent_of(path))
     invariant every other, _ in @inner {
       if is_below(path, other) { other.size <= folder.size }
     }

@@ -103,7 +103,6 @@ pub fn Builder.note(edit self, line: Int, fits: HabitSet) {
     }
   }
 
-  prove are_in_order(@runs)
   @clues = proof_only(@clues + [Clue { line, fits }])
 }
 

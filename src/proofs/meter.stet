@@ -37,12 +37,6 @@ proof fn first_is_natural(habit: Habit, before: u8, bytes: [u8], later: [u8]) {
     sees_enough(bytes, later),
     goes_on_naturally(habit, before, bytes + later)
   claim encoding.starts_naturally(habit, before, bytes)
-
-  if habit is :utf8 | :utf8_bom {
-    utf8_rest(bytes + later)
-  } else {
-    prove encoding.starts_naturally(habit, before, (bytes + later)[0..])
-  }
 }
 
 proof fn rest_is_natural(habit: Habit, before: u8, bytes: [u8], later: [u8], size: Int, last: u8) {
@@ -53,24 +47,9 @@ proof fn rest_is_natural(habit: Habit, before: u8, bytes: [u8], later: [u8], siz
 
   spec whole = bytes + later
   spec rest = bytes[size..] + later
-  prove rest == whole[size..]
-  prove every at in 0..rest.size { rest[at] != 0 and not has_utf8_mark_at(rest, at) } by {
-    prove not has_utf8_mark_at(whole, size + at)
-  }
-
-  if habit is :utf8 | :utf8_bom {
-    utf8_rest(whole)
-    prove is_utf8(rest)
-  } else {
-    prove every at in 0..rest.size {
-      rest[at] < 0x80 or encoding.starts_naturally(habit, whole[size + at - 1], rest[at..])
-    } by {
-      prove rest[at..] == whole[size + at..]
-    }
-
-    if not rest.is_empty() and last != whole[size - 1] {
-      blanks_are_alike(habit, whole[size - 1], rest)
-    }
+  prove every at in 0..rest.size { rest[at] != 0 and not has_utf8_mark_at(rest, at) }
+  if not rest.is_empty() and last != whole[size - 1] {
+    blanks_are_alike(habit, whole[size - 1], rest)
   }
 }
 

@@ -73,12 +73,4 @@ proof fn intended_suits(
   require any other in files { identical(other, file) }
   require file.paths.has(path)
   claim intended(regions, found, path, axis).suits(file.profile, axis)
-
-  if found.last_where(item => item.path == path and item.axis == axis) is some(item) {
-    prove every other in files {
-      if other.paths.has(path) { identical(other, file) }
-    }
-
-    prove exceptions.is_true_of(item.finding, file.profile, axis)
-  }
 }
