@@ -100,11 +100,15 @@ pub fn Tracker.new() -> Tracker {
 // The lines so far that have evidence.
 pub spec fn Tracker.clues(self) -> [Clue] { @trail.clues + @division.clues }
 
+// Whether the current line has a mark or a byte above 0x7f, or is in a part such as UTF-16.
+pub spec fn Tracker.has_evidence(self) -> Bool { @line is not none or @part_fits is not none }
+
 pub spec fn Tracker.ends_before(self, line: Int) -> Bool {
   @trail.ends_before(line) and @division.last_line < line
 }
 
 pub fn Tracker.begin_part(edit self, part: Part) {
+  claim @has_evidence()
   claim if (old self).is_new()
       and part.form is :bytes
       and part.has_mark
@@ -132,7 +136,7 @@ pub fn Tracker.begin_part(edit self, part: Part) {
 // UTF-8. Returns how many bytes that took.
 pub fn Tracker.read_non_ascii(edit self, before: u8, bytes: [u8]) -> Int {
   proved require bytes.first() is some(first) and first >= 0x80
-  claim @line is not none
+  claim @has_evidence()
   claim result == if utf8_whole(bytes, 0) { utf8_width(bytes[0]) } else { 1 }
   claim every encoding: Habit {
     every number: Int {
@@ -184,8 +188,7 @@ pub fn Tracker.end_line(edit self, number: Int) {
   proved require @ends_before(number)
   claim @ends_before(number + 1) and (old self).clues().is_prefix_of(@clues())
 
-  // A line with a mark or a byte above 0x7f is never passed over, and nor is one in UTF-16.
-  claim if old @line is not none or old @part_fits is not none {
+  claim if (old self).has_evidence() {
     @clues().last() == Clue { line: number, fits: (old self).fits_of(old @line else Evidence {}) }
   }
 

@@ -304,6 +304,13 @@ fn Meter.end_line(edit self, ending: Habit?) {
     }
   }
 
+  // No line that shows something is passed over.
+  claim if (old @encoding).has_evidence() { @encoding.clues().last()?.line == old @line_number }
+  claim if (old @line).last is not none
+      and ((old @line).margin.has_tab or (old @line).margin.spaces >= 2) {
+    @indentation.clues().last()?.line == old @line_number
+  }
+
   claim if ending is some(habit) {
     @line_ending.clues
       == old @line_ending.clues + [Clue { line: old @line_number, fits: HabitSet {}.plus(habit) }]
