@@ -1,7 +1,9 @@
 # Notes
 
 ## Open questions
-None.
+- Some lines are both natural in a single-byte encoding and valid UTF-8, such as a lone "├┤" in DOS,
+  which is "ô". Rule 8 wants UTF-8 there, and rule 9 wants no switch. They're taken for UTF-8, since a
+  paste is likelier. Should rule 9 win instead?
 
 ## Rules that must always hold
 1. The settings and the exceptions together describe every examined text file exactly.

@@ -59,32 +59,61 @@ itself. That rule has limits:
   count, however often it comes, as with "Copie … la direction" and "Ärable".
 - Text in one encoding is called pasted if it really has such characters, and another encoding reads
   them as French. Two lone "‡" at the end of a Mac file pass for "à" in Latin-1.
+- So is a line that's also valid UTF-8, if nothing in it tells the two apart. A "├┤" by itself in
+  DOS passes for "ô", and "Spaß»" in Latin-1 for a letter of another script.
 
 NOTES.md has the finer rules.
 
 ## What's proved, and what's tested
-Proved, given what was measured of each file:
-- Every name of every text file is described, on all three counts, by its region's settings or by an
-  exception. Every exception is real, and gives the file's own habit or all of its runs. Finding a
-  name's region, and printing the result, are only tested.
-- Where a folder is given an ASCII-compatible encoding, it's the one chosen by a vote that ASCII files
-  are left out of. The whole effect, that adding ASCII files to a tree moves no folder from one such
-  encoding to another, is only tested.
-- The names that the walk found are joined into one file for each inode, and none is lost. Recording
-  a file adds one voter if it's text, and none if it's binary or unreadable. That the count of votes
-  ignores further names is only tested.
+These are proved for every run that finishes. None says that it does, or that it can't panic.
 
-The compiler checks that the program can only read, and the runtime that it reads only in the tree.
+**The settings describe every file exactly,** given what was measured of each, and provided that the
+walk meets no path twice.
+- A name gets the settings of the innermost region around it. On each of the three counts, those
+  describe it or it has an exception.
+- Every exception is real, and is listed once. It gives the file's own habit, or else all of its
+  runs. A file switches only if it has several runs, or one of mixtures.
+- An `.editorconfig` that comes with exit code 0 has sections that, read in order, give every name a
+  habit that fits it, or `unset` with its runs if it switches. What's printed is those sections.
+- The proof stops at the spelling. That a pattern matches just its own path, and that a habit or a
+  list of runs is put in the right words, are only tested. So is the whole report.
 
-Only tested:
-- The measuring itself: text or binary, encodings, line endings, indentation, and the lines of each
-  switch, however the file is cut into pieces.
-- That pasted pieces convert back to their text, and that a file in one encoding has no switch, on
-  files drawn from sample sentences. That no division of the lines reads better is tested by trying
-  every one on short files.
+**ASCII files and hard links don't vote.**
+- Two trees that differ only in ASCII files never give a path two different ASCII-compatible
+  encodings.
+- A file's names after its first make no difference to the regions.
+- On the same proviso, each text file is in the census once, with all the names that the walk found
+  for its inode and no others. A binary file is set aside, and no name of a regular file is lost.
+  The walk is only tested.
+
+**The runs of a file are sound,** on all three counts.
+- They're in order and don't overlap. Each begins and ends at a line with evidence, and every such
+  line is in one. The exception is the plain ASCII before a pasted mark or UTF-16, which gets a run
+  too.
+- Each run fits all of its lines. For indentation that means tabs or spaces, and not the width.
+- What counts as a line, and what each line's bytes show, are only tested.
+
+**A file that one encoding reads naturally has no switch of encoding,** however it's cut into pieces,
+if it has no zero byte and no byte-order mark after its start.
+- In UTF-8, with or without a mark, that's any valid text.
+- In a single-byte encoding, it's text whose every character is natural by the program's own
+  spelling rules, and in which no bytes spell a Western letter or punctuation mark in UTF-8. The
+  proof can't say that those rules are good ones. Text with unusual characters, such as foreign
+  names, is only tested.
+- UTF-16 is only tested.
+
+**Exit code 0** means that nothing was recorded as unreadable. The compiler checks that the program
+can only read, and the runtime that it reads only in the tree.
+
+Also only tested:
+- Which files are binary, which encoding or width a run is given, and that cutting a file into other
+  pieces changes nothing. Line endings are compared with what was written, on drawn files.
+- That pasted pieces convert back to their text, on files drawn from sample sentences. That no
+  division of the lines reads better is tested by trying every one on short files.
 - That the regions are the cheapest that the rules allow, by trying every choice on small trees.
-- That the `.editorconfig` is exact. A script writes random trees with Python's codecs and awkward
-  names, reads the settings back by its own matcher, and rebuilds each file's bytes from them.
+- That an editor can use the `.editorconfig`. A script writes random trees with Python's codecs and
+  awkward names, reads the settings back by its own matcher, and rebuilds each file's bytes from
+  them.
 - Unreadable and replaced files, pipes, links, very long paths, 30,000 files and a 50 MB line.
 
 A file is read in pieces, at about 600 MB a second for French in UTF-8 and 300 MB in a single-byte
