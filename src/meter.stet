@@ -134,6 +134,8 @@ fn Meter.scan(edit self, bytes: [u8], end: Int) -> Int {
 
   var at = 0
   while at < end and not @is_binary {
+    // A character may begin before `end` and finish after it, but never past the bytes.
+    invariant 0 <= at <= bytes.size
     invariant every habit: Habit {
       every later: List<u8> {
         if (later.is_empty() or end <= bytes.size - forms.lookahead)
