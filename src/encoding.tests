@@ -82,6 +82,12 @@ test "a ruled DOS table that happens to be valid UTF-8 isn't a switch" {
   expect encodings("Qu%82bec\n{ruling}\nQu%82bec\n") == "cp850 1-3"
 }
 
+test "a row of a DOS table whose cells are full isn't a switch" {
+  // These are ║Nom║Ville║ and │été│Nom│.
+  row = each("%BANom%BAVille%BA", "%B3%82t%82%B3Nom%B3")
+  expect encodings("Qu%82bec\n{row}\nQu%82bec\n") == "cp850 1-3"
+}
+
 test "UTF-8 whose bytes are DOS boxes is still a paste" {
   line = each("contrôle", "allô»", "où»", "20°", "5 m²", "»")
   expect encodings("Qu%82bec\n{line}\nQu%82bec\n") == "cp850 1-1, utf-8 2-2, cp850 3-3"
