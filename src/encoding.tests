@@ -88,6 +88,42 @@ test "a row of a DOS table whose cells are full isn't a switch" {
   expect encodings("Qu%82bec\n{row}\nQu%82bec\n") == "cp850 1-3"
 }
 
+// The bytes of a frame's top, middle and bottom, each as left, line, joint and right.
+table Frame | upright: u8 | rulings: [u8] {
+  single    | 0xb3        | [0xda, 0xc4, 0xc2, 0xbf, 0xc3, 0xc4, 0xc5, 0xb4, 0xc0, 0xc4, 0xc1, 0xd9]
+  double    | 0xba        | [0xc9, 0xcd, 0xcb, 0xbb, 0xcc, 0xcd, 0xce, 0xb9, 0xc8, 0xcd, 0xca, 0xbc]
+}
+
+table Cell | text: Str {
+  empty    | ""
+  letter   | "x"
+  name     | "Nom"
+  capitals | "PAYÉ"
+  accents  | "été"
+  phrase   | "à payer"
+  number   | "12"
+  padded   | " Québec "
+}
+
+type Row = List<Cell> where 1 <= it.size <= 4
+
+test "a DOS table is in DOS throughout, whatever its cells hold" (frame: Frame, rows: List<Row>) {
+  [top, middle, bottom] = frame.rulings.chunks(4).map(part => {
+    concat([part[..1], [part[1]; 5], part[2..3], [part[1]; 5], part[3..], "\n"])
+  }) else panic("a frame has three rulings")
+
+  var bytes = concat([pasted([(each("", around), :dos_850)]), top])
+  for row in rows {
+    for cell in row {
+      bytes.extend(concat([[frame.upright], pasted([(cell.text, :dos_850)])]))
+    }
+
+    bytes.extend(concat([[frame.upright], "\n", middle]))
+  }
+
+  expect profile_of(bytes + bottom).fits(:encoding).has(:dos_850)
+}
+
 test "UTF-8 whose bytes are DOS boxes is still a paste" {
   line = each("contrôle", "allô»", "où»", "20°", "5 m²", "»")
   expect encodings("Qu%82bec\n{line}\nQu%82bec\n") == "cp850 1-1, utf-8 2-2, cp850 3-3"
