@@ -47,7 +47,7 @@
   É, à or ê, as â or ô inside a word, or as ç before a or o. A capital that could begin a name isn't.
 - A character is out of place if it's a symbol between letters, or a capital after a small letter,
   other than the É of a name such as "InfoÉtat". That rules out an encoding for the line, unless the
-  line has such a character in all of them.
+  line has such a character in all of them. The bytes of a DOS table's "│" and "║" never are.
 - Bytes that spell a Western letter or punctuation mark in UTF-8 are taken for UTF-8, unless they're
   part of a longer DOS ruling, such as "─┬┐".
 - Any other line that's valid UTF-8 may also be in a single-byte encoding that reads it naturally,

@@ -150,6 +150,10 @@ inline fn verdict(before: Glyph, glyph: Glyph, after: Glyph) -> Verdict {
   if glyph.rarity == rare or is_misspelled(before, glyph, after) { :unusual } else { :natural }
 }
 
+// In DOS these are │ and ║, which stand between letters wherever a table's cells are full. They
+// rule out no page, since excusing them in DOS alone would make a paste of Latin-1's "m³de".
+fn is_upright(byte: u8) -> Bool { byte is 0xb3 | 0xba }
+
 // How well each page reads some bytes.
 pub type Scores {
   garbled: [Size; page_count] = [0; page_count],
@@ -200,6 +204,7 @@ pub fn Scores.add_byte(edit self, before: u8, byte: u8, after: u8) {
     match found {
       :natural => if is_telltale(left, glyph, right) { has_telltale = true }
       :unusual => @penalties[index] += 1
+      :out_of_place if is_upright(byte) => @penalties[index] += 1
       :out_of_place => {
         @penalties[index] += 4
         @out_of_place.add(page.habit)
