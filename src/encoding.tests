@@ -129,6 +129,11 @@ test "UTF-8 whose bytes are DOS boxes is still a paste" {
   expect encodings("Qu%82bec\n{line}\nQu%82bec\n") == "cp850 1-1, utf-8 2-2, cp850 3-3"
 }
 
+test "UTF-8 that DOS reads as two boxes in a word is still a paste" {
+  line = each("Gwichʼin", "5 μg/L")
+  expect encodings("Qu%82bec\n{line}\nQu%82bec\n") == "cp850 1-1, utf-8 2-2, cp850 3-3"
+}
+
 test "UTF-8 that isn't Western is still only UTF-8" {
   expect profile_of(each("5 €", "a → b", "Acme™", "e\u{301}te\u{301}", "漢")).encoding.runs[0].fits
     == HabitSet.of([:utf8])
