@@ -134,6 +134,21 @@ test "UTF-8 that DOS reads as two boxes in a word is still a paste" {
   expect encodings("Qu%82bec\n{line}\nQu%82bec\n") == "cp850 1-1, utf-8 2-2, cp850 3-3"
 }
 
+test "no UTF-8 character that runs into a small letter passes for a DOS ruling" {
+  start = each("", "5 ", "Gwich")
+  for code in 0x80..0x800 {
+    character = Char.of(u32(code)) else panic("expected a character")
+    if "{character}".bytes.any(byte => byte < 0xb0) { continue }
+    fits = profile_of("{start}{character}in\n").fits(:encoding)
+    expect fits.has(:utf8) and not fits.has(:dos_850) and not fits.has(:dos_863)
+  }
+}
+
+test "a short DOS ruling after a word isn't a switch" {
+  // These are ─┐ and ─┤, which are valid UTF-8.
+  expect encodings("Qu%82bec\nOttawa%C4%BF\nHull  %C4%B4\nQu%82bec\n") == "cp850 1-4"
+}
+
 test "UTF-8 that isn't Western is still only UTF-8" {
   expect profile_of(each("5 €", "a → b", "Acme™", "e\u{301}te\u{301}", "漢")).encoding.runs[0].fits
     == HabitSet.of([:utf8])
