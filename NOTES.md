@@ -51,7 +51,8 @@
 - Bytes that spell a Western letter or punctuation mark in UTF-8 are taken for UTF-8, unless they're
   part of a longer DOS ruling, such as "─┬┐".
 - Any other line that's valid UTF-8 may also be in a single-byte encoding that reads it naturally,
-  or with one unusual character right after a natural letter, as in "COMITÉ²".
+  or with one unusual character right after a natural letter, as in "COMITÉ²". It can't be in DOS if
+  two boxes would run into a small letter, as "μg" does in "╬╝g".
 - In a UTF-16 file, a row of symbols such as "═══" or "………" is never taken for pasted bytes.
 - A byte-order mark anywhere but at the start of a file is a switch. UTF-16 with and without a mark
   count as the same encoding.

@@ -18,6 +18,7 @@ data Evidence {
   has_stray_byte: Bool = false,  // one that can't be UTF-8
   utf8_count: Size = 0,
   has_western_utf8: Bool = false,
+  has_boxes_in_word: Bool = false,
   scores: Scores = Scores.new(),
 
   // The pages that read each UTF-8 sequence as a natural letter and just one more character.
@@ -29,10 +30,11 @@ data Evidence {
 fn Evidence.pages_by_accident(self) -> HabitSet {
   claim result.is_within(code_pages.all) and not result.has(:utf8_bom)
   claim every encoding: Habit {
-    if code_pages.all.has(encoding) and @scores.is_clean_in(encoding) { result.has(encoding) }
+    if code_pages.all.has(encoding) and @is_natural_in(encoding) { result.has(encoding) }
   }
 
-  @scores.with_at_most(0).union(@scores.with_at_most(1).intersection(@lenient_pages))
+  pages = @scores.with_at_most(0).union(@scores.with_at_most(1).intersection(@lenient_pages))
+  if @has_boxes_in_word { pages.without(dos_pages) } else { pages }
 }
 
 // A line that can be both UTF-8 and a page's has no Western UTF-8, so its characters there are
@@ -59,17 +61,26 @@ fn is_in_ruling(before: u8, second: u8, after: u8) -> Bool {
     and not after.is_letter()
 }
 
+// Whether DOS would read a UTF-8 sequence as two boxes that run into a word, as "μg" is "╬╝g".
+fn are_boxes_in_word(sequence: [u8], after: u8) -> Bool {
+  sequence.size == 2 and is_dos_box(sequence[0]) and is_dos_box(sequence[1]) and after is 'a'..='z'
+}
+
 fn is_dos_box(byte: u8) -> Bool { byte is 0xb0..=0xdf }
+
+const dos_pages = HabitSet.of([:dos_850, :dos_863])
 
 // Whether an encoding reads the character that `bytes` starts with naturally, where that isn't
 // ASCII. UTF-8 does if it's valid. A page does if each byte is natural, and they aren't Western
-// UTF-8 too.
+// UTF-8 too, or in DOS two boxes in a word.
 pub spec fn starts_naturally(encoding: Habit, before: u8, bytes: [u8]) -> Bool {
   require not bytes.is_empty()
 
   if encoding is :utf8 | :utf8_bom { return utf8_whole(bytes, 0) }
   size = if utf8_whole(bytes, 0) { utf8_width(bytes[0]) } else { 1 }
-  (size == 1 or not is_western(before, bytes[..size], bytes.get(size) else '\n'))
+  after = bytes.get(size) else '\n'
+  (size == 1 or not is_western(before, bytes[..size], after))
+    and not (dos_pages.has(encoding) and are_boxes_in_word(bytes[..size], after))
     and every at in 0..size {
       code_pages.is_natural(
         encoding,
@@ -150,7 +161,9 @@ pub fn Tracker.read_non_ascii(edit self, before: u8, bytes: [u8]) -> Int {
   if bytes.decode_char(0) is some((_, sequence_size)) {
     size = sequence_size
     line.utf8_count += 1
-    if is_western(before, bytes[..size], bytes.get(size) else '\n') { line.has_western_utf8 = true }
+    after = bytes.get(size) else '\n'
+    if is_western(before, bytes[..size], after) { line.has_western_utf8 = true }
+    if are_boxes_in_word(bytes[..size], after) { line.has_boxes_in_word = true }
   } else {
     line.has_stray_byte = true
   }

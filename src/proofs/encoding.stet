@@ -20,7 +20,9 @@ spec fn Evidence.is_natural_in(self, encoding: Habit) -> Bool {
   not @is_split
     and @begins_part == @has_utf8_mark
     and if code_pages.all.has(encoding) {
-      not @has_western_utf8 and @scores.is_clean_in(encoding)
+      not @has_western_utf8
+        and not (dos_pages.has(encoding) and @has_boxes_in_word)
+        and @scores.is_clean_in(encoding)
     } else {
       not @has_stray_byte
     }
