@@ -45,6 +45,10 @@ test "two encodings in one line fit neither" {
   expect encodings("%EF%BB%BF%E9t%E9\n") == "mixed 1-1"
 }
 
+test "a euro sign in UTF-8 makes a mixture of a Latin-1 line" {
+  expect encodings("Qu%E9bec\nCo%FBt : 5 €\n") == "latin1 1-1, mixed 2-2"
+}
+
 test "French that happens to be valid UTF-8 isn't a switch" {
   expect encodings("%AB%A0Il a\ntermin%E9%A0%BB\nCAF%C9%A0:\n") == "latin1 1-3"
   expect encodings("Qu%8Ebec, premi%8Fre\nbarre d%D5%8Etat\n") == "macintosh 1-2"
