@@ -49,6 +49,13 @@ test "a euro sign in UTF-8 makes a mixture of a Latin-1 line" {
   expect encodings("Qu%E9bec\nCo%FBt : 5 €\n") == "latin1 1-1, mixed 2-2"
 }
 
+test "any everyday character in UTF-8 makes a mixture of a single-byte line" {
+  encoding = each(Habit.latin1, :dos_850, :mac_roman)
+  for character in "{samples.characters}ÿüæÊÇÔÎÂŒŸ‘–—•·‰‹›©®™§¢£€µ±¼".chars {
+    expect encodings_of([("Le coût : ", encoding), ("{character}\n", :utf8)]) == "mixed 1-1"
+  }
+}
+
 test "French that happens to be valid UTF-8 isn't a switch" {
   expect encodings("%AB%A0Il a\ntermin%E9%A0%BB\nCAF%C9%A0:\n") == "latin1 1-3"
   expect encodings("Qu%8Ebec, premi%8Fre\nbarre d%D5%8Etat\n") == "macintosh 1-2"

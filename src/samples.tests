@@ -39,7 +39,7 @@ pub fn raw(text: Str) -> List<u8> {
   bytes
 }
 
-const characters = "àâçèéêëîôùûÉÈÀ«»\u{a0}’“”…œ™½²°áäíñóöüÄÚŽŠ‡"
+pub const characters = "àâçèéêëîôùûÉÈÀ«»\u{a0}’“”…œ™½²°áäíñóöüÄÚŽŠ‡"
 
 // Two hex digits for each of `characters`, as Python's codecs have them.
 table codes(encoding: Habit) -> Str {
