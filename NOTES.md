@@ -48,8 +48,8 @@
 - A character is out of place if it's a symbol between letters, or a capital after a small letter,
   other than the É of a name such as "InfoÉtat". That rules out an encoding for the line, unless the
   line has such a character in all of them. The bytes of a DOS table's "│" and "║" never are.
-- Bytes that spell a Western letter or punctuation mark in UTF-8 are taken for UTF-8, unless they're
-  part of a longer DOS ruling, such as "─┬┐".
+- Bytes that spell a Western letter, a punctuation mark or a sign such as "€" or "™" in UTF-8 are
+  taken for UTF-8, unless they're part of a longer DOS ruling, such as "─┬┐".
 - Any other line that's valid UTF-8 may also be in a single-byte encoding that reads it naturally,
   or with one unusual character right after a natural letter, as in "COMITÉ²". It can't be in DOS if
   two boxes would run into a small letter, as "μg" does in "╬╝g".

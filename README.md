@@ -97,9 +97,9 @@ walk meets no path twice.
 if it has no zero byte and no byte-order mark after its start.
 - In UTF-8, with or without a mark, that's any valid text.
 - In a single-byte encoding, it's text whose every character is natural by the program's own
-  spelling rules, and in which no bytes spell a Western letter or punctuation mark in UTF-8. In DOS,
-  nor may two boxes that spell a UTF-8 character run into a small letter. The proof can't say that
-  those rules are good ones. Text with unusual characters, such as foreign names, is only tested.
+  spelling rules, and in which no bytes spell a Western letter, punctuation mark or sign in UTF-8.
+  In DOS, nor may two boxes that spell a UTF-8 character run into a small letter. The proof can't say
+  that those rules are good ones. Text with unusual characters, such as foreign names, is only tested.
 - UTF-16 is only tested.
 
 **Exit code 0** means that nothing was recorded as unreadable. The compiler checks that the program

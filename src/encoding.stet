@@ -46,11 +46,11 @@ fn Evidence.cost_in(self, encoding: Habit) -> Cost {
   @scores.cost_in(encoding) else Cost { rarity: @utf8_count * code_pages.rare }
 }
 
-// Whether a UTF-8 sequence is a Western letter or punctuation mark. Those are gibberish in every
-// single-byte page, whereas other sequences turn up there by accident.
+// Whether a UTF-8 sequence is a Western letter, a punctuation mark or a sign such as € or ™.
+// Those are gibberish in every single-byte page, whereas other sequences turn up there by accident.
 fn is_western(before: u8, sequence: [u8], after: u8) -> Bool {
   if sequence[0] is 0xc2 | 0xc3 | 0xc5 { return not is_in_ruling(before, sequence[1], after) }
-  sequence.starts_with([0xe2, 0x80])
+  sequence[0] == 0xe2 and sequence[1] <= 0x84
 }
 
 // Those first bytes are ┬, ├ and ┼ in DOS, so a table's "─┬┐" ends in what UTF-8 reads as "¿".
