@@ -112,6 +112,14 @@ test "a paste is found though none of its lines rules out the other encoding" wi
   })
 }
 
+test "a paste of English from Windows into a Mac file is found" with scenarios {
+  english = "We don’t think it’s the “Minister’s” job.\n".repeat(30)
+  scenarios.run(main, autostart: false, () => {
+    expect switches_in(pasted([(text_a, :mac_roman), (english, :windows_1252)]))
+      == "encoding: macintosh in lines 1-2, windows-1252 in lines 3-32"
+  })
+}
+
 const utf8_settings = "root = true\n\n[*]\ncharset = utf-8\nend_of_line = lf\n"
 
 test "unusual text in UTF-8 isn't a paste" with scenarios {
