@@ -244,11 +244,28 @@ test "three lines of gibberish get a run of their own" (words: [Word; 3], has_be
   expect_converts_back(clear + piece + clear)
 }
 
+// English shows its encoding by its apostrophes and quotation marks.
+table English | text: Str {
+  negative    | "We don’t agree."
+  contraction | "It’s late."
+  possessive  | "the department’s"
+  quotation   | "the “new” Minister’s plan"
+}
+
+test "three lines of English get a run of their own" (lines: [English; 3]) {
+  outer = Encoding.of(each(Habit.all)) else return
+  inner = each(Habit.windows_1252, :mac_roman, :utf8)
+  clear: List<(Str, Habit)> = [("Première révision à Québec", outer)]
+  expect_converts_back(clear + lines.map(line => (line.text, inner)) + clear)
+}
+
 // Each of these is natural in the encodings that have its characters.
 table Oddity | text: Str {
   spanish    | "García, Muñoz, Bogotá"
   spanish_n  | "Muñoz"
   spanish_a  | "Sánchez, Cláudia"
+  spanish_i  | "Benítez"
+  spanish_s  | "Luís, Solís, París, país"
   german     | "Müller, Köln, Bär"
   initial_a  | "Änderung"
   initial_u  | "Úrsula"
