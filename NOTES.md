@@ -45,6 +45,8 @@
   read alike in both go to the earlier run.
 - An accent is garbled if it's unnatural in its run's encoding, and another reads it as a natural é,
   É, à or ê, as â or ô inside a word, or as ç before a or o. A capital that could begin a name isn't.
+- English counts in the same way: a “ that opens a word, and the ’ of a word that ends in "n’t" or
+  "’s". But "’s" after a, l, n, r, s or u doesn't, since a Mac reads that as a name such as "Luís".
 - A character is out of place if it's a symbol between letters, or a capital after a small letter,
   other than the É of a name such as "InfoÉtat". That rules out an encoding for the line, unless the
   line has such a character in all of them. The bytes of a DOS table's "│" and "║" never are.

@@ -52,9 +52,9 @@ naturally as French or English. That's a judgment: it can err on a file with ver
 it means nothing for another language's legacy encoding.
 
 A switch between single-byte encodings has to spare more than one garbled accent, such as the one in
-"publi‚" for "publié". So a pasted piece is found if it has two of them at the start or end of a
-file, or three in the middle. A character that's plainly out of place, as in "Qu‚bec", is enough by
-itself. That rule has limits:
+"publi‚" for "publié", or in English "donít" for "don’t". So a pasted piece is found if it has two of
+them at the start or end of a file, or three in the middle. A character that's plainly out of place,
+as in "Qu‚bec", is enough by itself. That rule has limits:
 - A piece with less stays in the run around it. A misreading that could have been meant doesn't
   count, however often it comes, as with "Copie … la direction" and "Ärable".
 - Text in one encoding is called pasted if it really has such characters, and another encoding reads

@@ -120,11 +120,23 @@ fn could_begin_name(before: Glyph, glyph: Glyph, after: Glyph) -> Bool {
 
 // These make up most of French's accents, and another page seldom has an everyday character in
 // their place. That isn't so of è, which is the Mac's ä, or of an ô that ends a word, which is a ™.
-fn is_telltale(before: Glyph, glyph: Glyph, after: Glyph) -> Bool {
+// English has its quotation marks and apostrophes. `ends_word` says that no letter follows `after`.
+fn is_telltale(before: Glyph, glyph: Glyph, after: Glyph, ends_word: Bool) -> Bool {
   match glyph.character {
+    '“' => not before.is_letter() and after.is_letter()
+    '’' => ends_word and is_english_ending(before, after)
     'é' | 'É' | 'à' | 'ê' => true
     'â' | 'ô' => before.is_letter() and after.is_letter()
     'ç' => after.character is 'a' | 'o'
+    else => false
+  }
+}
+
+// The ’ of Windows is the Mac's í, so this leaves out the endings of names like "Luís" and "París".
+fn is_english_ending(before: Glyph, after: Glyph) -> Bool {
+  match after.character {
+    't' => before.character == 'n'
+    's' => before.is_letter() and before.character is not ('a' | 'l' | 'n' | 'r' | 's' | 'u')
     else => false
   }
 }
@@ -186,9 +198,9 @@ pub fn Scores.new() -> Scores {
 }
 
 // Scores a byte above 0x7f, given its neighbors. It's garbled in a page where it's unnatural, if
-// another page reads it as a telltale letter in its place. So a foreign letter or a symbol, however
-// often it comes, is no reason for a switch.
-pub fn Scores.add_byte(edit self, before: u8, byte: u8, after: u8) {
+// another page reads it as a telltale character in its place. So a foreign letter or a symbol,
+// however often it comes, is no reason for a switch.
+pub fn Scores.add_byte(edit self, before: u8, byte: u8, after: u8, ends_word: Bool) {
   claim every encoding: Habit {
     if (old self).is_clean_in(encoding) and is_natural(encoding, before, byte, after) {
       @is_clean_in(encoding)
@@ -202,7 +214,7 @@ pub fn Scores.add_byte(edit self, before: u8, byte: u8, after: u8) {
     is_odd[index] = found is not :natural and not could_begin_name(left, glyph, right)
     @rarities[index] += glyph.rarity
     match found {
-      :natural => if is_telltale(left, glyph, right) { has_telltale = true }
+      :natural => if is_telltale(left, glyph, right, ends_word) { has_telltale = true }
       :unusual => @penalties[index] += 1
       :out_of_place if is_upright(byte) => @penalties[index] += 1
       :out_of_place => {

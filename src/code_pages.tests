@@ -5,7 +5,8 @@ fn scores_of(bytes: [u8]) -> Scores {
   var scores = Scores.new()
   for at, byte in bytes {
     if byte >= 0x80 {
-      scores.add_byte(bytes.get(at - 1) else ' ', byte, bytes.get(at + 1) else ' ')
+      ends_word = not (bytes.get(at + 2) else ' ').is_letter()
+      scores.add_byte(bytes.get(at - 1) else ' ', byte, bytes.get(at + 1) else ' ', ends_word)
     }
   }
 

@@ -179,7 +179,12 @@ pub fn Tracker.read_non_ascii(edit self, before: u8, bytes: [u8]) -> Int {
       }
 
       // The end of the file counts as a line break.
-      line.scores.add_byte(bytes.get(at - 1) else before, bytes[at], bytes.get(at + 1) else '\n')
+      line.scores.add_byte(
+        bytes.get(at - 1) else before,
+        bytes[at],
+        bytes.get(at + 1) else '\n',
+        ends_word: not (bytes.get(at + 2) else '\n').is_letter(),
+      )
     }
 
     if size > 1 and not line.lenient_pages.is_empty() {
