@@ -17,6 +17,11 @@ test "other scripts in UTF-16 aren't taken for pasted bytes" {
   expect encodings([utf16(:utf16_le, "\u{feff}a\n{text}")]) == "utf-16le 1-2"
 }
 
+test "a word of Punjabi or a closing emoji leaves a UTF-16 file whole" {
+  expect encodings([utf16(:utf16_le, "\u{feff}Bonjour\nਪੰਜਾਬੀ ਵਿੱਚ\nSalut\n")]) == "utf-16le 1-3"
+  expect encodings([utf16(:utf16_be, "\u{feff}Merci\n"), raw("%D8%3D%DE%0A")]) == "utf-16be 1-2"
+}
+
 table Phrase | text: Str {
   word       | "Québec"
   blank      | " "
