@@ -1,3 +1,4 @@
+import ./habits { Habit }
 import ./samples { measure, outline, profile_of, raw, utf16 }
 
 fn encodings(parts: [List<u8>]) -> Text {
@@ -19,7 +20,7 @@ test "other scripts in UTF-16 aren't taken for pasted bytes" {
 
 test "a word of Punjabi or a closing emoji leaves a UTF-16 file whole" {
   expect encodings([utf16(:utf16_le, "\u{feff}Bonjour\nਪੰਜਾਬੀ ਵਿੱਚ\nSalut\n")]) == "utf-16le 1-3"
-  expect encodings([utf16(:utf16_be, "\u{feff}Merci\n"), raw("%D8%3D%DE%0A")]) == "utf-16be 1-2"
+  expect encodings([utf16(:utf16_be, "\u{feff}Merci\n😊")]) == "utf-16be 1-2"
 }
 
 table Phrase | text: Str {
@@ -39,6 +40,45 @@ table Phrase | text: Str {
 test "a file in UTF-16 has no switch" (phrases: List<(Phrase, u8)>) {
   text = phrases.map(((phrase, count)) => phrase.text.repeat(Int(count))).join("")
   expect not profile_of(utf16(each(Form.utf16_le, :utf16_be), "\u{feff}{text}")).encoding.is_mixed()
+}
+
+table Block | start: Int {
+  greek     | 0x0300
+  hindi     | 0x0900
+  punjabi   | 0x0a00
+  malayalam | 0x0d00
+  syllabics | 0x1400
+  boxes     | 0x2500
+  braille   | 0x2800
+  kana      | 0x3000
+  chinese   | 0x4e00
+  korean    | 0xac00
+  emoji     | 0x1f600
+}
+
+// A character's place in its block. None stands for 0x0a, the byte of a line break.
+type Place = u8?
+
+fn Block.character(self, place: Place) -> Text {
+  code = @start + Int(place else 0x0a)
+
+  // Unicode leaves this one out, so that it can't be confused with CR LF.
+  if code == 0x0a0d { return "" }
+  "{Char.of(u32(code)) else panic("no block has surrogates")}"
+}
+
+type Word = List<Place> where it.size <= 4
+
+test "words of any script leave a UTF-16 file whole" (words: List<(Block, Word)>) {
+  (form, habit) = each((Form.utf16_le, Habit.utf16_le), (Form.utf16_be, Habit.utf16_be))
+  texts = words.map(((block, word)) => word.map(place => block.character(place)).join(""))
+  bytes = utf16(form, "\u{feff}Titre\n{texts.join(each(" ", "\n", ", en français : "))}\n")
+  expect profile_of(bytes).fits(:encoding).has(habit)
+}
+
+test "any emoji may end a UTF-16 file" (place: Place) {
+  text = "\u{feff}Merci {Block.emoji.character(place)}"
+  expect not profile_of(utf16(each(Form.utf16_le, :utf16_be), text)).encoding.is_mixed()
 }
 
 test "a row of symbols in UTF-16 isn't taken for pasted bytes" {

@@ -71,8 +71,7 @@ pub fn encode(text: Str, encoding: Habit) -> List<u8>? {
 
 pub fn utf16(form: Form, text: Str) -> List<u8> {
   var bytes = List<u8>()
-  for character in text.chars {
-    unit = u16(Int(character))
+  for unit in text.to_utf16() {
     bytes.extend(if form is :utf16_le { unit.le_bytes() } else { unit.be_bytes() })
   }
 
