@@ -66,20 +66,42 @@ fn is_western(form: Form, sample: [u8]) -> Bool {
 // Whether what follows in a UTF-16 file is ordinary text, as after `cat` or `>>`. Western text in
 // UTF-16 has a zero in nearly every unit, so this looks at the stretch before the next one.
 pub fn is_byte_text(form: Form, bytes: [u8]) -> Bool {
-  var stretch = bytes.first_items(lookahead)
-  if stretch.find(0) is some(zero) {
-    // The byte before a zero may be half of a unit, and a mark may come before that.
-    stretch = stretch[..max(zero - 1, 0)]
-    while stretch.last() is some(0xfe | 0xff) { stretch = stretch[..stretch.size - 1] }
-    if not stretch.ends_with("\n") { return false }
-  }
-
-  (stretch.ends_with("\n") or (stretch.size >= 16 and not is_all_symbols(form, stretch)))
-    and not stretch.any(byte => is_stray_control(Int(byte)))
+  window = bytes.first_items(lookahead)
+  stretch = pasted_stretch(form, window) else return false
+  if stretch.any(byte => is_stray_control(Int(byte))) { return false }
+  if is_alphabetic(form, stretch) { return stretch.ends_with("\n") and stretch.is_ascii() }
+  (stretch.ends_with("\n") or stretch.size >= 16)
     and 4 * stretch.count(byte => byte >= 0x80) <= stretch.size + 4
 }
 
-// A ruling or a row of dots has no zero either, and its bytes are printable, as "═══" is "P%P%P%".
-fn is_all_symbols(form: Form, stretch: [u8]) -> Bool {
-  stretch.chunks(2).all(unit => form.unit(unit, 0) is some(0x2000..=0x27ff))
+// The bytes that could have been pasted here. They end where more UTF-16 plainly begins.
+fn pasted_stretch(form: Form, window: [u8]) -> [u8]? {
+  zero = window.find(0) else return window
+  if find_utf16_mark(window[..zero]) is some(mark) { return window[..mark] }
+
+  // The byte before the zero is half of a unit.
+  end = max(zero - 1, 0)
+  if not window[..end].ends_with("\n") or is_alphabetic(form, window[..zero - zero % 2]) {
+    return none
+  }
+
+  if unmarked_utf16(window[end..]) is none { none } else { window[..end] }
+}
+
+fn find_utf16_mark(bytes: [u8]) -> Int? {
+  for at in 0..bytes.size {
+    if bytes.be16(at) is some(0xfeff | 0xfffe) { return at }
+  }
+
+  none
+}
+
+// Whether these are all units of an alphabet, symbols or emoji. Those have no zero either, and can
+// look like text, as "═══" is "P%P%P%". Text in bytes mostly reads as Chinese instead.
+fn is_alphabetic(form: Form, bytes: [u8]) -> Bool {
+  bytes.chunks(2).all(unit => match form.unit(unit, 0) {
+    some(0x0a0d) => false  // CR LF
+    some(0x0100..=0x2bff | 0xd83c..=0xd83e | 0xdc00..=0xdfff | 0xfe0f) => true
+    else => false
+  })
 }
