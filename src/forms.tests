@@ -119,3 +119,9 @@ test "a file pasted onto an unfinished line makes that line mixed" {
 test "Latin-1 that looks like a mark isn't one" {
   expect not encodings([raw("a\n%FF%FE b\n")]).contains("utf-16")
 }
+
+test "UTF-16 that begins with a ruling is found by its mark" {
+  ruled = utf16(:utf16_le, "\u{feff}═════\nTitre\n")
+  expect encodings([raw("été\n"), ruled]) == "utf-8 1-1, utf-16le 2-3"
+  expect encodings([utf16(:utf16_be, "\u{feff}un\n"), ruled]) == "utf-16be 1-1, utf-16le 2-3"
+}
