@@ -125,3 +125,26 @@ test "UTF-16 that begins with a ruling is found by its mark" {
   expect encodings([raw("été\n"), ruled]) == "utf-8 1-1, utf-16le 2-3"
   expect encodings([utf16(:utf16_be, "\u{feff}un\n"), ruled]) == "utf-16be 1-1, utf-16le 2-3"
 }
+
+// What a file is stored as, where that's UTF-16 with its mark.
+type Wide = Form where it is not :bytes
+
+fn title_of(form: Wide) -> Str {
+  if form is :utf16_le { "utf-16le" } else { "utf-16be" }
+}
+
+test "a mark of UTF-16 begins a run, whatever Western text follows it" (
+  first: Form,
+  second: Wide,
+  opening: List<Phrase>,
+) {
+  text = opening.first_items(20).map(phrase => phrase.text).join("") + "\n"
+  (before, title) = if Wide.of(first) is some(form) {
+    (utf16(form, "\u{feff}été\n"), title_of(form))
+  } else {
+    (raw("été\n"), "utf-8")
+  }
+
+  expect encodings([before, utf16(second, "\u{feff}{text}")])
+    == "{title} 1-1, {title_of(second)} 2-{1 + text.count("\n")}"
+}
