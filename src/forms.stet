@@ -28,16 +28,24 @@ pub spec fn has_utf8_mark_at(bytes: [u8], at: Int) -> Bool {
 }
 
 // Returns the form whose byte-order mark `bytes` starts with. UTF-16's marks are also letters in
-// Latin-1, so inside a file they count only with a zero byte close behind.
-pub fn marked(bytes: [u8], is_start_of_file: Bool) -> Form? {
+// Latin-1, so among bytes they count only if UTF-16 follows.
+pub fn marked(bytes: [u8], is_among_bytes: Bool) -> Form? {
   claim (result == :bytes) == has_utf8_mark_at(bytes, 0)
 
   for form in Form.all {
     if not bytes.starts_with(form.mark) { continue }
-    if form is :bytes or is_start_of_file or bytes.first_items(8).has(0) { return form }
+    if form is :bytes or not is_among_bytes or is_utf16_ahead(form, bytes) { return form }
   }
 
   none
+}
+
+// Whether a mark has a zero byte close behind it, or after a ruling or a word in another alphabet.
+fn is_utf16_ahead(form: Form, bytes: [u8]) -> Bool {
+  claim if result { bytes.first_items(lookahead).has(0) }
+
+  zero = bytes.first_items(lookahead).find(0) else return false
+  zero < 8 or is_alphabetic(form, bytes[form.mark.size..zero - zero % 2])
 }
 
 // Recognizes UTF-16 without a mark, which can only be done when it's mostly ASCII.

@@ -170,7 +170,8 @@ fn Meter.read_next(edit self, bytes: [u8]) -> Int {
   // A PDF can be all printable, but editing its line endings would break it.
   if is_start_of_file and bytes.starts_with("%PDF-") { @is_binary = true }
 
-  if bytes[0] >= 0xef and forms.marked(bytes, is_start_of_file) is some(form) {
+  is_among_bytes = @form is :bytes and not is_start_of_file
+  if bytes[0] >= 0xef and forms.marked(bytes, is_among_bytes) is some(form) {
     @begin_part(Part { form, has_mark: true, is_inside_line })
     return form.mark.size
   }
