@@ -148,3 +148,11 @@ test "a mark of UTF-16 begins a run, whatever Western text follows it" (
   expect encodings([before, utf16(second, "\u{feff}{text}")])
     == "{title} 1-1, {title_of(second)} 2-{1 + text.count("\n")}"
 }
+
+test "French pasted after UTF-16 is found, however many of its bytes are above ASCII" {
+  wide = utf16(:utf16_le, "\u{feff}un\n")
+  ruling = "%C9{"%CD".repeat(40)}%BB\r\n"
+  expect encodings([wide, raw("{ruling}{"Premi%8Are r%82vision\r\n".repeat(20)}")])
+    == "utf-16le 1-1, cp850 2-22"
+  expect encodings([wide, raw("déjà payé\n")]) == "utf-16le 1-1, utf-8 2-2"
+}
