@@ -156,3 +156,69 @@ test "French pasted after UTF-16 is found, however many of its bytes are above A
     == "utf-16le 1-1, cp850 2-22"
   expect encodings([wide, raw("déjà payé\n")]) == "utf-16le 1-1, utf-8 2-2"
 }
+
+table Pasted   | bytes: Str {
+  english      | "See the annex."
+  letter       | "%E0"
+  short_utf8   | "déjà payé"
+  short_latin1 | "%E9t%E9"
+  dos_ruling   | "%C9%CD%CD%CD%CD%CD%CD%CD%CD%CD%CD%CD%CD%BB"
+  utf8_ruling  | "────────"
+  stars        | "****"
+  blank        | ""
+}
+
+table Sequel | text: Str {
+  nothing    | ""
+  marked     | "\u{feff}trois\n"
+  unmarked   | "trois\n"
+}
+
+// Expects the pasted lines to be just those between the runs of UTF-16.
+fn expect_found(form: Wide, first_line: Str, lines: [Pasted], ending: Str, sequel: Sequel) {
+  // Without a mark, the zero that begins big-endian text could as well end the unit before it.
+  if form is :utf16_be and sequel is :unmarked { return }
+  piece = raw(lines.map(line => "{line.bytes}{ending}").join(""))
+  runs = profile_of(
+    utf16(form, "\u{feff}{first_line}\n") + piece + utf16(form, sequel.text)
+  ).encoding.runs
+  wide = runs.filter(run => run.fits.preferred()?.title == title_of(form))
+  last = lines.size + 2
+  expect wide.map(run => (run.first_line, run.last_line))
+    == if sequel is :nothing { [(1, 1)] } else { [(1, 1), (last, last)] }
+  expect runs[1].first_line == 2 and runs.all(run => not run.fits.is_empty())
+}
+
+test "any lines of bytes are found after UTF-16" (form: Wide, lines: List<Pasted>, sequel: Sequel) {
+  expect_found(form, "un", lines + [:short_utf8], each("\n", "\r\n", "\r"), sequel)
+}
+
+test "a sentence is found after UTF-16 that has Chinese" (form: Wide, lines: List<Pasted>) {
+  expect_found(form, "中文", [Pasted.english, :english] + lines, "\r\n", each(Sequel.all))
+}
+
+test "bytes between two pieces of UTF-16 are found, whatever their length" {
+  sequel = each("\u{feff}trois\n", "\u{feff}“ᓄᓇᕗᑦ”\n", "\u{feff}{"═".repeat(132)}\n", "trois\n")
+  for size in 0..300 {
+    parts = [
+      utf16(:utf16_le, "\u{feff}un\n"),
+      raw("{"x".repeat(size)}\r\n"),
+      utf16(:utf16_le, sequel),
+    ]
+    expect encodings(parts) == "utf-16le 1-1, ascii 2-2, utf-16le 3-3"
+  }
+}
+
+test "lines of one letter or of stars aren't taken for an Indian alphabet or symbols" {
+  (wide, ending) = (utf16(:utf16_le, "\u{feff}un\n"), each("\n", "\r"))
+  expect encodings([wide, raw("%E0{ending}".repeat(128))]) == "utf-16le 1-1, latin1 2-129"
+  for count in [1, 2, 52] {
+    expect encodings([wide, raw("****{ending}".repeat(count)), utf16(:utf16_le, "trois\n")])
+      == "utf-16le 1-1, ascii 2-{count + 1}, utf-16le {count + 2}-{count + 2}"
+  }
+}
+
+test "one line of bytes is found after UTF-16" (form: Wide, line: Pasted, sequel: Sequel) {
+  expect_found(form, "un", [line], "\r\n", sequel)
+  expect_found(form, "un", [line], "\n", :nothing)
+}
