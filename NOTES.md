@@ -55,7 +55,12 @@
 - Any other line that's valid UTF-8 may also be in a single-byte encoding that reads it naturally,
   or with one unusual character right after a natural letter, as in "COMITÉ²". It can't be in DOS if
   two boxes would run into a small letter, as "μg" does in "╬╝g".
-- In a UTF-16 file, a row of symbols such as "═══" or "………" is never taken for pasted bytes.
+- In a UTF-16 file, a stretch with no zero and no stray control is pasted bytes if it ends in a line
+  break or DOS's end-of-file mark, reaches 256 bytes, or has 16 that are mostly ASCII. After Asian
+  text it needs 16 bytes and a space too, and being mostly ASCII isn't enough. A row of symbols such
+  as "═══", emoji and the words of other alphabets aren't taken for bytes.
+- After bytes, a mark of UTF-16 counts if ASCII follows within three characters, or after up to 142
+  symbols or letters of another alphabet.
 - A byte-order mark anywhere but at the start of a file is a switch. UTF-16 with and without a mark
   count as the same encoding.
 - A line is indented with tabs if its margin has one, and with spaces if it has two or more and no

@@ -6,8 +6,12 @@ pub table Form | unit_size: Int | mark: [u8] {
   utf16_be     | 2              | [0xfe, 0xff]
 }
 
+// How many bytes it takes to be sure of text in bytes, and of UTF-16 that has no mark.
+const long_stretch = 256
+const sample_size = 32
+
 // Nothing here looks further ahead than this many bytes.
-pub const lookahead = 256
+pub const lookahead = long_stretch + sample_size
 
 // Returns the unit at a byte offset, or none if the bytes end first.
 pub fn Form.unit(self, bytes: [u8], at: Int) -> Int? {
@@ -51,7 +55,7 @@ fn is_utf16_ahead(form: Form, bytes: [u8]) -> Bool {
 // Recognizes UTF-16 without a mark, which can only be done when it's mostly ASCII.
 pub fn unmarked_utf16(bytes: [u8]) -> Form? {
   if not bytes.first_items(8).has(0) { return none }
-  sample = bytes.first_items(32)
+  sample = bytes.first_items(sample_size)
   if is_western(:utf16_le, sample) { return :utf16_le }
   if is_western(:utf16_be, sample) { :utf16_be } else { none }
 }
@@ -72,28 +76,52 @@ fn is_western(form: Form, sample: [u8]) -> Bool {
 }
 
 // Whether what follows in a UTF-16 file is ordinary text, as after `cat` or `>>`. Western text in
-// UTF-16 has a zero in nearly every unit, so this looks at the stretch before the next one.
-pub fn is_byte_text(form: Form, bytes: [u8]) -> Bool {
-  window = bytes.first_items(lookahead)
-  stretch = pasted_stretch(form, window) else return false
-  if stretch.any(byte => is_stray_control(Int(byte))) { return false }
-  if is_alphabetic(form, stretch) { return stretch.ends_with("\n") and stretch.is_ascii() }
-  (stretch.ends_with("\n") or stretch.size >= 16)
-    and 4 * stretch.count(byte => byte >= 0x80) <= stretch.size + 4
+// UTF-16 has a zero in nearly every unit, so this looks at the stretch before the next one. If the
+// file has had Asian text, which can pass for bytes, it takes a few words to be sure.
+pub fn is_byte_text(form: Form, bytes: [u8], has_asian_text: Bool) -> Bool {
+  stretch = pasted_stretch(form, bytes) else return false
+  is_long = stretch.size == long_stretch
+  if is_alphabetic(form, stretch) {
+    has_emoji = stretch.chunks(2).any(unit => form.unit(unit, 0) is some(0xdc00..=0xdfff))
+    has_lines = ends_line(stretch) or (is_long and stretch.any(is_line_break))
+    return has_lines and not has_emoji and not has_asian_text
+  }
+
+  // Chinese seldom goes far without a byte that's a stray control, or ends as a file of bytes does.
+  is_clear = is_long or ends_line(stretch) or stretch.last() == dos_end_of_file
+  if has_asian_text { return is_clear and stretch.size >= 16 and stretch.has(' ') }
+  is_clear or (stretch.size >= 16 and 4 * stretch.count(byte => byte >= 0x80) <= stretch.size + 4)
 }
 
+const dos_end_of_file: u8 = 0x1a
+const not_text = ascii_set_where(byte => byte == 0 or is_stray_control(Int(byte)))
+
+fn is_line_break(byte: u8) -> Bool { byte is '\n' | '\r' }
+
+fn ends_line(bytes: [u8]) -> Bool { bytes.last() is some(byte) and is_line_break(byte) }
+
 // The bytes that could have been pasted here. They end where more UTF-16 plainly begins.
-fn pasted_stretch(form: Form, window: [u8]) -> [u8]? {
-  zero = window.find(0) else return window
-  if find_utf16_mark(window[..zero]) is some(mark) { return window[..mark] }
+fn pasted_stretch(form: Form, bytes: [u8]) -> [u8]? {
+  window = bytes.first_items(long_stretch)
+  stop = window.find_in(not_text) else window.size
+  if find_utf16_mark(window[..stop]) is some(mark) { return window[..mark] }
+  if stop == window.size { return window }
+  if window[stop] != 0 { return none }
 
   // The byte before the zero is half of a unit.
-  end = max(zero - 1, 0)
-  if not window[..end].ends_with("\n") or is_alphabetic(form, window[..zero - zero % 2]) {
+  end = max(stop - 1, 0)
+  if not ends_line(window[..end]) or ends_in_indian_word(form, window[..stop - stop % 2]) {
     return none
   }
 
-  if unmarked_utf16(window[end..]) is none { none } else { window[..end] }
+  if unmarked_utf16(bytes[end..]) is none { none } else { window[..end] }
+}
+
+// Every letter of some Indian alphabets has the byte of a line break. 0x0a0d is only ever CR LF.
+fn ends_in_indian_word(form: Form, bytes: [u8]) -> Bool {
+  bytes.last_items(4).chunks(2).all(unit => {
+    form.unit(unit, 0) is some(code) and 0x0a00 <= code <= 0x0dff and code != 0x0a0d
+  })
 }
 
 fn find_utf16_mark(bytes: [u8]) -> Int? {
@@ -107,9 +135,7 @@ fn find_utf16_mark(bytes: [u8]) -> Int? {
 // Whether these are all units of an alphabet, symbols or emoji. Those have no zero either, and can
 // look like text, as "═══" is "P%P%P%". Text in bytes mostly reads as Chinese instead.
 fn is_alphabetic(form: Form, bytes: [u8]) -> Bool {
-  bytes.chunks(2).all(unit => match form.unit(unit, 0) {
-    some(0x0a0d) => false  // CR LF
-    some(0x0100..=0x2bff | 0xd83c..=0xd83e | 0xdc00..=0xdfff | 0xfe0f) => true
-    else => false
+  bytes.chunks(2).all(unit => {
+    form.unit(unit, 0) is some(0x0100..=0x2bff | 0xd83c..=0xd83e | 0xdc00..=0xdfff | 0xfe0f)
   })
 }

@@ -204,7 +204,7 @@ fn Meter.unmarked_form(self, bytes: [u8], is_inside_line: Bool) -> Form? {
     return if is_inside_line { none } else { forms.unmarked_utf16(bytes) }
   }
 
-  if not @has_asian_text and forms.is_byte_text(@form, bytes) { :bytes } else { none }
+  if forms.is_byte_text(@form, bytes, @has_asian_text) { :bytes } else { none }
 }
 
 fn Meter.begin_part(edit self, part: Part) {
@@ -289,7 +289,7 @@ fn Meter.read_non_ascii(edit self, code: Int, bytes: [u8]) -> Int? {
   match code {
     0xd800..=0xdbff => return if @form.unit(bytes, 2) is some(0xdc00..=0xdfff) { 4 } else { none }
     0xdc00..=0xdfff => return none
-    0x0a00..=0x0aff | 0x3000..=0xd7ff => @has_asian_text = true
+    0x0a00..=0x0dff | 0x3000..=0xd7ff => @has_asian_text = true
     else => {}
   }
 
