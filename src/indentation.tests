@@ -55,6 +55,10 @@ test "continued lines don't switch the width" {
   expect indents(blocks("  ", 3) + "a = f(\n    b)\n".repeat(5)) == "2 spaces 2-16"
 }
 
+test "a line is continued though it ends in a blank" {
+  expect indents("call(a, \n     b)\n") == "spaces 2-2"
+}
+
 table Block | margin: Str {
   tab       | "\t"
   two       | "  "
