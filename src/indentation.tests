@@ -1,4 +1,5 @@
-import ./samples { outline, profile_of }
+import ./forms { Form }
+import ./samples { outline, profile_of, utf16 }
 
 fn indents(text: Str) -> Text { outline(profile_of(text).indentation) }
 
@@ -75,4 +76,32 @@ test "each indented line is in one run, which has its style" (stretches: List<(B
     expect around.size == 1 and not around[0].fits.is_empty()
     expect around[0].fits.has(:tabs) == line.starts_with("\t")
   }
+}
+
+table Words | text: Str {
+  plain     | "a = b"
+  comma     | "f(a,"
+  accent    | "café"
+  nothing   | ""
+}
+
+table Blanks | text: Str {
+  nothing    | ""
+  space      | " "
+  tab        | "\t"
+  both       | "\t  "
+}
+
+test "blanks at the ends of lines change no indentation" (
+  lines: List<(Block, Words, Blanks)>,
+  form: Form,
+) {
+  var trimmed = "", untrimmed = ""
+  for (block, words, blanks) in lines {
+    trimmed.add("{block.margin}{words.text}\n")
+    untrimmed.add("{block.margin}{words.text}{blanks.text}\n")
+  }
+
+  bytes = if form is :bytes { copy untrimmed.bytes } else { utf16(form, "\u{feff}{untrimmed}") }
+  expect profile_of(bytes).indentation == profile_of(trimmed).indentation
 }
