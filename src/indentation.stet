@@ -63,7 +63,7 @@ pub spec fn Tracker.ends_before(self, line: Int) -> Bool {
   @trail.ends_before(line) and every clue in @passage_clues { clue.line < line }
 }
 
-// Adds a line that isn't blank. `last` is its last character.
+// Adds a line that isn't blank. `last` is its last character other than a blank.
 pub fn Tracker.add_line(edit self, line: Int, margin: Margin, last: u8) {
   proved require @ends_before(line)
   claim @ends_before(line + 1)

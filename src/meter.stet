@@ -19,8 +19,13 @@ const characters_per_control = 20
 const plain = ascii_set_where(byte => byte is ' '..='~')
 
 // What has been read of the current line. `last` is its latest character, or a byte above 0x7f for
-// one that isn't ASCII, and is none until its text begins.
-data Line { has_begun: Bool = false, margin: Margin = Margin {}, last: u8? = none }
+// one that isn't ASCII, and is none until its text begins. `last_visible` passes over blanks.
+data Line {
+  has_begun: Bool = false,
+  margin: Margin = Margin {},
+  last: u8? = none,
+  last_visible: u8 = ' ',
+}
 
 // Whether one encoding reads a whole file naturally, with no mark after its start. This leaves out
 // UTF-16.
@@ -243,10 +248,12 @@ fn Meter.read_characters(edit self, bytes: [u8]) -> Int? {
     0x20..=0x7e if @form is :bytes => {
       size = bytes.skip(0, plain)
       @line.last = bytes[size - 1]
+      if bytes[..size].trim_end().last() is some(visible) { @line.last_visible = visible }
     }
     0x01..=0x7f => {
       if forms.is_stray_control(code) { @control_count += 1 }
       @line.last = u8(code)
+      if code is not (0x09 | 0x20) { @line.last_visible = u8(code) }
     }
     else => {
       prove every habit: Habit {
@@ -263,6 +270,7 @@ fn Meter.read_characters(edit self, bytes: [u8]) -> Int? {
 
       size = try @read_non_ascii(code, bytes)
       @line.last = bytes[size - 1] | 0x80
+      @line.last_visible = 0x80
     }
   }
 
@@ -320,7 +328,10 @@ fn Meter.end_line(edit self, ending: Habit?) {
   }
 
   if ending is some(habit) { @line_ending.note(@line_number, HabitSet {}.plus(habit)) }
-  if @line.last is some(last) { @indentation.add_line(@line_number, @line.margin, last) }
+  if @line.last is not none {
+    @indentation.add_line(@line_number, @line.margin, @line.last_visible)
+  }
+
   @encoding.end_line(@line_number)
   @line = Line {}
   @line_number += 1
