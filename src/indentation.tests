@@ -47,6 +47,10 @@ test "ragged margins have no width, and no switch of it" {
   expect indents(ragged) == "spaces 2-20"
 }
 
+test "one step among many wider ones doesn't make a width" {
+  expect indents(blocks(" ".repeat(12), 20) + blocks("   ", 1)) == "spaces 2-42"
+}
+
 test "a list inside a block doesn't switch the width" {
   list = "    item:\n      detail\n".repeat(4)
   expect indents(blocks("    ", 6) + list + blocks("    ", 6)) == "4 spaces 2-32"
