@@ -109,3 +109,16 @@ test "blanks at the ends of lines change no indentation" (
   bytes = if form is :bytes { copy untrimmed.bytes } else { utf16(form, "\u{feff}{untrimmed}") }
   expect profile_of(bytes).indentation == profile_of(trimmed).indentation
 }
+
+type Step = Int where 1 <= it <= 12
+
+test "a file's width is one that half of its steps have" (steps: List<Step>) {
+  // These steps aren't from the left edge, so they can't switch the width.
+  fits = profile_of("f(\n" + steps.map(step => "  a\n  {" ".repeat(step)}b\n").join(""))
+    .fits(:indentation)
+  common =
+    [2, 3, 4, 5, 6, 7, 8].filter(width => 2 * steps.count(step => step == width) >= steps.size)
+  for index, habit in widths {
+    expect fits.has(habit) == (common.is_empty() or common.has(index + 2))
+  }
+}
