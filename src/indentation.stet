@@ -32,11 +32,17 @@ const steps_to_establish = 3
 // A line that ends in one of these is continued by the next, whose margin is only alignment.
 const continuing = ascii_set(",(\\+-*/|&=")
 
-// Equal steps in a row. `line_before` is the last line with spaces that came before them.
-data Streak { width: Habit, size: Int, first_line: Int, line_before: Int }
+// Equal steps in a row. `line_before` is the last line with spaces that came before them, and
+// `odd_before` counts the stretch's odd steps up to there.
+data Streak { width: Habit, size: Int, first_line: Int, line_before: Int, odd_before: Int }
 
-// Lines with spaces, and how many steps they take of each width.
-data Stretch { first_line: Int, last_line: Int, counts: Map<Habit, Int> = Map() }
+// Lines with spaces, and how many steps they take of each width. An odd step has none of those.
+data Stretch {
+  first_line: Int,
+  last_line: Int,
+  counts: Map<Habit, Int> = Map(),
+  odd_steps: Int = 0,
+}
 
 // The lines with spaces since the last tab, cut wherever another width was established.
 data Passage { stretches: List<Stretch> = [], streak: Streak? = none, established: Habit? = none }
@@ -82,7 +88,7 @@ pub fn Tracker.add_line(edit self, line: Int, margin: Margin, last: u8) {
     @trail.note(line, only_tabs)
   } else if margin.spaces >= 2 {
     // A single space shows nothing, as comments and prose have one in files of every kind.
-    step = if @depth is some(depth) { widths.get(margin.spaces - depth - 2) } else { none }
+    step = if @depth is some(depth) { margin.spaces - depth } else { 0 }
     @passage.add_line(line, step, is_from_edge: @depth == 0, clues: @passage_clues)
     @passage_clues = proof_only(@passage_clues + [Clue { line, fits: any_spaces }])
   }
@@ -113,19 +119,23 @@ fn Tracker.end_passage(edit self) {
 fn Passage.add_line(
   edit self,
   line: Int,
-  step: Habit?,
+  step: Int,
   is_from_edge: Bool,
   clues: ProofOnly<List<Clue>>,
 ) {
   proved require @accounts_for(clues) and line >= 1 and every clue in clues { clue.line < line }
-  proved require if step is some(width) { any_spaces.has(width) }
   claim @accounts_for(clues + [Clue { line, fits: any_spaces }])
 
   if @stretches.is_empty() {
     @stretches.push(Stretch { first_line: line, last_line: line })
   }
 
-  if step is some(width) { @add_step(line, width, is_from_edge) }
+  if widths.get(step - 2) is some(width) {
+    @add_step(line, width, is_from_edge)
+  } else if step > 0 {
+    @stretches[@stretches.size - 1].odd_steps += 1
+  }
+
   @stretches[@stretches.size - 1].last_line = line
 }
 
@@ -135,7 +145,13 @@ fn Passage.add_step(edit self, line: Int, width: Habit, is_from_edge: Bool) {
   streak = if @streak.take() is some(last) and last.width == width {
     Streak { ..last, size: last.size + 1 }
   } else if is_from_edge {
-    Streak { width, size: 1, first_line: line, line_before: stretch.last_line }
+    Streak {
+      width,
+      size: 1,
+      first_line: line,
+      line_before: stretch.last_line,
+      odd_before: stretch.odd_steps,
+    }
   } else {
     return
   }
@@ -145,8 +161,9 @@ fn Passage.add_step(edit self, line: Int, width: Habit, is_from_edge: Bool) {
   if replace(edit @established, width) is some(before) and before != width {
     stretch.counts[width] -= streak.size
     stretch.last_line = streak.line_before
+    odd_steps = replace(edit stretch.odd_steps, streak.odd_before) - streak.odd_before
     counts = Map.of_pairs([(width, streak.size)])
-    @stretches.push(Stretch { first_line: streak.first_line, last_line: line, counts })
+    @stretches.push(Stretch { first_line: streak.first_line, last_line: line, counts, odd_steps })
   }
 }
 
@@ -156,7 +173,7 @@ fn Stretch.widths_with(self, quarters: Int) -> HabitSet {
     if result.has(width) { @counts.has(width) }
   }
 
-  total = @counts.values().sum()
+  total = @counts.values().sum() + @odd_steps
   var found = HabitSet {}
   for width, count in @counts {
     if 4 * count >= quarters * total { found.add(width) }
@@ -184,6 +201,7 @@ fn runs_of(stretches: [Stretch], clues: ProofOnly<List<Clue>>) -> List<Run> {
   for stretch in stretches {
     invariant whole.counts_only_widths()
 
+    whole.odd_steps += stretch.odd_steps
     for width, count in stretch.counts {
       invariant whole.counts_only_widths()
 

@@ -51,6 +51,11 @@ test "one step among many wider ones doesn't make a width" {
   expect indents(blocks(" ".repeat(12), 20) + blocks("   ", 1)) == "spaces 2-42"
 }
 
+test "wide steps count against the side of a switch that they're on" {
+  (four, wide) = (blocks("    ", 1), blocks(" ".repeat(12), 2))
+  expect indents(blocks("  ", 3) + four + wide + four.repeat(5)) == "2 spaces 2-6, 4 spaces 8-22"
+}
+
 test "a list inside a block doesn't switch the width" {
   list = "    item:\n      detail\n".repeat(4)
   expect indents(blocks("    ", 6) + list + blocks("    ", 6)) == "4 spaces 2-32"
