@@ -1,11 +1,12 @@
 #!/usr/bin/env python3
 """Surveys a tree with many files, and files far larger than the pieces that they're read in."""
 import os
+import random
 import subprocess
 
 
-def survey(*arguments):
-    return subprocess.check_output([os.environ["PROGRAM"], *arguments], timeout=120).decode()
+def survey(*arguments, seconds=120):
+    return subprocess.check_output([os.environ["PROGRAM"], *arguments], timeout=seconds).decode()
 
 
 def write(path, contents):
@@ -24,6 +25,14 @@ for number in range(30_000):
 config = survey("--editorconfig", "many")
 assert "[/fr/**]\ncharset = latin1\nend_of_line = crlf\n" in config, config[:1000]
 assert config.count("/**]") == 1 and config.count("end_of_line = cr\n") == 30, config[:1000]
+
+# One folder of Latin-1 names that are all as long, with their accents in different places.
+rng = random.Random(1)
+for number in range(30_000):
+    name = bytes(rng.choices(b"abcdefg\xe9", k=30)) + b" %05d" % number
+    write(b"flat/" + name, b"a\r\n" if number % 3 == 0 else b"a\n")
+
+assert survey("--editorconfig", "flat", seconds=20).count("end_of_line = crlf\n") == 10_000
 
 line = "Le ministère a été créé à Montréal, il y a trente ans."
 write("big/pasted", (line + "\r\n").encode("latin1") * 500_000 + (line + "\n").encode() * 500_000)
