@@ -90,3 +90,30 @@ test "a pattern is one printable line, and matches its own path alone" (tree: Li
     }
   }
 }
+
+test "a name lacks a pattern only if its wildcards cover all that a sibling differs in" (
+  letters: List<Name>,
+) {
+  names =
+    letters.map(name => system.decode_file_name(raw(name.map(letter => letter.text).join(""))))
+  patterns = for_tree(names)
+  for name in names {
+    own = name.char_list()
+    has_twin = names.map(other => other.char_list()).any(other => {
+      other != own and other.size == own.size and are_written_alike(own, other)
+    })
+
+    expect patterns.has(name) == not has_twin
+  }
+}
+
+fn are_written_alike(one: [Char], other: [Char]) -> Bool {
+  for at, character in one {
+    if character != other[at]
+        and not (character.is_unsafe_to_print() and other[at].is_unsafe_to_print()) {
+      return false
+    }
+  }
+
+  true
+}
