@@ -31,57 +31,65 @@ fn inside(folder: Str, name: Str) -> Text {
   if folder.is_empty() { name } else { "{folder}/{name}" }
 }
 
-// A name's length, and the positions of its wildcards.
-data Shape { size: Size, holes: List<Size> }
+// A name's shape has this for each character that can't be written, since no name has one.
+const hole = '/'
+
+fn shape_of(name: Str) -> List<Char> {
+  name.chars.map(character => if character.is_unsafe_to_print() { hole } else { character })
+}
 
 fn for_siblings(names: [Text]) -> Map<Text, Text> {
-  var patterns = Map<Text, Text>(), wild = Map<Shape, List<Text>>()
+  var counts = Map<List<Char>, Int>()
+  for name in names { counts.increment(shape_of(name)) }
+  by_size = counts.keys().sorted().group_by(shape => shape.size)
+
+  var patterns = Map<Text, Text>()
   for name in names {
-    characters = name.char_list()
-    var holes = List<Size>()
-    for at, character in characters {
-      if character.is_unsafe_to_print() { holes.push(at) }
-    }
-
-    if holes.is_empty() {
-      patterns[name] = escaped(characters)
-    } else {
-      wild.get_or_insert(Shape { size: characters.size, holes }, []).push(name)
-    }
-  }
-
-  if wild.is_empty() { return patterns }
-  by_size = names.map(name => name.char_list()).group_by(name => name.size)
-  for shape, members in wild {
-    lookalikes = by_size[shape.size].group_by(name => blanked(name, shape))
-    for name in members {
-      characters = name.char_list()
-      pattern = with_wildcards(characters, shape, lookalikes[blanked(characters, shape)])
-      patterns[name] = pattern else continue
+    shape = shape_of(name)
+    if not shape.has(hole) {
+      patterns[name] = escaped(shape)
+    } else if counts[shape] == 1 {
+      patterns[name] = with_wildcards(shape, lookalikes(shape, by_size[shape.size], 0))
     }
   }
 
   patterns
 }
 
-fn blanked(name: [Char], shape: Shape) -> List<Char> {
-  var characters = copy name
-  for at in shape.holes { characters[at] = '/' }
-  characters
+// Returns the shapes that differ from this one only at its holes. Those in `sorted` are as long as
+// it is, and are all the same before `at`.
+fn lookalikes(shape: [Char], sorted: [List<Char>], at: Size) -> List<List<Char>> {
+  if at == shape.size or sorted.is_empty() { return copy sorted }
+  if shape[at] != hole {
+    from = sorted.partition_point(other => other[at] < shape[at])
+    to = sorted.partition_point(other => other[at] <= shape[at])
+    return lookalikes(shape, sorted[from..to], at + 1)
+  }
+
+  var found = List<List<Char>>(), rest = sorted
+  while rest.first() is some(first) {
+    count = rest.partition_point(other => other[at] == first[at])
+    found.append(lookalikes(shape, rest[..count], at + 1))
+    rest = rest[count..]
+  }
+
+  found
 }
 
-// `lookalikes` are the names that differ from this one only at its holes.
-fn with_wildcards(name: [Char], shape: Shape, lookalikes: [List<Char>]) -> Text? {
-  var excluded = List.filled(name.size, List<Char>())
-  for other in lookalikes {
-    if other == name { continue }
-    at = try shape.holes.first_where(hole => not other[hole].is_unsafe_to_print())
-    excluded[at].push_unique(other[at])
+fn with_wildcards(shape: [Char], others: [List<Char>]) -> Text {
+  var excluded = List.filled(shape.size, List<Char>())
+  for other in others {
+    for at, character in other {
+      if character != shape[at] {
+        excluded[at].push_unique(character)
+        break
+      }
+    }
   }
 
   var pattern = ""
-  for at, character in name {
-    if not shape.holes.has(at) {
+  for at, character in shape {
+    if character != hole {
       pattern.add(escaped([character]))
     } else if excluded[at].is_empty() {
       pattern.add("?")
