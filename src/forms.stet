@@ -79,6 +79,9 @@ fn is_western(form: Form, sample: [u8]) -> Bool {
 // UTF-16 has a zero in nearly every unit, so this looks at the stretch before the next one. If the
 // file has had Asian text, which can pass for bytes, it takes a few words to be sure.
 pub fn is_byte_text(form: Form, bytes: [u8], has_asian_text: Bool) -> Bool {
+  // This settles nearly every unit, and is only here for speed.
+  if bytes.get(0) == 0 or bytes.get(1) == 0 { return false }
+
   stretch = pasted_stretch(form, bytes) else return false
   is_long = stretch.size == long_stretch
   if is_alphabetic(form, stretch) {
@@ -125,8 +128,12 @@ fn ends_in_indian_word(form: Form, bytes: [u8]) -> Bool {
 }
 
 fn find_utf16_mark(bytes: [u8]) -> Int? {
-  for at in 0..bytes.size {
-    if bytes.be16(at) is some(0xfeff | 0xfffe) { return at }
+  var from = 0
+  while bytes[from..].find(0xfe) is some(offset) {
+    at = from + offset
+    if bytes.get(at - 1) == 0xff { return at - 1 }
+    if bytes.get(at + 1) == 0xff { return at }
+    from = at + 1
   }
 
   none
