@@ -80,7 +80,8 @@ walk meets no path twice.
 
 **ASCII files and hard links don't vote.**
 - Two trees that differ only in ASCII files never give a path two different ASCII-compatible
-  encodings.
+  encodings. The proof takes an ASCII file to be one in which no evidence was measured. That ASCII
+  bytes give none is only tested.
 - A file's names after its first make no difference to the regions.
 - On the same proviso, each text file is in the census once, with all the names that the walk found
   for its inode and no others. A binary file is set aside, and no name of a regular file is lost.

@@ -9,6 +9,11 @@ const around = "Première révision à Québec\n"
 
 test "plain ASCII is no evidence" { expect encodings("plain\ntext\n") == "" }
 
+test "no ASCII text has a run of encoding, so none gets a vote" (bytes: List<u8>) {
+  :text(profile) = samples.measure(bytes.map(byte => max(byte & 0x7f, 1))) else return
+  expect profile.encoding.runs.is_empty()
+}
+
 test "a run reaches from the first line with evidence to the last" {
   expect encodings("a\nété\nb\nœuvre 漢\nc\n") == "utf-8 2-4"
   expect encodings("a\n%E9t%E9\nb\nNo%EBl") == "latin1 2-4"
