@@ -3,7 +3,18 @@
 ## Open questions
 - Some lines are both natural in a single-byte encoding and valid UTF-8, such as a lone "├┤" in DOS,
   which is "ô". Rule 8 wants UTF-8 there, and rule 9 wants no switch. They're taken for UTF-8, since a
-  paste is likelier. Should rule 9 win instead?
+  paste is likelier. Should rule 9 win instead? "├Études" in DOS and a lone "Spaß»" in Latin-1 go the
+  same way. A lone "10 MΩ" in UTF-8 goes the other, since a Mac reads it naturally as "10 MŒ©".
+- Should a misreading that could have been meant count towards a switch when it comes many times?
+  Today it never does, so a piece stays in the run around it if it shows only "Copie … la direction",
+  "Ministerís", "ônoö" or cp863's capitals. Counting them would split files with foreign names.
+- Rule 3 can force a region that spares no exception. A folder of ASCII files is given `latin1` under
+  a `utf-8` parent if there are Latin-1 files below it, even where those end up in a region of
+  `utf-8-bom`. Should compactness win there, at the price of letting ASCII files move a setting?
+- Reading a file may update its time of last access, and Stet's library documents no way to avoid
+  that. Does rule 7 have to cover it? Mounting the tree read-only or with `noatime` would.
+- The pattern `/a[!e]b`, for a Latin-1 "aéb" beside "aeb", assumes that `[!e]` doesn't match a slash.
+  An editor in which it does would apply that section to `a/b` too. Should it be a comment then?
 
 ## Rules that must always hold
 1. The settings and the exceptions together describe every examined text file exactly.
@@ -22,7 +33,8 @@
 - A file is binary if it begins with `%PDF-`, has a zero character, is broken UTF-16, or has at least
   two stray control characters that make up over a twentieth of it. UTF-32 counts as binary.
 - Symbolic links, pipes, sockets, devices and the folders `.git`, `.hg`, `.svn` and `.bzr` are set
-  aside. The top of the tree may itself be a link.
+  aside. The top of the tree may itself be a link. What's set aside is counted by its names, so a
+  binary file with three hard links counts as three.
 - A file that's replaced, removed or written during the survey may be reported as unreadable.
 - A file with hard links in different folders votes at the name that the walk meets first. Each of
   its names is still compared with its own region.
@@ -66,7 +78,8 @@
 - A line is indented with tabs if its margin has one, and with spaces if it has two or more and no
   tab. Blank lines don't count.
 - The width of spaces is a step from 2 to 8 that makes up at least half of the steps inward, leaving
-  out continued lines. With no such step, the file fits any width.
+  out continued lines. With no such step, the file fits any width. A line is continued if it ends in
+  a comma, an open parenthesis, a backslash or an operator, whatever blanks follow.
 - The width switches where three equal steps in a row, the first from the left edge, replace another
   such width, provided that each side takes one width in three quarters of its steps.
 - A file that switches only in indentation, and more than twice, is listed as one whose indentation

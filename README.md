@@ -39,7 +39,7 @@ tree, with a section for each region and then one for each exception.
 |-|-|
 | `-e`, `--editorconfig` | Print an `.editorconfig` in place of the report. |
 | `-a`, `--all` | List every switch, and not just a file's first six runs. In the report, also name the hard links and whatever was set aside. |
-| `--min-files N` | Give a folder a setting of its own only if that spares N exceptions. The default is 3. |
+| `--min-files N` | Give a folder a setting of its own only if that spares N exceptions. The default is 3. An encoding may spare fewer, where ASCII files would otherwise have a say in it. |
 | `-x`, `--one-file-system` | Don't enter folders on other file systems. |
 
 The exit code is 0 for a complete survey, whatever it found. It's 1 if something couldn't be read, or
@@ -61,6 +61,12 @@ as in "Qu‚bec", is enough by itself. That rule has limits:
   them as French. Two lone "‡" at the end of a Mac file pass for "à" in Latin-1.
 - So is a line that's also valid UTF-8, if nothing in it tells the two apart. A "├┤" by itself in
   DOS passes for "ô", and "Spaß»" in Latin-1 for a letter of another script.
+
+UTF-16 is told from bytes by its zeros, which has limits too:
+- Fewer than 16 bytes with no line break, pasted at the end of UTF-16, are read as Chinese, or make
+  the file binary if their number is odd.
+- If a file's first Asian text is at its very end, with no line break, it can pass for pasted bytes.
+- Big-endian UTF-16 with no mark can be missed or misread where it's pasted onto something else.
 
 NOTES.md has the finer rules.
 
@@ -109,14 +115,16 @@ can only read, and the runtime that it reads only in the tree.
 Also only tested:
 - Which files are binary, which encoding or width a run is given, and that cutting a file into other
   pieces changes nothing. Line endings are compared with what was written, on drawn files.
-- That pasted pieces convert back to their text, on files drawn from sample sentences. That no
-  division of the lines reads better is tested by trying every one on short files.
+- That pasted pieces convert back to their text, on files drawn from French and English sentences.
+  That no division of the lines reads better is tested by trying every one on short files.
+- That joins between UTF-16 and bytes are found, and that other scripts and DOS tables make none.
 - That the regions are the cheapest that the rules allow, by trying every choice on small trees.
 - That an editor can use the `.editorconfig`. A script writes random trees with Python's codecs and
   awkward names, reads the settings back by its own matcher, and rebuilds each file's bytes from
   them.
-- Unreadable and replaced files, pipes, links, very long paths, 30,000 files and a 50 MB line.
+- Unreadable and replaced files, pipes, links, very long paths, 30,000 Latin-1 names in one folder
+  and a 50 MB line.
 
-A file is read in pieces, at about 600 MB a second for French in UTF-8 and 300 MB in a single-byte
+A file is read in pieces, at about 500 MB a second for French in UTF-8 and 300 MB in a single-byte
 encoding, and files are spread over the cores. Memory grows with the number of names and of
 switches, and not with the size of a file.
