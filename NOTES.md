@@ -1,33 +1,43 @@
 # Notes
 
 ## Open questions
-- Some lines are both natural in a single-byte encoding and valid UTF-8, such as a lone "├┤" in DOS,
-  which is "ô". Rule 8 wants UTF-8 there, and rule 9 wants no switch. They're taken for UTF-8, since a
-  paste is likelier. Should rule 9 win instead? "├Études" in DOS and a lone "Spaß»" in Latin-1 go the
-  same way. A lone "10 MΩ" in UTF-8 goes the other, since a Mac reads it naturally as "10 MŒ©".
-- Should a misreading that could have been meant count towards a switch when it comes many times?
-  Today it never does, so a piece stays in the run around it if it shows only "Copie … la direction",
-  "Ministerís", "ônoö" or cp863's capitals. Counting them would split files with foreign names.
-- Rule 3 can force a region that spares no exception. A folder of ASCII files is given `latin1` under
-  a `utf-8` parent if there are Latin-1 files below it, even where those end up in a region of
-  `utf-8-bom`. Should compactness win there, at the price of letting ASCII files move a setting?
-- Reading a file may update its time of last access, and Stet's library documents no way to avoid
-  that. Does rule 7 have to cover it? Mounting the tree read-only or with `noatime` would.
-- The pattern `/a[!e]b`, for a Latin-1 "aéb" beside "aeb", assumes that `[!e]` doesn't match a slash.
-  An editor in which it does would apply that section to `a/b` too. Should it be a comment then?
+- A file can fit UTF-8 and its region's old encoding alike, as one whose only accent is "d’état" does
+  on a Mac. It fits its target under `--to-utf8`, so it gets no copy for its encoding, though the
+  survey reads it as the region's. Should it get one? That would garble a lone "10 MΩ" in UTF-8.
+- Text that begins with "ï»¿" or "ÿþ" would begin with the bytes of a byte-order mark in Latin-1,
+  where a copy may have none, and an editor would read it as other text. So it gets no copy, although
+  the ticket doesn't list that reason. Should it be written anyway?
 
 ## Rules that must always hold
 1. The settings and the exceptions together describe every examined text file exactly.
+   - Limit: the pattern `/a[!e]b`, for a Latin-1 "aéb" beside "aeb", assumes that `[!e]` doesn't match
+     a slash. An editor in which it does would apply that section to `a/b` too.
 2. Every exception is real: no file is listed for a habit that its region's setting describes.
 3. A plain ASCII file never votes for one compatible encoding over another.
+   - Limit: this comes before compactness, so it can force a region that spares no exception. A folder
+     of ASCII files is given `latin1` under a `utf-8` parent if there are Latin-1 files below it, even
+     where those end up in a region of `utf-8-bom`.
 4. Binary files are set aside, and a file with several hard links votes once.
 5. A switch of habit is reported at the lines where it happens, however the file was read.
 6. Whatever couldn't be examined is named, and the exit code says so.
 7. The survey changes nothing in the tree, and follows no link out of it.
+   - Limit: reading a file may update its time of last access, here and in rule 11. Mounting the tree
+     read-only or with `noatime` prevents that.
 8. When pieces that each clearly show their encoding are pasted together, converting each reported
    run from its reported encoding gives back their text.
+   - Limit: a misreading that could have been meant never counts towards a switch, however often it
+     comes. So a piece stays in the run around it if it shows only "Copie … la direction",
+     "Ministerís", "ônoö" or cp863's capitals.
+   - Limit: a lone "10 MΩ" in UTF-8 stays in a Mac file's run, which reads it naturally as "10 MŒ©".
 9. A file that one encoding reads naturally throughout, with no byte-order mark after its start, has
    no switch of encoding.
+   - Limit: some lines are both natural in a single-byte encoding and valid UTF-8, and are taken for
+     UTF-8, since a paste is likelier. Such are a lone "├┤" and "├Études" in DOS, and a lone "Spaß»"
+     in Latin-1.
+10. A copy reads as exactly its original's text, apart from the kind of line break and byte-order
+    marks. Otherwise there's no copy, not even part of one, and standard error and the exit code say so.
+11. Converting changes nothing in the tree, and writes nothing outside OUT. Without `--convert`, no
+    file is written.
 
 ## Other rules
 - A file is binary if it begins with `%PDF-`, has a zero character, is broken UTF-16, or has at least
@@ -48,8 +58,7 @@
   Windows-1252 region, a file with no indentation is none anywhere, and an empty file fits everything.
 - A file that switches habit doesn't vote on that count, and is an exception wherever it is.
 - The regions minimize the exceptions plus a price for each setting that a folder changes, separately
-  for encoding, line endings and indentation. In a tie, a folder keeps its parent's setting. The rule
-  about ASCII files comes before compactness.
+  for encoding, line endings and indentation. In a tie, a folder keeps its parent's setting.
 - A run of lines goes from the first line that shows its habit to the last. The paste itself may be
   anywhere in the gap between two runs. "A mixture" is a line that changes encoding within itself.
 - Where two runs of encoding meet, the lines at the join belong to the one that reads them more
@@ -90,3 +99,17 @@
 - A character that an `.editorconfig` can't hold, such as a Latin-1 byte in a name, becomes a wildcard
   that matches no sibling. If two names differ only in such characters, their sections are comments.
 - An `.editorconfig` that's already in the tree is surveyed like any other text file, and isn't obeyed.
+- When a file is converted, a run that fits several encodings is read in the one that the report
+  names. The lines between runs are plain ASCII.
+- An encoding has the characters that the survey knows in it. So Latin-1 and ISO 8859-15 lack the
+  controls U+0080 to U+009F. An accent isn't joined to its letter to make it fit.
+- Only a copy's first bytes can pass for a mark. Further on, "ï»¿" is written like any other text.
+- A file has changed since the survey if it's another file, or has another size, time of modification
+  or time of status change. So a `chmod` or a new hard link counts, and an edit that keeps the size
+  within one tick of the disk's clock is missed.
+- OUT is made after the survey, in a folder that has to exist. It holds only the folders that have a
+  copy below them, and is private until the last copy is written.
+- A copy gets its name only once it's whole and on the disk, and never replaces another, as it could
+  on a disk that ignores case. A run that's killed can leave unfinished files under temporary names.
+- A copy doesn't take its original's owner, times, or set-ID and sticky bits. A folder whose
+  permissions can't be set keeps its copies and is named, and the exit code is 1.
