@@ -240,6 +240,22 @@ pub fn Scores.cost_in(self, encoding: Habit) -> Cost? {
   Cost { points: @garbled[index], penalty: @penalties[index], rarity: @rarities[index] }
 }
 
+// Returns none if a page doesn't define the byte, or the encoding isn't a page.
+pub fn character_of(encoding: Habit, byte: u8) -> Char? {
+  glyph = pages[try page_numbers[Int(encoding)]].glyphs[byte]
+  if glyph.role is :unassigned { none } else { glyph.character }
+}
+
+// Returns the byte above 0x7f that a page has for a character, if there's one.
+pub fn byte_of(encoding: Habit, character: Char) -> u8? {
+  // Most pages have their letters near the end.
+  for code in reverse 0x80..0x100 {
+    if character_of(encoding, u8(code)) == character { return u8(code) }
+  }
+
+  none
+}
+
 pub const all = HabitSet.of(pages.map(page => page.habit))
 
 // The pages that a line with these scores could be in. There's always one, as the DOS and Mac pages
