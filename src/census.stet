@@ -4,6 +4,7 @@ import file_details
 import file_trees
 import io
 import system
+import unix { Metadata }
 import ./habits { Habit }
 import ./meter { Contents, Meter, reads_naturally }
 import ./profiles { Profile }
@@ -12,7 +13,8 @@ import ./profiles { Profile }
 // the order of the walk.
 pub type Paths = List<Text> where it.size > 0
 
-pub data TextFile { paths: Paths, profile: Profile }
+// `version` is the one that was measured, and is none only for a file that wasn't on a disk.
+pub data TextFile { paths: Paths, profile: Profile, version: Version? = none }
 
 // Whether no name is given twice, for one file or for two.
 pub spec fn has_distinct_names(files: [TextFile]) -> Bool {
@@ -45,7 +47,29 @@ pub data Census {
 }
 
 // What all the hard links to a file have in common.
-data Identity { device: Int, inode: Int }
+pub data Identity { device: Int, inode: Int }
+
+pub fn Identity.of(metadata: Metadata) -> Identity {
+  Identity { device: metadata.device, inode: metadata.inode }
+}
+
+// What's different once a file has been written or replaced. An editor can put `modified` back, but
+// not `changed`.
+pub data Version {
+  identity: Identity,
+  size: Int,
+  modified: system.FileTime,
+  changed: system.FileTime,
+}
+
+pub fn Version.of(metadata: Metadata) -> Version {
+  Version {
+    identity: Identity.of(metadata),
+    size: metadata.size,
+    modified: metadata.modified,
+    changed: metadata.changed,
+  }
+}
 
 data Name { path: Text, identity: Identity }
 data Linked { identity: Identity, paths: Paths }
@@ -119,12 +143,7 @@ fn list_files(top: io.Folder, only_device: Int?, edit census: Census) -> List<Na
       return :skip
     }
 
-    if metadata.kind is :file {
-      names.push(Name {
-        path,
-        identity: Identity { device: metadata.device, inode: metadata.inode },
-      })
-    }
+    if metadata.kind is :file { names.push(Name { path, identity: Identity.of(metadata) }) }
 
     :enter
   })
@@ -200,23 +219,20 @@ fn join_links(names: [Name]) -> List<Linked> {
   files
 }
 
-type Outcome = measured(Contents) | failed(system.FsError)
+type Outcome = measured(Contents, Version) | failed(system.FsError)
 
 fn examine(top: io.Folder, linked: Linked) -> Outcome {
-  contents = measure(top, linked) catch e { return :failed(e.reason) }
-  :measured(contents)
+  (contents, version) = measure(top, linked) catch e { return :failed(e.reason) }
+  :measured(contents, version)
 }
 
 // Fails with `changed` if the file was replaced after the walk or is written while it's read, since
 // the result would describe neither version.
-fn measure(top: io.Folder, linked: Linked) -> Contents {
+fn measure(top: io.Folder, linked: Linked) -> (Contents, Version) {
   file = top.open(linked.paths[0])
-  metadata = file_details.metadata_of(file)
-  if Identity { device: metadata.device, inode: metadata.inode } != linked.identity {
-    fail file.error(:changed)
-  }
-
-  file.fail_if_changed(() => read_through(file))
+  version = Version.of(file_details.metadata_of(file))
+  if version.identity != linked.identity { fail file.error(:changed) }
+  (file.fail_if_changed(() => read_through(file)), version)
 }
 
 fn read_through(file: io.File) -> Contents {
@@ -261,10 +277,12 @@ fn read_through(file: io.File) -> Contents {
 // Whether a file is in the list where its outcome belongs, under all of its names.
 spec fn Census.has_record(self, paths: [Text], outcome: Outcome) -> Bool {
   match outcome {
-    :measured(:text(profile)) => any file in @files {
+    :measured(:text(profile), _) => any file in @files {
       file.paths == paths and identical(file.profile, profile)
     }
-    :measured(:binary) => every path in paths { @set_aside.has(SetAside { path, reason: :binary }) }
+    :measured(:binary, _) => every path in paths {
+      @set_aside.has(SetAside { path, reason: :binary })
+    }
     :failed(reason) => every path in paths { @unreadable.has(Unreadable { path, reason }) }
   }
 }
@@ -276,7 +294,7 @@ fn Census.record_all(edit self, files: [Linked], take outcomes: List<Outcome>) {
   // Only a text file gets a vote, and it gets one however many names it has.
   claim every text in @files {
     any at, file in files {
-      file.paths == text.paths and (old outcomes)[at] is :measured(:text(_))
+      file.paths == text.paths and (old outcomes)[at] is :measured(:text(_), _)
     }
   }
 
@@ -286,7 +304,7 @@ fn Census.record_all(edit self, files: [Linked], take outcomes: List<Outcome>) {
     invariant every at in 0..index { @has_record(files[at].paths, (old outcomes)[at]) }
     invariant every text in @files {
       any at in 0..index {
-        files[at].paths == text.paths and (old outcomes)[at] is :measured(:text(_))
+        files[at].paths == text.paths and (old outcomes)[at] is :measured(:text(_), _)
       }
     }
 
@@ -296,7 +314,8 @@ fn Census.record_all(edit self, files: [Linked], take outcomes: List<Outcome>) {
 
 fn Census.record(edit self, paths: Paths, take outcome: Outcome) {
   claim match old outcome {
-    :measured(:text(profile)) => @files == old @files + [TextFile { paths, profile }]
+    :measured(:text(profile), version) =>
+      @files == old @files + [TextFile { paths, profile, version }]
     else => @files == old @files
   }
 
@@ -305,8 +324,10 @@ fn Census.record(edit self, paths: Paths, take outcome: Outcome) {
   claim (old @set_aside).is_prefix_of(@set_aside) and (old @unreadable).is_prefix_of(@unreadable)
 
   match take outcome {
-    :measured(:text(profile)) => @files.push(TextFile { paths, profile })
-    :measured(:binary) => for path in paths { @set_aside.push(SetAside { path, reason: :binary }) }
+    :measured(:text(profile), version) => @files.push(TextFile { paths, profile, version })
+    :measured(:binary, _) => for path in paths {
+      @set_aside.push(SetAside { path, reason: :binary })
+    }
     :failed(reason) => for path in paths { @unreadable.push(Unreadable { path, reason }) }
   }
 }

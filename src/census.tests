@@ -64,3 +64,12 @@ test "whatever fails, each file is measured in full or named as unreadable" {
     expect paths_of(census).has(path) or census.unreadable.any(item => path.starts_with(item.path))
   }
 }
+
+test "a file has another version once it's edited, even with its size and time kept" {
+  Fs.write_file("top/a", "old\n")
+  before = take_census("top", false).files[0].version else panic("the file is on a disk")
+  expect take_census("top", false).files[0].version == before
+  io.open_to_write("top/a").write_at(0, "new\n")
+  file_details.set_times("top/a", modified: before.modified, accessed: before.modified)
+  expect take_census("top", false).files[0].version != before
+}
