@@ -66,7 +66,7 @@ pub spec fn are_real(listed: [Exception], files: [TextFile], regions: Regions) -
   }
 }
 
-fn finding_for(profile: Profile, axis: Axis, setting: Habit) -> Finding? {
+pub fn finding_for(profile: Profile, axis: Axis, setting: Habit) -> Finding? {
   claim (result is none) == describes(setting, profile, axis)
   claim if result is some(finding) { is_true_of(finding, profile, axis) }
 

@@ -1,0 +1,62 @@
+import ./sample_trees { Group, file, files_of, generated_files }
+import ./samples { profile_of, raw }
+
+fn file_of(path: Str, text: Str) -> TextFile {
+  TextFile { paths: [path], profile: profile_of(raw(text)) }
+}
+
+// Returns a line for each correction, such as "a: latin1 to utf-8, lf".
+fn outline(files: [TextFile], to_utf8: Bool = false) -> List<Text> {
+  plan(files, regions.divide(files, 3), to_utf8).map(item => {
+    source = if item.source is :throughout(encoding) { encoding.title } else { "runs" }
+    "{item.path}: {source} to {item.target.encoding.title}, {item.target.line_ending.title}"
+  })
+}
+
+test "a file is corrected if it differs or switches, but not for its indentation" {
+  others = [
+    file(["dos"], :dos),
+    file(["pasted"], :pasted),
+    file(["ascii"], :ascii),
+    file(["empty"], :empty),
+    file_of("ragged", "\té\n  b\n"),
+  ]
+
+  expect outline(files_of([(:top, :unix, 4)]) + others)
+    == ["dos: cp850 to utf-8, lf", "pasted: runs to utf-8, lf"]
+}
+
+test "a region that shows no habit stands for UTF-8 and LF" {
+  expect outline([file(["a"], :ascii), file(["b"], :pasted)]) == ["b: runs to utf-8, lf"]
+}
+
+test "ASCII gets a copy where its region has a mark, and an empty file never does" {
+  files = files_of([(:top, :wide, 3)]) + [file(["ascii"], :ascii), file(["empty"], :empty)]
+  expect outline(files) == ["ascii: ascii to utf-16le, lf"]
+  expect outline(files, to_utf8: true) == [0, 1, 2].map(name => "{name}: utf-16le to utf-8, lf")
+}
+
+test "each name of a file is judged by its own region" {
+  files = files_of([(:top, :unix, 5), (:a, :windows, 4)]) + [file(["a/x", "x", "y"], :windows)]
+  expect outline(files) == ["x: latin1 to utf-8, lf", "y: latin1 to utf-8, lf"]
+}
+
+test "a file that fits its region is read in the region's encoding" {
+  files = [file_of("a", "au c%BDur du Qu%E9bec\n"), file_of("b", "Qu%E9bec\n")]
+  expect files[1].profile.fits(:encoding).preferred() == :latin1
+  expect outline(files, to_utf8: true)
+    == ["a: iso-8859-15 to utf-8, lf", "b: iso-8859-15 to utf-8, lf"]
+}
+
+test "the corrections are the exceptions other than indentation, in order" (groups: List<Group>) {
+  files = generated_files(groups)
+  divided = regions.divide(files, 3)
+  var paths = exceptions.find(files, divided).filter_map(item => {
+    // A region that shows no habit has a target that a file may fit all the same.
+    is_at_target = item.setting is :ascii | :unbroken and item.finding is :differs(:utf8 | :lf)
+    if item.axis is :indentation or is_at_target { none } else { "{item.path}" }
+  })
+
+  paths.dedup()
+  expect plan(files, divided, to_utf8: false).map(item => item.path) == paths
+}
