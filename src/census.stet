@@ -1,4 +1,4 @@
-// Walks a tree and measures each file in it once. Nothing else touches the disk.
+// Walks a tree and measures each file in it once. Nothing else in a survey touches the disk.
 import cores
 import file_details
 import file_trees
@@ -39,9 +39,11 @@ pub table Omission | title: Str                      | plural: Str {
 
 pub data SetAside { path: Text, reason: Omission }
 pub data Unreadable { path: Text, reason: system.FsError }
+pub data Subfolder { identity: Identity, mode: Int }
 
 pub data Census {
   files: List<TextFile> = [],
+  subfolders: Map<Text, Subfolder> = Map(),  // those that the walk entered, by path
   set_aside: List<SetAside> = [],
   unreadable: List<Unreadable> = [],
 }
@@ -122,7 +124,7 @@ pub fn take_census(top_path: Path, stays_on_one_file_system: Bool) -> Census {
   census
 }
 
-// Returns the regular files, and records everything else but folders in `census`.
+// Returns the regular files, and records everything else in `census`.
 fn list_files(top: io.Folder, only_device: Int?, edit census: Census) -> List<Name> {
   claim census.files == old census.files
 
@@ -143,7 +145,12 @@ fn list_files(top: io.Folder, only_device: Int?, edit census: Census) -> List<Na
       return :skip
     }
 
-    if metadata.kind is :file { names.push(Name { path, identity: Identity.of(metadata) }) }
+    identity = Identity.of(metadata)
+    if metadata.kind is :file {
+      names.push(Name { path, identity })
+    } else {
+      census.subfolders[path] = Subfolder { identity, mode: metadata.mode }
+    }
 
     :enter
   })
