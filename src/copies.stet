@@ -1,21 +1,41 @@
 // Writes corrected copies into a new folder, OUT. Nothing else changes the disk.
+import codec
+import cores
 import file_details
 import io
-import system
+import system { FsError }
 import unix { FileInfo }
-import ./census { Census, Identity }
+import ./census { Census, Identity, Version }
+import ./corrections { Correction }
+import ./folders { parent_of }
+import ./transcoder { BadLine, Target, Transcoder }
 
 // The tree, which is open only for reading, and a new folder outside it.
-pub type Destination { tree: io.Folder, out: io.Folder }
+pub type Destination { tree: io.Folder, tree_mode: Int, out: io.Folder }
 
 pub data InsideTree { path: Text }
 
-// Until its copies are written, a folder has to let us in, and mustn't let anyone else.
+// Why a name got no copy.
+pub type Refusal = bad_line(BadLine) | changed | unreadable(FsError) | unwritable(FsError)
+
+// `unfinished_folders` are those in OUT that couldn't be given their permissions, or be removed.
+pub data Conversion {
+  written: List<(Text, Target)> = [],
+  refused: List<(Text, Refusal)> = [],
+  unfinished_folders: List<(Text, FsError)> = [],
+}
+
+// Until it's finished, a file or a folder has to let us in, and mustn't let anyone else.
+const private_file = 0o600
 const private_folder = 0o700
+
+const permissions = 0o777
+const piece_size = 1 << 16
 
 // Makes OUT, or else fails with nothing made.
 pub fn Destination.create(tree_path: Path, out_path: Path, census: Census) -> Destination {
   tree = io.Folder.open_to_read(tree_path)
+  tree_mode = file_details.metadata_of(tree).mode
   if would_lie_inside(out_path, tree, census) { fail InsideTree { path: out_path.display() } }
   file_details.make_folder(out_path, private_folder, durable: false)
   out = io.Folder.open_to_edit(out_path) catch e {
@@ -23,7 +43,7 @@ pub fn Destination.create(tree_path: Path, out_path: Path, census: Census) -> De
     fail e
   }
 
-  Destination { tree, out }
+  Destination { tree, tree_mode, out }
 }
 
 // This judges the folder that would hold OUT. Its real path sees through links, and its identity
@@ -50,5 +70,92 @@ fn real_path(handle: system.OpenFile) -> Text {
   match FileInfo.real_path_of(handle) {
     :ok(path) => path
     :failed(reason) => fail reason
+  }
+}
+
+pub fn Destination.write_all(self, planned: [Correction], census: Census) -> Conversion {
+  refusals = cores.map(planned, item => @refusal_of(item))
+  var conversion = Conversion {}
+  for at, item in planned {
+    match refusals[at] {
+      none => conversion.written.push((item.path, item.target))
+      some(refusal) => conversion.refused.push((item.path, refusal))
+    }
+  }
+
+  // Inner folders come first, since a folder's permissions may shut us out of it.
+  for folder in reverse folders.Tree.of(planned.map(item => parent_of(item.path))).numbers.keys() {
+    @finish_folder(folder, census) catch e {
+      conversion.unfinished_folders.push((folder, e.reason))
+    }
+  }
+
+  conversion
+}
+
+// Gives a folder its original's permissions, or removes it if none of its copies could be written.
+fn Destination.finish_folder(self, path: Str, census: Census) {
+  if path.is_empty() {
+    return file_details.set_metadata(@out, mode: @tree_mode & permissions)
+  }
+
+  _ = @out.remove_folder_if_empty(path, durable: false)
+  if not @out.exists(path) { return }
+  original = census.subfolders.get(path) else panic("the walk entered each folder above a file")
+  file_details.set_metadata(@out, path, mode: original.mode & permissions)
+}
+
+// Tries to write a copy, and returns none if it did.
+fn Destination.refusal_of(self, item: Correction) -> Refusal? {
+  draft = "unfinished-{codec.hex(Random.bytes(16))}"
+  @write(item, draft) catch e {
+    @out.remove(draft, durable: false) catch stuck { return :unwritable(stuck.reason) }
+    return match e {
+      Refusal(refusal) => refusal
+      io.Error(failure) => :unwritable(failure.reason)
+    }
+  }
+
+  none
+}
+
+// Writes a copy under the name `draft`, and gives it its own name only once it's whole.
+fn Destination.write(self, item: Correction, draft: Str) {
+  original = @tree.open(item.path) catch e { fail Refusal.unreadable(e.reason) }
+  mode = metadata_if_unchanged(original, item).mode
+  file = @out.create_new(draft, replacing: none, mode: private_file)
+  bad_line = transcode(original, item, file)
+
+  // If the file has changed meanwhile, that may be all that's wrong with the line.
+  _ = metadata_if_unchanged(original, item)
+  if bad_line is some(line) { fail Refusal.bad_line(line) }
+
+  file_details.set_metadata(file, mode: mode & permissions)
+  file.sync()
+  folder = parent_of(item.path)
+  if not folder.is_empty() {
+    @out.make_folders(folder, mode: private_folder, durable: false)
+  }
+
+  @out.rename_new(draft, item.path, durable: false)
+}
+
+fn metadata_if_unchanged(original: io.File, item: Correction) -> unix.Metadata {
+  metadata = file_details.metadata_of(original) catch e { fail Refusal.unreadable(e.reason) }
+  if item.version != Version.of(metadata) { fail Refusal.changed }
+  metadata
+}
+
+// Adds the original's text to `file`, and stops at the first line that can't be converted.
+fn transcode(original: io.File, item: Correction, file: io.File) -> BadLine? {
+  var piece = List.filled(piece_size, u8(0)), at = 0, out = List<u8>()
+  var converter = Transcoder.start(item.source, item.target, edit out)
+  loop {
+    size = original.read_at(at, edit piece) catch e { fail Refusal.unreadable(e.reason) }
+    is_last = size < piece_size
+    at += converter.convert(piece[..size], is_last, edit out) catch line { return line }
+    file.add(out)
+    if is_last { return none }
+    out.clear()
   }
 }
