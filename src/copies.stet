@@ -15,6 +15,10 @@ pub type Destination { tree: io.Folder, tree_mode: Int, out: io.Folder }
 
 pub data InsideTree { path: Text }
 
+pub InsideTree is Shown {
+  fn text(self) -> LogLine { "{@path} would lie inside the tree" }
+}
+
 // Why a name got no copy.
 pub type Refusal = bad_line(BadLine) | changed | unreadable(FsError) | unwritable(FsError)
 

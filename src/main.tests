@@ -1,6 +1,8 @@
 // These tests run the real main on a simulated machine.
-import server/scenarios { CommandResult, main_host, run_command, start_command, write_file }
-import ./samples { pasted, raw }
+import server/scenarios {
+  CommandResult, main_host, read_file, run_command, start_command, write_file,
+}
+import ./samples { pasted, raw, utf16 }
 
 fn with_department(scene: fn()) {
   scenarios.run(main, autostart: false, () => {
@@ -206,5 +208,200 @@ test "a reader that goes away ends the tool with 141" with scenarios {
     process = start_command("tree")
     process.close_output()
     expect process.wait_for_exit(1m) == 141
+  })
+}
+
+// Expects a folder to have just these files.
+fn expect_files(folder: Str, expected: [(Str, [u8])]) {
+  main_host().edit_disk(disk => {
+    expect disk.is_folder(folder)
+    expect disk.files.count((path, _) => path.starts_with("{folder}/")) == expected.size
+  })
+
+  for (path, bytes) in expected {
+    expect scenarios.read_file_bytes("{folder}/{path}") == copy bytes
+  }
+}
+
+const converted_report = """
+  Examined 6 text files.
+
+  Regions
+    folder  files  encoding  line endings  indentation
+    ./          6  utf-8     lf            tabs
+
+  Files that differ from their region
+    d.txt: crlf, not lf; 4 spaces, not tabs
+    e.txt: 2 spaces, not tabs
+
+  Files that switch habit partway, as if pasted together
+    sub/p.txt
+      encoding: utf-8 in lines 1-2, utf-8-bom in lines 3-4
+      line endings: lf in lines 1-2, crlf in lines 3-4
+
+  Converted copies
+    d.txt: utf-8, lf
+    sub/p.txt: utf-8, lf
+
+  """
+
+const copies_report = """
+  Examined 2 text files.
+
+  Regions
+    folder  files  encoding  line endings  indentation
+    ./          2  utf-8     lf            4 spaces
+
+  """
+
+test "--convert copies the files that differ or were pasted together" with scenarios {
+  scenarios.run(main, autostart: false, () => {
+    for name in ["a", "b", "c"] { write_file("t/{name}.txt", "café\n\tmenu\n") }
+    write_file("t/d.txt", "été\r\n    fin")
+    write_file("t/e.txt", "thé\n  menu\n")
+    write_file("t/sub/p.txt", "café\nthé\n\u{feff}Québec\r\nMontréal\r\n")
+    expect run_command("--convert out t") == CommandResult { stdout: converted_report }
+    expect_files("out", [("d.txt", "été\n    fin"), ("sub/p.txt", "café\nthé\nQuébec\nMontréal\n")])
+    expect run_command("out") == CommandResult { stdout: copies_report }
+    expect run_command("--convert t/sub/../fixed t") == CommandResult {
+      exit_code: 2,
+      stderr: "habits: \"t/sub/../fixed\" would lie inside the tree\n",
+    }
+  })
+}
+
+const marked_report = """
+  Examined 5 text files.
+
+  Regions
+    folder  files  encoding   line endings  indentation
+    ./          5  utf-8-bom  crlf          no indentation
+
+  Files that differ from their region
+    new.txt: utf-8, not utf-8-bom; lf, not crlf
+    plain.txt: ascii, not utf-8-bom
+
+  Converted copies
+
+  """
+
+test "copies take their region's mark, unless --to-utf8 takes it away" with scenarios {
+  scenarios.run(main, autostart: false, () => {
+    for name in ["a", "b", "c"] { write_file("t/{name}.txt", "\u{feff}café\r\n") }
+    write_file("t/new.txt", "Noël\n")
+    write_file("t/plain.txt", "plain\r\n")
+    listed = "  new.txt: utf-8-bom, crlf\n  plain.txt: utf-8-bom, crlf\n"
+    expect run_command("--convert out t") == CommandResult { stdout: marked_report + listed }
+    expect_files("out", [("new.txt", "\u{feff}Noël\r\n"), ("plain.txt", "\u{feff}plain\r\n")])
+
+    all = ["a", "b", "c", "new"].map(name => "  {name}.txt: utf-8, crlf\n").join("")
+    expect run_command("--convert out2 --to-utf8 t")
+      == CommandResult { stdout: marked_report + all }
+    expect_files("out2", [
+      ("a.txt", "café\r\n"),
+      ("b.txt", "café\r\n"),
+      ("c.txt", "café\r\n"),
+      ("new.txt", "Noël\r\n"),
+    ])
+  })
+}
+
+const mixture_report = """
+  Examined 5 text files.
+
+  Regions
+    folder  files  encoding  line endings  indentation
+    ./          5  utf-8     lf            no indentation
+
+  Files that differ from their region
+    z.txt: cr, not lf
+
+  Files that switch habit partway, as if pasted together
+    joined.txt
+      encoding: utf-8 in line 1, a mixture in line 2, utf-8 in line 3
+
+  Converted copies
+    z.txt: utf-8, lf
+
+  """
+
+test "a file with a mixture is named, and the others are still converted" with scenarios {
+  scenarios.run(main, autostart: false, () => {
+    for name in ["a", "b", "c"] { write_file("t/{name}.txt", "café\n") }
+    write_file("t/joined.txt", "café\nfin\u{feff}thé\nété\n")
+    write_file("t/z.txt", "été\r")
+    expect run_command("--convert out t") == CommandResult {
+      exit_code: 1,
+      stdout: mixture_report,
+      stderr: "habits: no copy of joined.txt: line 2 is a mixture of encodings\n",
+    }
+
+    expect_files("out", [("z.txt", "été\n")])
+  })
+}
+
+test "a character that the region's encoding lacks needs --to-utf8" with scenarios {
+  lines = text_a.replace("\n", "\r\n")
+  arrow = "Le ministère a été créé à Montréal.\nOttawa → Gatineau\n"
+  scenarios.run(main, autostart: false, () => {
+    for name in ["a", "b", "c"] { write_file("t/{name}.txt", pasted([(lines, :latin1)])) }
+    write_file("t/arrow.txt", arrow)
+    write_file(
+      "t/pasted.txt",
+      pasted([(text_a, :dos_850), (text_a, :utf8)]) + utf16(:utf16_le, "\u{feff}{text_a}"),
+    )
+
+    survey = run_command("t").stdout
+    expect run_command("--convert out t") == CommandResult {
+      exit_code: 1,
+      stdout: "{survey}\nConverted copies\n  pasted.txt: latin1, crlf\n",
+      stderr: "habits: no copy of arrow.txt: line 2 has → (U+2192), which latin1 lacks\n",
+    }
+
+    expect_files("out", [("pasted.txt", pasted([(lines.repeat(3), :latin1)]))])
+
+    all = ["a", "arrow", "b", "c", "pasted"].map(name => "  {name}.txt: utf-8, crlf\n").join("")
+    expect run_command("--convert out2 --to-utf8 t")
+      == CommandResult { stdout: "{survey}\nConverted copies\n{all}" }
+    expect_files("out2", [
+      ("a.txt", lines),
+      ("arrow.txt", arrow.replace("\n", "\r\n")),
+      ("b.txt", lines),
+      ("c.txt", lines),
+      ("pasted.txt", lines.repeat(3)),
+    ])
+  })
+}
+
+test "with nothing to correct, OUT is empty and the report is as before" with scenarios {
+  scenarios.run(main, autostart: false, () => {
+    write_file("t/a.txt", text_a)
+    expect run_command("--convert out t") == run_command("t")
+    expect_files("out", [])
+  })
+}
+
+test "the copies are listed last, even with --all" with scenarios {
+  listed = "\nConverted copies\n  fr/new.txt: latin1, crlf\n  fr/pasted.txt: latin1, crlf\n"
+  with_department(() => {
+    expect run_command("--all --convert out tree")
+      == CommandResult { stdout: run_command("--all tree").stdout + listed }
+  })
+}
+
+test "a conversion that can't start writes nothing, and has no report" with scenarios {
+  (arguments, message) = each(
+    ("--convert out --editorconfig tree", "--convert can't be used with --editorconfig"),
+    ("--to-utf8 tree", "--to-utf8 needs --convert"),
+    ("--convert out missing", "\"missing\": no such file or folder"),
+    ("--convert out/below tree", "\"out/below\": no such file or folder"),
+    ("--convert tree/fr tree/en", "\"tree/fr\": it already exists"),
+  )
+
+  with_department(() => {
+    result = run_command(arguments)
+    expect result.exit_code == 2 and result.stdout == "" and result.stderr.contains(message)
+    expect read_file("tree/fr/new.txt") == "été\n"
+    main_host().edit_disk(disk => { expect not disk.is_folder("out") })
   })
 }

@@ -1,9 +1,11 @@
 // Writes the survey for people to read.
 import unicode
 import ./census { Census, Omission }
+import ./copies { Conversion, Refusal }
 import ./exceptions { Exception }
 import ./habits { Axis }
 import ./regions { Regions, Settings }
+import ./transcoder { Flaw }
 import ./wording
 
 // `lists_all` gives every switch, and names what's otherwise only counted.
@@ -26,6 +28,44 @@ pub fn text(census: Census, regions: Regions, found: [Exception], lists_all: Boo
   }
 
   text
+}
+
+// The last section, which follows `text`.
+pub fn copies(conversion: Conversion) -> Text {
+  section("Converted copies", conversion.written.map(((path, target)) => {
+    "{wording.path(path)}: {target.encoding.title}, {target.line_ending.title}"
+  }))
+}
+
+// The lines for standard error.
+pub fn problems_of(conversion: Conversion) -> List<Text> {
+  conversion.refused.map(((path, refusal)) => "no copy of {wording.path(path)}: {reason(refusal)}")
+    + conversion.unfinished_folders.map(((path, error)) => {
+      folder = if path.is_empty() { "." } else { wording.path(path) }
+      "couldn't finish the copy of the folder {folder}/: {error}"
+    })
+}
+
+fn reason(refusal: Refusal) -> Text {
+  match refusal {
+    :bad_line(line) => "line {line.number} {flaw_phrase(line.flaw)}"
+    :changed => "it changed after it was surveyed"
+    :unreadable(error) => "it couldn't be read again: {error}"
+    :unwritable(error) => "it couldn't be written: {error}"
+  }
+}
+
+fn flaw_phrase(flaw: Flaw) -> Text {
+  match flaw {
+    :mixture => "is a mixture of encodings"
+    :undefined_byte(encoding) => "has a byte that {encoding.title} doesn't define"
+    :missing_character(character, encoding) => {
+      code = "U+{Int(character).hex(4).upper_ascii()}"
+      shown = if character.is_unsafe_to_print() { code } else { "{character} ({code})" }
+      "has {shown}, which {encoding.title} lacks"
+    }
+    :false_mark => "begins with text that would pass for a byte-order mark"
+  }
 }
 
 fn section(title: Str, lines: [Text]) -> Text {

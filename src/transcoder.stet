@@ -30,7 +30,7 @@ pub data Target { encoding: Habit, line_ending: Habit } where line_ending is :lf
 pub type Flaw =
   | mixture
   | undefined_byte(Habit)
-  | missing_character(Char)
+  | missing_character(Char, Habit)
   | false_mark  // The copy would begin with text whose bytes are a byte-order mark's.
 
 pub data BadLine { number: Int, flaw: Flaw }
@@ -93,7 +93,7 @@ fn Transcoder.end_line(edit self, edit out: List<u8>) {
 fn Transcoder.write(edit self, character: Char, edit out: List<u8>) {
   start = out.size
   if not characters.encode(@target.encoding, character, edit out) {
-    fail @bad_line(:missing_character(character))
+    fail @bad_line(:missing_character(character, @target.encoding))
   }
 
   if @opening.size < forms.Form.bytes.mark.size and code_pages.all.has(@target.encoding) {

@@ -65,7 +65,7 @@ test "the first bad line is the one that's named" {
 
   expect copy_by_runs(concat(["é\r→\n", mixture]), latin1) fails BadLine {
     number: 2,
-    flaw: :missing_character('→'),
+    flaw: :missing_character('→', :latin1),
   }
 
   expect copy_of(raw("a\n\n%81\n%80"), :throughout(:windows_1252), latin1) fails BadLine {
@@ -135,7 +135,7 @@ test "pasted pieces give their text in any target that has it, wherever the file
   if stored(text, like.encoding) is some(expected) {
     expect copy_of(original, source, target, Int(step) + 1) == expected
   } else {
-    expect copy_of(original, source, target) fails BadLine { flaw: :missing_character(_), .. }
+    expect copy_of(original, source, target) fails BadLine { flaw: :missing_character(_, _), .. }
   }
 }
 
