@@ -1,5 +1,5 @@
 #!/usr/bin/env python3
-"""Surveys a tree with many files, and files far larger than the pieces that they're read in."""
+"""Surveys and converts a tree with many files, and files far larger than the pieces that they're read in."""
 import os
 import random
 import subprocess
@@ -43,3 +43,9 @@ report = survey("big")
 assert "Examined 3 text files.\nSet aside 1 binary file." in report, report
 assert "latin1 in lines 1-500000, utf-8 in lines 500001-1000000" in report, report
 assert "cp850 in line 6, and 499,994 more switches" in report, report
+
+assert survey("--convert", "big-copies", "--to-utf8", "big").count(": utf-8, lf\n") == 3
+for name, text in [("pasted", (line + "\n") * 1_000_000), ("stripes", (line + "\n") * 500_000),
+                   ("one-line", "x" * 50_000_000 + "é\n")]:
+    with open("big-copies/" + name, "rb") as file:
+        assert file.read() == text.encode(), name

@@ -41,6 +41,32 @@ ln -s tree link
 expect_exit 0 "$PROGRAM" link
 expect_text out 'Examined 1 text file.'
 
+# OUT can't be in the tree by way of a link, or be a link itself.
+mkdir tree/sub
+ln -s tree/sub inside
+ln -s tree/new dangling
+ls -lR --full-time tree > before
+for folder in link/copies inside/copies inside/../copies dangling dangling/ tree outside; do
+  expect_exit 2 "$PROGRAM" --convert "$folder" tree
+  expect_text err "$folder"
+  [ ! -s out ]
+done
+expect_exit 2 "$PROGRAM" --convert tree/copies link
+ls -lR --full-time tree | diff before -
+
+# A link in the tree that leads out of it is a way to somewhere else.
+expect_exit 0 "$PROGRAM" --convert tree/out/copies tree
+[ -d outside/copies ]
+
+# Of two runs that want the same OUT, one gets it, and the other writes nothing.
+mkdir race
+for n in $(seq 100); do printf '\357\273\277%s\n' "$n" > "race/$n"; done
+"$PROGRAM" --convert won --to-utf8 race > first 2> /dev/null &
+"$PROGRAM" --convert won --to-utf8 race > second 2> /dev/null || true
+wait
+[ "$(cat first second | grep -c ': utf-8, lf$')" = 100 ]
+[ "$(cat won/* | sort -n)" = "$(seq 100)" ]
+
 # A path may be longer than the system allows in one call.
 python3 -c '
 import os
@@ -50,7 +76,11 @@ for level in range(300):
 open("file", "w").write("a\r")'
 expect_exit 0 "$PROGRAM" deep-enough-to-be-long
 expect_text out ' cr '
-rm -r deep-enough-to-be-long
+printf 'a\n' | tee deep-enough-to-be-long/1 > deep-enough-to-be-long/2
+expect_exit 0 "$PROGRAM" --convert deep-copies deep-enough-to-be-long
+expect_exit 0 "$PROGRAM" deep-copies
+expect_text out ' lf '
+rm -r deep-enough-to-be-long deep-copies
 
 # Two names that an .editorconfig can't tell apart.
 printf 'a\n' > "tree/$(printf '\202')"
