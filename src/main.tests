@@ -1,6 +1,7 @@
 // These tests run the real main on a simulated machine.
+import sim
 import server/scenarios {
-  CommandResult, main_host, read_file, run_command, start_command, write_file,
+  CommandResult, main_host, read_file, read_file_bytes, run_command, start_command, write_file,
 }
 import ./samples { pasted, raw, utf16 }
 
@@ -218,9 +219,7 @@ fn expect_files(folder: Str, expected: [(Str, [u8])]) {
     expect disk.files.count((path, _) => path.starts_with("{folder}/")) == expected.size
   })
 
-  for (path, bytes) in expected {
-    expect scenarios.read_file_bytes("{folder}/{path}") == copy bytes
-  }
+  for (path, bytes) in expected { expect read_file_bytes("{folder}/{path}") == copy bytes }
 }
 
 const converted_report = """
@@ -403,5 +402,58 @@ test "a conversion that can't start writes nothing, and has no report" with scen
     expect result.exit_code == 2 and result.stdout == "" and result.stderr.contains(message)
     expect read_file("tree/fr/new.txt") == "été\n"
     main_host().edit_disk(disk => { expect not disk.is_folder("out") })
+  })
+}
+
+// The most file operations that converting `with_long_file`'s tree takes.
+const last_operation = 90
+
+const old_text = "Le ministère a été créé.\r\n".repeat(3000)
+const new_text = "Le comité a déjà approuvé.\r\n".repeat(3000)
+
+fn with_long_file(scene: fn()) {
+  scenarios.run(main, autostart: false, () => {
+    for name in ["a", "b"] { write_file("t/{name}", text_a) }
+    write_file("t/long", pasted([(old_text, :latin1)]))
+    scene()
+  })
+}
+
+test "a file that's rewritten at any moment gets a true copy or none" with scenarios {
+  with_long_file(() => {
+    operation = each(1..=last_operation)
+    (result, rewrite) = sim.pause_at_file_operation(
+      operation,
+      1m,
+      () => run_command("--convert out t"),
+      _ => write_file("t/long", pasted([(new_text, :dos_850)])),
+    )
+
+    if operation == last_operation { expect rewrite is none }
+    if read_file("out/long") is some(text) {
+      expect result.exit_code == 0 and result.stdout.ends_with("  long: utf-8, lf\n")
+      expect text == old_text.replace("\r", "") or text == new_text.replace("\r", "")
+    } else {
+      expect result.exit_code == 1 and result.stderr.contains(" long: ")
+      expect not result.stdout.contains("Converted copies")
+      expect_files("out", [])
+    }
+  })
+}
+
+test "a power cut at any moment leaves a whole copy or none" with scenarios {
+  with_long_file(() => {
+    operation = each(1..=last_operation)
+    (_, cut) = sim.pause_at_file_operation(
+      operation,
+      1m,
+      () => start_command("--convert out t").wait_for_exit(1m),
+      _ => scenarios.power_loss(),
+    )
+
+    if operation == last_operation { expect cut is none }
+    if read_file_bytes("out/long") is some(bytes) {
+      expect bytes == old_text.replace("\r", "").bytes
+    }
   })
 }
