@@ -153,3 +153,16 @@ test "whatever fails, each file has a whole copy or is refused and has none" {
   for (path, _) in conversion.written { expect destination.out.read_text(path) == "un\ndeux\n" }
   for (path, _) in conversion.refused { expect not destination.out.exists(path) }
 }
+
+test "a power cut at any moment leaves a whole copy or none" {
+  Fs.write_file("tree/a", "text\r\n".repeat(20_000))
+  changes = each(0..=12)
+  conversion = convert_after(() => {
+    io.sync_parent("out")
+    Disk.power_loss_after = changes
+  })
+
+  if changes == 12 { expect conversion.written.size == 1 }  // So no moment was left out.
+  Disk.restart(each(0..20))
+  if io.exists("out/a") { expect io.read_text("out/a") == "text\n".repeat(20_000) }
+}

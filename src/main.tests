@@ -405,55 +405,28 @@ test "a conversion that can't start writes nothing, and has no report" with scen
   })
 }
 
-// The most file operations that converting `with_long_file`'s tree takes.
-const last_operation = 90
-
-const old_text = "Le ministère a été créé.\r\n".repeat(3000)
-const new_text = "Le comité a déjà approuvé.\r\n".repeat(3000)
-
-fn with_long_file(scene: fn()) {
+test "a file that's rewritten at any moment gets a true copy or none" with scenarios {
+  // The new text is UTF-8, whose bytes Latin-1 would garble and not refuse.
+  (old_text, new_text) = ("Le ministère a été créé.\n".repeat(3000), text_b.repeat(1000))
   scenarios.run(main, autostart: false, () => {
     for name in ["a", "b"] { write_file("t/{name}", text_a) }
     write_file("t/long", pasted([(old_text, :latin1)]))
-    scene()
-  })
-}
-
-test "a file that's rewritten at any moment gets a true copy or none" with scenarios {
-  with_long_file(() => {
-    operation = each(1..=last_operation)
+    operation = each(1..=90)
     (result, rewrite) = sim.pause_at_file_operation(
       operation,
       1m,
       () => run_command("--convert out t"),
-      _ => write_file("t/long", pasted([(new_text, :dos_850)])),
+      _ => main_host().edit_disk(disk => disk.write_file("t/long", new_text.replace("\n", "\r\n"))),
     )
 
-    if operation == last_operation { expect rewrite is none }
+    if operation == 90 { expect rewrite is none }  // So no operation was left out.
     if read_file("out/long") is some(text) {
       expect result.exit_code == 0 and result.stdout.ends_with("  long: utf-8, lf\n")
-      expect text == old_text.replace("\r", "") or text == new_text.replace("\r", "")
+      expect text == old_text or text == new_text
     } else {
       expect result.exit_code == 1 and result.stderr.contains(" long: ")
       expect not result.stdout.contains("Converted copies")
       expect_files("out", [])
-    }
-  })
-}
-
-test "a power cut at any moment leaves a whole copy or none" with scenarios {
-  with_long_file(() => {
-    operation = each(1..=last_operation)
-    (_, cut) = sim.pause_at_file_operation(
-      operation,
-      1m,
-      () => start_command("--convert out t").wait_for_exit(1m),
-      _ => scenarios.power_loss(),
-    )
-
-    if operation == last_operation { expect cut is none }
-    if read_file_bytes("out/long") is some(bytes) {
-      expect bytes == old_text.replace("\r", "").bytes
     }
   })
 }
