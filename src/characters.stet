@@ -1,4 +1,6 @@
 // Reads and writes one character, in any encoding that the survey knows.
+part proofs/characters
+
 import ./code_pages
 import ./forms { Form }
 import ./habits { Habit }
@@ -11,6 +13,11 @@ pub const max_size = 4
 // Returns the character that `bytes` starts with and its size, or none if the encoding doesn't
 // define those bytes.
 pub fn decode(encoding: Habit, bytes: [u8]) -> (Char, Size)? {
+  claim match result {
+    some((character, size)) => first_of(encoding, bytes) == (Int(character), size)
+    none => first_of(encoding, bytes) is none
+  }
+
   match encoding {
     :utf8 | :utf8_bom => bytes.decode_char(0)
     :utf16_le => decode_utf16(:utf16_le, bytes)
@@ -32,6 +39,18 @@ fn decode_utf16(form: Form, bytes: [u8]) -> (Char, Size)? {
 
 // Adds a character's bytes to `out`. Returns false, and adds nothing, if the encoding lacks it.
 pub fn encode(encoding: Habit, character: Char, edit out: List<u8>) -> Bool {
+  claim (old out).is_prefix_of(out) and (result or out == old out)
+
+  // What's added reads back as the character.
+  claim if result {
+    first_of(encoding, out[old out.size..]) == (Int(character), out.size - old out.size)
+  }
+
+  // An encoding lacks a character only if no bytes stand for it.
+  claim every bytes: List<u8> {
+    if first_of(encoding, bytes) is some((code, _)) and code == Int(character) { result }
+  }
+
   code = Int(character)
   match encoding {
     :utf16_le | :utf16_be => if code < 0x1_0000 {

@@ -248,6 +248,11 @@ pub fn character_of(encoding: Habit, byte: u8) -> Char? {
 
 // Returns the byte above 0x7f that a page has for a character, if there's one.
 pub fn byte_of(encoding: Habit, character: Char) -> u8? {
+  claim if result is some(byte) { byte >= 0x80 and character_of(encoding, byte) == character }
+  claim every byte: u8 {
+    if byte >= 0x80 and character_of(encoding, byte) == character { result is not none }
+  }
+
   // Most pages have their letters near the end.
   for code in reverse 0x80..0x100 {
     if character_of(encoding, u8(code)) == character { return u8(code) }
