@@ -1,5 +1,7 @@
 // Rewrites one file's text in another encoding, with other line breaks. The file comes in pieces,
 // and nothing of it is held here.
+part proofs/transcoder
+
 import ./characters
 import ./code_pages
 import ./forms
@@ -11,6 +13,8 @@ pub type Source = throughout(Habit) | by_runs(Trail)
 
 // Returns none for a line that's a mixture. Only a line of plain ASCII can be outside every run.
 fn Source.encoding_of(self, line: Int) -> Habit? {
+  claim result == @reading_of(line)
+
   match self {
     :throughout(encoding) => encoding
     :by_runs(trail) => {
@@ -40,32 +44,79 @@ pub const lookahead = 2 * characters.max_size
 
 pub type Transcoder {
   source: Source,
-  target: Target,
+  pub readonly target: Target,
   line_number: Int = 1,
-  encoding: Habit?,        // of the current line
+  encoding: Habit?,  // of the current line
   opening: List<u8> = [],  // the first bytes of a copy in a single-byte encoding
+  pub readonly written: ProofOnly<List<u8>> = proof_only([]),  // the copy so far
+  text: ProofOnly<List<Int>> = proof_only([]),
 }
+  claim @encoding == @source.reading_of(@line_number)
+  claim characters.all_of(@target.encoding, @written) == @text
 
 // Begins a copy in `out`, with a mark if its target has one.
 pub fn Transcoder.start(take source: Source, target: Target, edit out: List<u8>) -> Transcoder {
-  if target.encoding is :utf8_bom | :utf16_le | :utf16_be {
-    _ = characters.encode(target.encoding, characters.mark, edit out)
+  claim out == old out + result.written and result.target == target
+  claim every original: List<u8> {
+    result.final_text(original) == text_of_copy(original, old source, target)
   }
 
-  Transcoder { encoding: source.encoding_of(1), source, target }
+  var transcoder = Transcoder { encoding: source.encoding_of(1), source, target }
+  if target.encoding is :utf8_bom | :utf16_le | :utf16_be {
+    _ = transcoder.add(characters.mark, edit out)
+  }
+
+  transcoder
 }
 
 // Adds the next part of the copy to `out`, and returns how many bytes of the original that took.
 // Unless the file ends here, it leaves up to `lookahead` of them, to begin the next piece with.
 pub fn Transcoder.convert(edit self, piece: [u8], is_last: Bool, edit out: List<u8>) -> Size {
+  claim @target == old @target
+  claim if succeeds {
+    result <= piece.size
+      and (result == piece.size or not is_last)
+      and @has_added(old self, old out, out)
+  }
+
+  // However the file goes on, the copy is still on its way to the same text.
+  claim every later: List<u8> {
+    if succeeds and (later.is_empty() or not is_last) {
+      @final_text(piece[result..] + later) == (old self).final_text(piece + later)
+    }
+  }
+
   end = if is_last { piece.size } else { piece.size - lookahead }
   var at = 0
-  while at < end { at += @convert_next(piece[at..], edit out) }
+  while at < end {
+    invariant 0 <= at <= piece.size
+      and @target == old @target
+      and @has_added(old self, old out, out)
+    invariant every later: List<u8> {
+      if later.is_empty() or not is_last {
+        @final_text(piece[at..] + later) == (old self).final_text(piece + later)
+      }
+    }
+
+    at += @convert_next(piece[at..], edit out)
+  }
+
   at
 }
 
 // Converts a character, a line break or a mark, and returns its size.
 fn Transcoder.convert_next(edit self, bytes: [u8], edit out: List<u8>) -> Size {
+  claim @target == old @target
+  claim if succeeds {
+    0 < result <= bytes.size and @has_added(old self, old out, out)
+  }
+
+  claim every later: List<u8> {
+    if succeeds and sees_enough(bytes, later) {
+      @final_text(bytes[result..] + later) == (old self).final_text(bytes + later)
+    }
+  }
+
   encoding = @encoding else fail @bad_line(:mixture)
   (character, size) =
     characters.decode(encoding, bytes) else fail @bad_line(:undefined_byte(encoding))
@@ -84,6 +135,13 @@ fn Transcoder.convert_next(edit self, bytes: [u8], edit out: List<u8>) -> Size {
 }
 
 fn Transcoder.end_line(edit self, edit out: List<u8>) {
+  claim @target == old @target and identical(@source, old @source)
+  claim if succeeds {
+    @text == old @text + @target.line_break()
+      and @line_number == old @line_number + 1
+      and @has_added(old self, old out, out)
+  }
+
   if @target.line_ending is :cr | :crlf { @write('\r', edit out) }
   if @target.line_ending is :lf | :crlf { @write('\n', edit out) }
   @line_number += 1
@@ -91,8 +149,15 @@ fn Transcoder.end_line(edit self, edit out: List<u8>) {
 }
 
 fn Transcoder.write(edit self, character: Char, edit out: List<u8>) {
+  claim @target == old @target
+    and identical(@source, old @source)
+    and @line_number == old @line_number
+  claim if succeeds {
+    @text == old @text + [Int(character)] and @has_added(old self, old out, out)
+  }
+
   start = out.size
-  if not characters.encode(@target.encoding, character, edit out) {
+  if not @add(character, edit out) {
     fail @bad_line(:missing_character(character, @target.encoding))
   }
 
@@ -100,6 +165,16 @@ fn Transcoder.write(edit self, character: Char, edit out: List<u8>) {
     @opening.extend(out[start..])
     if forms.marked(@opening, is_among_bytes: false) is not none { fail @bad_line(:false_mark) }
   }
+}
+
+// Returns false if the target lacks the character.
+fn Transcoder.add(edit self, character: Char, edit out: List<u8>) -> Bool {
+  start = out.size
+  if not characters.encode(@target.encoding, character, edit out) { return false }
+  proof characters.one_more(@target.encoding, @written, @text, out[start..], Int(character))
+  @written = proof_only(@written + out[start..])
+  @text = proof_only(@text + [Int(character)])
+  true
 }
 
 fn Transcoder.bad_line(self, flaw: Flaw) -> BadLine { BadLine { number: @line_number, flaw } }
