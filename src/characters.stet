@@ -46,10 +46,7 @@ pub fn encode(encoding: Habit, character: Char, edit out: List<u8>) -> Bool {
     first_of(encoding, out[old out.size..]) == (Int(character), out.size - old out.size)
   }
 
-  // An encoding lacks a character only if no bytes stand for it.
-  claim every bytes: List<u8> {
-    if first_of(encoding, bytes) is some((code, _)) and code == Int(character) { result }
-  }
+  claim result or lacks(encoding, character)
 
   code = Int(character)
   match encoding {

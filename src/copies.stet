@@ -6,9 +6,10 @@ import io
 import system { FsError }
 import unix { FileInfo }
 import ./census { Census, Identity, Version }
+import ./characters
 import ./corrections { Correction }
 import ./folders { parent_of }
-import ./transcoder { BadLine, Target, Transcoder }
+import ./transcoder { BadLine, Target, Transcoder, text_of_copy }
 
 // The tree, which is open only for reading, and a new folder outside it.
 pub type Destination { tree: io.Folder, tree_mode: Int, out: io.Folder }
@@ -125,17 +126,24 @@ fn Destination.refusal_of(self, item: Correction) -> Refusal? {
 
 // Writes a copy under the name `draft`, and gives it its own name only once it's whole.
 fn Destination.write(self, item: Correction, draft: Str) {
+  // Only a draft that has all of the text, and is on the disk, gets a copy's name.
+  claim before io.Folder.rename_new(_, from, to, _, _) {
+    from == draft and to == item.path and transcode returned none and io.File.sync returned _
+  }
+
+  claim if succeeds { io.Folder.rename_new returned _ }
+
   original = @tree.open(item.path) catch e { fail Refusal.unreadable(e.reason) }
   mode = metadata_if_unchanged(original, item).mode
-  file = @out.create_new(draft, replacing: none, mode: private_file)
-  bad_line = transcode(original, item, file)
+  var output = Output { file: @out.create_new(draft, replacing: none, mode: private_file) }
+  bad_line = transcode(original, item, edit output)
 
   // If the file has changed meanwhile, that may be all that's wrong with the line.
   _ = metadata_if_unchanged(original, item)
   if bad_line is some(line) { fail Refusal.bad_line(line) }
 
-  file_details.set_metadata(file, mode: mode & permissions)
-  file.sync()
+  file_details.set_metadata(output.file, mode: mode & permissions)
+  output.file.sync()
   folder = parent_of(item.path)
   if not folder.is_empty() {
     @out.make_folders(folder, mode: private_folder, durable: false)
@@ -150,15 +158,59 @@ fn metadata_if_unchanged(original: io.File, item: Correction) -> unix.Metadata {
   metadata
 }
 
-// Adds the original's text to `file`, and stops at the first line that can't be converted.
-fn transcode(original: io.File, item: Correction, file: io.File) -> BadLine? {
+// A new file, and for proofs, what's been put in it.
+type Output { file: io.File, contents: ProofOnly<List<u8>> = proof_only([]) }
+
+fn Output.add(edit self, bytes: [u8]) {
+  claim io.File.add.calls.size <= 1
+  claim if succeeds {
+    @contents == old @contents + bytes and any io.File.add(_, added) returned _ { added == bytes }
+  }
+
+  @file.add(bytes)
+  @contents = proof_only(@contents + bytes)
+}
+
+// Writes the original's text, and stops at the first line that can't be converted.
+fn transcode(original: io.File, item: Correction, edit output: Output) -> BadLine? {
+  proved require output.contents.is_empty()
+  claim never uses files except [files.read, Output.add]
+
+  // A copy reads as exactly its original's text, and a file is refused only for a flaw that it has.
+  claim every contents: List<u8> {
+    if succeeds and io.holds(original.name, contents) {
+      text = text_of_copy(contents, item.source, item.target)
+      match result {
+        none =>
+          text is not none and characters.all_of(item.target.encoding, output.contents) == text
+        some(line) => line.flaw.spoils(text, item.target)
+      }
+    }
+  }
+
   var piece = List.filled(piece_size, u8(0)), at = 0, out = List<u8>()
   var converter = Transcoder.start(item.source, item.target, edit out)
   loop {
+    invariant piece.size == piece_size and at >= 0
+    invariant converter.target == item.target and converter.written == output.contents + out
+    invariant every contents: List<u8> {
+      if io.holds(original.name, contents) {
+        at <= contents.size
+          and converter.final_text(contents[at..])
+            == text_of_copy(contents, item.source, item.target)
+      }
+    }
+
     size = original.read_at(at, edit piece) catch e { fail Refusal.unreadable(e.reason) }
+    prove every contents: List<u8> {
+      if io.holds(original.name, contents) {
+        at + size <= contents.size and contents[at..] == piece[..size] + contents[at + size..]
+      }
+    }
+
     is_last = size < piece_size
     at += converter.convert(piece[..size], is_last, edit out) catch line { return line }
-    file.add(out)
+    output.add(out)
     if is_last { return none }
     out.clear()
   }

@@ -1,6 +1,6 @@
 // Decides which names get a corrected copy, how each is read, and what it's written in.
 import ./census { TextFile, Version }
-import ./exceptions
+import ./exceptions { describes }
 import ./habits { Habit }
 import ./profiles { Profile }
 import ./regions { Regions, Settings }
@@ -8,11 +8,72 @@ import ./transcoder { Source, Target }
 
 pub data Correction { path: Text, version: Version?, source: Source, target: Target }
 
+// Whether a file is in its target's encoding and line endings throughout.
+spec fn is_at_target(profile: Profile, target: Target) -> Bool {
+  describes(target.encoding, profile, :encoding)
+    and describes(target.line_ending, profile, :line_ending)
+}
+
+// Whether a file is read by its runs if it switches, or else in an encoding that describes it,
+// which is its region's if that does.
+spec fn is_as_surveyed(source: Source, profile: Profile, setting: Habit) -> Bool {
+  match source {
+    :by_runs(trail) => trail.runs == profile.encoding.runs
+      and every habit: Habit { not describes(habit, profile, :encoding) }
+    :throughout(encoding) => describes(encoding, profile, :encoding)
+      and (encoding == setting or not describes(setting, profile, :encoding))
+  }
+}
+
+spec fn is_due(item: Correction, file: TextFile, regions: Regions, to_utf8: Bool) -> Bool {
+  settings = regions.settings_around(item.path)
+  file.paths.has(item.path)
+    and item.version == file.version
+    and item.target == target_of(settings, to_utf8)
+    and not is_at_target(file.profile, item.target)
+    and is_as_surveyed(item.source, file.profile, settings.encoding)
+}
+
+spec fn are_due(planned: [Correction], files: [TextFile], regions: Regions, to_utf8: Bool) -> Bool {
+  every item in planned {
+    any file in files { is_due(item, file, regions, to_utf8) }
+  }
+}
+
+// Whether each of a file's names is at its target, or else has a correction.
+spec fn cover(
+  planned: [Correction],
+  paths: [Text],
+  profile: Profile,
+  regions: Regions,
+  to_utf8: Bool,
+) -> Bool {
+  every path in paths {
+    is_at_target(profile, target_of(regions.settings_around(path), to_utf8))
+      or any item in planned { item.path == path }
+  }
+}
+
 // Every name of a file is judged by its own region. They come in the order of the exceptions.
 pub fn plan(files: [TextFile], regions: Regions, to_utf8: Bool) -> List<Correction> {
+  claim are_due(result, files, regions, to_utf8)
+  claim every file in files { cover(result, file.paths, file.profile, regions, to_utf8) }
+
   var planned = List<Correction>()
-  for file in files {
-    for path in file.paths {
+  for index, file in files {
+    invariant are_due(planned, files, regions, to_utf8)
+    invariant every done in files[..index] {
+      cover(planned, done.paths, done.profile, regions, to_utf8)
+    }
+
+    for at, path in file.paths {
+      invariant are_due(planned, files, regions, to_utf8)
+      invariant every done in files[..index] {
+        cover(planned, done.paths, done.profile, regions, to_utf8)
+      }
+
+      invariant cover(planned, file.paths[..at], file.profile, regions, to_utf8)
+
       settings = regions.settings_around(path)
       target = target_of(settings, to_utf8)
       if fits(file.profile, target) { continue }
@@ -25,6 +86,8 @@ pub fn plan(files: [TextFile], regions: Regions, to_utf8: Bool) -> List<Correcti
 }
 
 fn target_of(settings: Settings, to_utf8: Bool) -> Target {
+  claim result.encoding is not :ascii and if to_utf8 { result.encoding is :utf8 }
+
   Target {
     encoding: if to_utf8 or settings.encoding is :ascii { :utf8 } else { settings.encoding },
     line_ending: if settings.line_ending is :unbroken { :lf } else { settings.line_ending },
@@ -33,6 +96,8 @@ fn target_of(settings: Settings, to_utf8: Bool) -> Target {
 
 // A file that switches fits nothing.
 fn fits(profile: Profile, target: Target) -> Bool {
+  claim result == is_at_target(profile, target)
+
   profile.fits(:encoding).has(target.encoding)
     and profile.fits(:line_ending).has(target.line_ending)
 }
@@ -40,6 +105,8 @@ fn fits(profile: Profile, target: Target) -> Bool {
 // A file that fits its region is read in the region's encoding, and not in the first that it fits,
 // since those can differ: Latin-1's "¤" is "€" in ISO 8859-15.
 fn source_of(profile: Profile, setting: Habit) -> Source {
+  claim is_as_surveyed(result, profile, setting)
+
   match exceptions.finding_for(profile, :encoding, setting) {
     none => :throughout(setting)
     some(:differs(own)) => :throughout(own)

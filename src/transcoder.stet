@@ -86,6 +86,13 @@ pub fn Transcoder.convert(edit self, piece: [u8], is_last: Bool, edit out: List<
     }
   }
 
+  // It only fails for a reason that's there.
+  claim every later: List<u8> {
+    if fails BadLine { flaw, .. } and (later.is_empty() or not is_last) {
+      flaw.spoils((old self).final_text(piece + later), @target)
+    }
+  }
+
   end = if is_last { piece.size } else { piece.size - lookahead }
   var at = 0
   while at < end {
@@ -106,6 +113,7 @@ pub fn Transcoder.convert(edit self, piece: [u8], is_last: Bool, edit out: List<
 
 // Converts a character, a line break or a mark, and returns its size.
 fn Transcoder.convert_next(edit self, bytes: [u8], edit out: List<u8>) -> Size {
+  proved require not bytes.is_empty()
   claim @target == old @target
   claim if succeeds {
     0 < result <= bytes.size and @has_added(old self, old out, out)
@@ -114,6 +122,12 @@ fn Transcoder.convert_next(edit self, bytes: [u8], edit out: List<u8>) -> Size {
   claim every later: List<u8> {
     if succeeds and sees_enough(bytes, later) {
       @final_text(bytes[result..] + later) == (old self).final_text(bytes + later)
+    }
+  }
+
+  claim every later: List<u8> {
+    if fails BadLine { flaw, .. } and sees_enough(bytes, later) {
+      flaw.spoils((old self).final_text(bytes + later), @target)
     }
   }
 
@@ -142,6 +156,8 @@ fn Transcoder.end_line(edit self, edit out: List<u8>) {
       and @has_added(old self, old out, out)
   }
 
+  claim if fails BadLine { flaw, .. } { flaw.spoils(@target.line_break(), @target) }
+
   if @target.line_ending is :cr | :crlf { @write('\r', edit out) }
   if @target.line_ending is :lf | :crlf { @write('\n', edit out) }
   @line_number += 1
@@ -155,6 +171,8 @@ fn Transcoder.write(edit self, character: Char, edit out: List<u8>) {
   claim if succeeds {
     @text == old @text + [Int(character)] and @has_added(old self, old out, out)
   }
+
+  claim if fails BadLine { flaw, .. } { flaw.spoils([Int(character)], @target) }
 
   start = out.size
   if not @add(character, edit out) {

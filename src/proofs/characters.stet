@@ -37,6 +37,13 @@ pub spec fn all_of(encoding: Habit, bytes: [u8]) -> [Int]? {
   [code] + try all_of(encoding, bytes[size..])
 }
 
+// Whether no bytes stand for a character.
+pub spec fn lacks(encoding: Habit, character: Char) -> Bool {
+  every bytes: List<u8> {
+    if first_of(encoding, bytes) is some((code, _)) { code != Int(character) }
+  }
+}
+
 // What comes after a character makes no difference to it.
 pub proof fn first_is_settled(encoding: Habit, bytes: [u8], later: [u8]) {
   require first_of(encoding, bytes) is not none or bytes.size >= max_size or later.is_empty()

@@ -62,3 +62,13 @@ spec fn sees_enough(bytes: [u8], later: [u8]) -> Bool {
 pub spec fn Transcoder.has_added(self, before: Transcoder, old_out: [u8], out: [u8]) -> Bool {
   old_out.is_prefix_of(out) and @written == before.written + out[old_out.size..]
 }
+
+// Whether a flaw really keeps a text from having a copy. This takes a false mark on trust.
+pub spec fn Flaw.spoils(self, text: [Int]?, target: Target) -> Bool {
+  match self {
+    :mixture | :undefined_byte(_) => text is none
+    :missing_character(character, _) => characters.lacks(target.encoding, character)
+      and if text is some(codes) { codes.has(Int(character)) }
+    :false_mark => code_pages.all.has(target.encoding)
+  }
+}
