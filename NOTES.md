@@ -108,8 +108,10 @@
   or time of status change. So a `chmod` or a new hard link counts, and an edit that keeps the size
   within one tick of the disk's clock is missed.
 - OUT is made after the survey, in a folder that has to exist. It holds only the folders that have a
-  copy below them, and is private until the last copy is written.
+  copy below them, and is private until the last copy is written. Seeing that it's outside the tree
+  needs /proc.
 - A copy gets its name only once it's whole and on the disk, and never replaces another, as it could
-  on a disk that ignores case. A run that's killed can leave unfinished files under temporary names.
+  on a disk that ignores case. A run that's killed, or whose disk won't remove a draft, can leave
+  files named `unfinished-…` at the top of OUT.
 - A copy doesn't take its original's owner, times, or set-ID and sticky bits. A folder whose
   permissions can't be set keeps its copies and is named, and the exit code is 1.

@@ -3,7 +3,7 @@
 `habits` surveys a tree of French and English text files. It measures each file's encoding, line
 endings and indentation, and divides the tree into a few regions with their own conventions. Then it
 lists the files that differ from their region, and the lines where a file switches habit partway.
-It only reads.
+It changes nothing in the tree, but can write corrected copies of those files into a new folder.
 
 ## Running it
 Build it with `stet build -o tmp/habits`. This makes a small tree, and surveys it:
@@ -41,10 +41,13 @@ tree, with a section for each region and then one for each exception.
 | `-a`, `--all` | List every switch, and not just a file's first six runs. In the report, also name the hard links and whatever was set aside. |
 | `--min-files N` | Give a folder a setting of its own only if that spares N exceptions. The default is 3. An encoding may spare fewer, where ASCII files would otherwise have a say in it. |
 | `-x`, `--one-file-system` | Don't enter folders on other file systems. |
+| `--convert OUT` | Also make the new folder OUT, and write corrected copies there. It can't be used with `--editorconfig`. |
+| `--to-utf8` | With `--convert`, write every copy in UTF-8, whatever its region's encoding. |
 
-The exit code is 0 for a complete survey, whatever it found. It's 1 if something couldn't be read, or
-couldn't be named in the `.editorconfig`, and standard error says what. It's 2 for a bad command line
-or a tree that can't be opened, and 3 if the output couldn't be written.
+The exit code is 0 for a complete survey, whatever it found. It's 1 if something couldn't be read,
+named in the `.editorconfig` or converted, and standard error says what. It's 2, with nothing written,
+for a bad command line, a tree that can't be opened, or an OUT that exists, can't be made or would lie
+inside the tree. It's 3 if the output couldn't be written.
 
 It knows UTF-8 with and without a byte-order mark, UTF-16, Latin-1, Windows-1252, ISO 8859-15, the
 DOS pages 850 and 863, and Mac Roman. The single-byte ones are told apart by which reads most
@@ -69,6 +72,29 @@ UTF-16 is told from bytes by its zeros, which has limits too:
 - Big-endian UTF-16 with no mark can be missed or misread where it's pasted onto something else.
 
 NOTES.md has the finer rules.
+
+## Converting
+`tmp/habits --convert tmp/fixed tmp/demo` writes two files below tmp/fixed, and ends the report with:
+
+    Converted copies
+      fr/new.txt: latin1, crlf
+      fr/pasted.txt: latin1, crlf
+
+**A copy is only as right as the survey's judgment of its encoding.** If the survey misreads a file,
+or misses a pasted piece, the copy has the misreading and nothing says so. Look at the copies before
+you put them back, above all those of files with few accents.
+
+- A file's target is its region's encoding and line endings, where "ascii" stands for utf-8 and "no
+  line breaks" for lf. It gets a copy, under its path in the tree, if it doesn't fit its target or
+  switches on either count. Each name of a hard-linked file is judged and copied by itself.
+- Each line is read in the encoding of its run, or of its file's exception, or else of its region.
+  Every line break becomes the target's, and nothing else changes, not even indentation.
+- A copy begins with a byte-order mark if its target is utf-8-bom or UTF-16, and has no other.
+- Copies and their folders, OUT included, take their originals' read, write and execute permissions.
+- No character is ever substituted or dropped. A file gets no copy if it has a line that's a mixture,
+  a byte that its encoding doesn't define or a character that its target lacks, or if the copy would
+  begin with text that passes for a mark. Standard error gives the first such line. Nor does it get
+  one if it changed after the survey, or its copy can't be written.
 
 ## What's proved, and what's tested
 These are proved for every run that finishes. None says that it does, or that it can't panic.
@@ -109,8 +135,22 @@ if it has no zero byte and no byte-order mark after its start.
   that those rules are good ones. Text with unusual characters, such as foreign names, is only tested.
 - UTF-16 is only tested.
 
-**Exit code 0** means that nothing was recorded as unreadable. The compiler checks that the program
-can only read, and the runtime that it reads only in the tree.
+**A copy reads as exactly its original's text,** if the original stays the same while it's read.
+- What's written, read in the target encoding, is a mark if the target has one, and then each line as
+  the survey's encoding for it reads it, with no marks and with the target's line breaks. The draft
+  gets the copy's name only after that, and after a sync.
+- A file that's refused for a mixture, a byte or a character does have such a flaw. That the right
+  line is named, and which text passes for a mark, are only tested.
+- A name is planned for a copy just if it doesn't fit its target. It's read by its runs if it
+  switches, or else in an encoding that fits it, which is its region's if that does.
+- The proof takes the tables of the single-byte encodings as given. They're tested against Python's.
+  It's also only tested that a region gives the right target, that a line here is the line that the
+  survey counted, that a change since the survey is noticed, and that a refused file leaves nothing.
+
+**Exit code 0** means that nothing was recorded as unreadable, and no copy as refused.
+
+**Without `--convert`, the program only reads.** With it, the runtime lets it write only in OUT, and
+read only there and in the tree. That an OUT inside the tree is refused is only tested.
 
 Also only tested:
 - Which files are binary, which encoding or width a run is given, and that cutting a file into other
@@ -124,7 +164,10 @@ Also only tested:
   them.
 - Unreadable and replaced files, pipes, links, very long paths, 30,000 Latin-1 names in one folder
   and a 50 MB line.
+- Whole conversions. A script converts random trees, and compares the copies' bytes and permissions
+  with what Python's codecs give. Simulations try a failing disk, a power cut, and a rewrite of the
+  original at each moment.
 
 A file is read in pieces, at about 500 MB a second for French in UTF-8 and 300 MB in a single-byte
-encoding, and files are spread over the cores. Memory grows with the number of names and of
-switches, and not with the size of a file.
+encoding, and files are spread over the cores. Converting one takes a further second for each 100 MB.
+Memory grows with the number of names and of switches, and not with the size of a file.
