@@ -61,11 +61,6 @@ pub fn plan(files: [TextFile], regions: Regions, to_utf8: Bool) -> List<Correcti
 
   var planned = List<Correction>()
   for index, file in files {
-    invariant are_due(planned, files, regions, to_utf8)
-    invariant every done in files[..index] {
-      cover(planned, done.paths, done.profile, regions, to_utf8)
-    }
-
     for at, path in file.paths {
       invariant are_due(planned, files, regions, to_utf8)
       invariant every done in files[..index] {

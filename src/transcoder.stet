@@ -96,9 +96,6 @@ pub fn Transcoder.convert(edit self, piece: [u8], is_last: Bool, edit out: List<
   end = if is_last { piece.size } else { piece.size - lookahead }
   var at = 0
   while at < end {
-    invariant 0 <= at <= piece.size
-      and @target == old @target
-      and @has_added(old self, old out, out)
     invariant every later: List<u8> {
       if later.is_empty() or not is_last {
         @final_text(piece[at..] + later) == (old self).final_text(piece + later)

@@ -57,7 +57,6 @@ pub proof fn one_more(encoding: Habit, bytes: [u8], codes: [Int], added: [u8], c
 
   if first_of(encoding, bytes) is some((_, size)) {
     first_is_settled(encoding, bytes, added)
-    prove (bytes + added)[size..] == bytes[size..] + added
     one_more(encoding, bytes[size..], codes[1..], added, code)
   }
 }
