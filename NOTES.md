@@ -1,12 +1,10 @@
 # Notes
 
 ## Open questions
-- A file can fit UTF-8 and its region's old encoding alike, as one whose only accent is "d’état" does
-  on a Mac. It fits its target under `--to-utf8`, so it gets no copy for its encoding, though the
-  survey reads it as the region's. Should it get one? That would garble a lone "10 MΩ" in UTF-8.
-- Text that begins with "ï»¿" or "ÿþ" would begin with the bytes of a byte-order mark in Latin-1,
-  where a copy may have none, and an editor would read it as other text. So it gets no copy, although
-  the ticket doesn't list that reason. Should it be written anyway?
+- `[/tools/*.bat]` also applies to the folder's other `.bat` files, such as one with LF. Where it would
+  give one a wrong setting, rule 1 outranks the ticket, and the exceptions keep their own sections.
+  That includes an exception whose own section comes earlier, and would be overridden. Should such a
+  section move below the shared one, so that the others can still share?
 
 ## Rules that must always hold
 1. The settings and the exceptions together describe every examined text file exactly.
@@ -38,6 +36,8 @@
     marks. Otherwise there's no copy, not even part of one, and standard error and the exit code say so.
 11. Converting changes nothing in the tree, and writes nothing outside OUT. Without `--convert`, no
     file is written.
+12. Sharing never gives the `.editorconfig` more sections than it would have without.
+13. The report names every exception, one by one.
 
 ## Other rules
 - A file is binary if it begins with `%PDF-`, has a zero character, is broken UTF-16, or has at least
@@ -98,12 +98,26 @@
   their real names. An editor that doesn't know one should ignore it, where `latin1` would mislead it.
 - A character that an `.editorconfig` can't hold, such as a Latin-1 byte in a name, becomes a wildcard
   that matches no sibling. If two names differ only in such characters, their sections are comments.
+  They may join a shared section, but only one that replaces a section that isn't a comment.
+- Three or more exceptions share a section if they're directly in one folder, have one extension and
+  set the same things. Each name of a hard-linked file counts. A file that switches never shares.
+- They share only if each setting suits every other text file that the heading matches, a file named
+  just `.bat` included, or is overridden by that file's own section further down. An empty file is no
+  obstacle, and nor is whatever was set aside or couldn't be read.
+- A shared encoding suits a file that isn't plain ASCII only if the survey reads the file in it, with
+  Latin-1 and Windows-1252 counting as one where it fits both. So a Mac file's "d’état" keeps its
+  UTF-8 neighbors from sharing, though its bytes would pass for UTF-8.
+- If several groups have the same folder and extension, they're tried in the order of their first
+  sections. A heading comes twice if the second group's settings suit the first's files too.
 - An `.editorconfig` that's already in the tree is surveyed like any other text file, and isn't obeyed.
+- Under `--to-utf8`, a file that isn't plain ASCII gets a copy whenever the survey reads it in another
+  encoding, even if its bytes would pass for UTF-8.
 - When a file is converted, a run that fits several encodings is read in the one that the report
   names. The lines between runs are plain ASCII.
 - An encoding has the characters that the survey knows in it. So Latin-1 and ISO 8859-15 lack the
   controls U+0080 to U+009F. An accent isn't joined to its letter to make it fit.
-- Only a copy's first bytes can pass for a mark. Further on, "ï»¿" is written like any other text.
+- Text whose copy would begin with the bytes of a byte-order mark, as "ï»¿" or "ÿþ" would in Latin-1,
+  gets no copy. Further on, it's written like any other text.
 - A file has changed since the survey if it's another file, or has another size, time of modification
   or time of status change. So a `chmod` or a new hard link counts, and an edit that keeps the size
   within one tick of the disk's clock is missed.
