@@ -87,6 +87,9 @@ you put them back, above all those of files with few accents.
 - A file's target is its region's encoding and line endings, where "ascii" stands for utf-8 and "no
   line breaks" for lf. It gets a copy, under its path in the tree, if it doesn't fit its target or
   switches on either count. Each name of a hard-linked file is judged and copied by itself.
+- Under `--to-utf8`, a file that isn't plain ASCII gets a copy whenever the survey reads it in another
+  encoding, even if its bytes would pass for UTF-8, as a Mac's "d’état" does. That has a limit: a lone
+  "10 MΩ" in UTF-8, among Mac files, is converted as Mac text too, and becomes "10 MŒ©".
 - Each line is read in the encoding of its run, or of its file's exception, or else of its region.
   Every line break becomes the target's, and nothing else changes, not even indentation.
 - A copy begins with a byte-order mark if its target is utf-8-bom or UTF-16, and has no other.
@@ -141,8 +144,9 @@ if it has no zero byte and no byte-order mark after its start.
   gets the copy's name only after that, and after a sync.
 - A file that's refused for a mixture, a byte or a character does have such a flaw. That the right
   line is named, and which text passes for a mark, are only tested.
-- A name is planned for a copy just if it doesn't fit its target. It's read by its runs if it
-  switches, or else in an encoding that fits it, which is its region's if that does.
+- A name is planned for a copy just if it doesn't fit its target, or isn't plain ASCII and fits its
+  region's encoding where that isn't the target's. It's read by its runs if it switches, or else in an
+  encoding that fits it, which is its region's if that does.
 - The proof takes the tables of the single-byte encodings as given. They're tested against Python's.
   It's also only tested that a region gives the right target, that a line here is the line that the
   survey counted, that a change since the survey is noticed, and that a refused file leaves nothing.

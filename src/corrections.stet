@@ -8,10 +8,14 @@ import ./transcoder { Source, Target }
 
 pub data Correction { path: Text, version: Version?, source: Source, target: Target }
 
-// Whether a file is in its target's encoding and line endings throughout.
-spec fn is_at_target(profile: Profile, target: Target) -> Bool {
+// Whether a file is in its target's encoding and line endings throughout. Unless it's plain ASCII,
+// it isn't if the survey reads it in its region's encoding, `setting`, and that's another one.
+spec fn is_at_target(profile: Profile, setting: Habit, target: Target) -> Bool {
   describes(target.encoding, profile, :encoding)
     and describes(target.line_ending, profile, :line_ending)
+    and (profile.encoding.runs.is_empty()
+      or setting == target.encoding
+      or not describes(setting, profile, :encoding))
 }
 
 // Whether a file is read by its runs if it switches, or else in an encoding that describes it,
@@ -30,7 +34,7 @@ spec fn is_due(item: Correction, file: TextFile, regions: Regions, to_utf8: Bool
   file.paths.has(item.path)
     and item.version == file.version
     and item.target == target_of(settings, to_utf8)
-    and not is_at_target(file.profile, item.target)
+    and not is_at_target(file.profile, settings.encoding, item.target)
     and is_as_surveyed(item.source, file.profile, settings.encoding)
 }
 
@@ -49,7 +53,8 @@ spec fn cover(
   to_utf8: Bool,
 ) -> Bool {
   every path in paths {
-    is_at_target(profile, target_of(regions.settings_around(path), to_utf8))
+    settings = regions.settings_around(path)
+    is_at_target(profile, settings.encoding, target_of(settings, to_utf8))
       or any item in planned { item.path == path }
   }
 }
@@ -71,7 +76,7 @@ pub fn plan(files: [TextFile], regions: Regions, to_utf8: Bool) -> List<Correcti
 
       settings = regions.settings_around(path)
       target = target_of(settings, to_utf8)
-      if fits(file.profile, target) { continue }
+      if needs_no_copy(file.profile, settings.encoding, target) { continue }
       source = source_of(file.profile, settings.encoding)
       planned.push(Correction { path, version: file.version, source, target })
     }
@@ -89,11 +94,16 @@ fn target_of(settings: Settings, to_utf8: Bool) -> Target {
   }
 }
 
-// A file that switches fits nothing.
-fn fits(profile: Profile, target: Target) -> Bool {
-  claim result == is_at_target(profile, target)
+// A file that switches fits nothing. One that fits its region is read in the region's encoding, so
+// it isn't enough that its bytes pass for the target's: a Mac's "d’état" is "dՎtat" in UTF-8.
+fn needs_no_copy(profile: Profile, setting: Habit, target: Target) -> Bool {
+  claim result == is_at_target(profile, setting, target)
 
-  profile.fits(:encoding).has(target.encoding)
+  encodings = profile.fits(:encoding)
+  is_read_otherwise =
+    not profile.is_plain() and encodings.has(setting) and setting != target.encoding
+  encodings.has(target.encoding)
+    and not is_read_otherwise
     and profile.fits(:line_ending).has(target.line_ending)
 }
 

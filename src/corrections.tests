@@ -48,6 +48,22 @@ test "a file that fits its region is read in the region's encoding" {
     == ["a: iso-8859-15 to utf-8, lf", "b: iso-8859-15 to utf-8, lf"]
 }
 
+test "a file that passes for UTF-8 is converted just if its region reads it otherwise" {
+  ambiguous = file_of("x", each("Rapport d%D5%8Etat\n", "10 MΩ\n"))
+  expect ambiguous.profile.fits(:encoding).has(:utf8)
+
+  among_mac = [file_of("a", "Le minist%8Fre a %8Et%8E cr%8E%8E %88 Montr%8Eal.\n"), ambiguous]
+  expect outline(among_mac) == []
+  expect outline(among_mac, to_utf8: true)
+    == ["a: macintosh to utf-8, lf", "x: macintosh to utf-8, lf"]
+
+  expect outline([file_of("a", "été\n"), ambiguous], to_utf8: true) == []
+
+  among_marked = files_of([(:top, :marked, 2)]) + [ambiguous]
+  expect outline(among_marked, to_utf8: true)
+    == [0, 1].map(name => "{name}: utf-8-bom to utf-8, lf")
+}
+
 test "the corrections are the exceptions other than indentation, in order" (groups: List<Group>) {
   files = generated_files(groups)
   divided = regions.divide(files, 3)

@@ -372,6 +372,24 @@ test "a character that the region's encoding lacks needs --to-utf8" with scenari
   })
 }
 
+test "--to-utf8 doesn't leave behind a Mac file whose bytes pass for UTF-8" with scenarios {
+  line = "Rapport d’état\n"
+  scenarios.run(main, autostart: false, () => {
+    for name in ["a", "b", "c"] { write_file("t/{name}.txt", pasted([(text_a, :mac_roman)])) }
+    write_file("t/x.txt", pasted([(line, :mac_roman)]))
+    write_file("t/y.txt", "plain\n")
+
+    survey = run_command("t").stdout
+    all = ["a", "b", "c", "x"].map(name => "  {name}.txt: utf-8, lf\n").join("")
+    expect run_command("--convert out --to-utf8 t")
+      == CommandResult { stdout: "{survey}\nConverted copies\n{all}" }
+    expect_files("out", [("a.txt", text_a), ("b.txt", text_a), ("c.txt", text_a), ("x.txt", line)])
+
+    expect run_command("--convert out2 t") == CommandResult { stdout: survey }
+    expect_files("out2", [])
+  })
+}
+
 test "with nothing to correct, OUT is empty and the report is as before" with scenarios {
   scenarios.run(main, autostart: false, () => {
     write_file("t/a.txt", text_a)

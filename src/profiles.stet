@@ -33,6 +33,9 @@ pub fn Profile.trail(self, axis: Axis) -> read Trail {
   }
 }
 
+// Whether the file is plain ASCII or empty, and so reads alike in every encoding that it fits.
+pub fn Profile.is_plain(self) -> Bool { @encoding.runs.is_empty() }
+
 // The habits that describe the whole file. There are none if it switches partway.
 pub fn Profile.fits(self, axis: Axis) -> HabitSet {
   match @trail(axis).runs[..] {
