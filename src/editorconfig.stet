@@ -1,6 +1,7 @@
 // Writes the survey as an .editorconfig for the top of the tree.
 import ./census { Census, has_distinct_names }
 import ./exceptions { Exception }
+import ./file_types { FileType }
 import ./globs
 import ./habits { Habit }
 import ./regions { Regions }
@@ -27,12 +28,18 @@ spec fn heading(scope: Scope, patterns: Map<Text, Text>) -> [u8] {
   match scope {
     :everything => "*".bytes
     :folder(path) => (patterns.get(path) else "").bytes + "/**".bytes
+    :file_type(FileType { folder, extension }) =>
+      (patterns.get(folder) else "").bytes + "/*.".bytes + extension.bytes
     :file(path) => (patterns.get(path) else "").bytes
   }
 }
 
 spec fn has_pattern(scope: Scope, patterns: Map<Text, Text>) -> Bool {
-  if scope is :folder(path) | :file(path) { patterns.has(path) }
+  match scope {
+    :everything => true
+    :folder(path) | :file(path) => patterns.has(path)
+    :file_type(file_type) => patterns.has(file_type.folder)
+  }
 }
 
 // Whether a text has just these sections, apart from its opening and a title among them.
@@ -60,8 +67,8 @@ pub fn write(census: Census, regions: Regions, found: [Exception], lists_all: Bo
   }
 
   patterns = patterns_for(census)
-  listed = sections.of_survey(proof_only(census.files), regions, found)
-  cut = listed.find_where(section => section.scope is :file(_)) else listed.size
+  listed = sections.of_survey(census.files, regions, found, patterns)
+  cut = listed.find_where(section => section.scope is :file(_) | :file_type(_)) else listed.size
   var document = Document { text: opening }
   document.add_sections(listed[..cut], patterns, lists_all)
   if cut < listed.size { document.text.add(exceptions_title) }
@@ -96,6 +103,8 @@ fn Document.add_sections(edit self, listed: [Section], patterns: Map<Text, Text>
     match section.scope {
       :everything => @add_section("", "*", body)
       :folder(path) => @add_section(path, patterns.get(path).map(pattern => "{pattern}/**"), body)
+      :file_type(FileType { folder, extension }) =>
+        @add_section(folder, patterns.get(folder).map(pattern => "{pattern}/*.{extension}"), body)
       :file(path) => @add_section(path, patterns.get(path), body)
     }
   }

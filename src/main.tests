@@ -75,6 +75,114 @@ test "--editorconfig prints the same survey as settings" with scenarios {
   })
 }
 
+// Writes the files 1.txt, 2.txt and so on, which give a folder its habits.
+fn write_numbered(folder: Str, count: Int, text: Str) {
+  for number in 1..=count { write_file("t/{folder}{number}.txt", text) }
+}
+
+fn write_each(folder: Str, names: [Str], text: Str) {
+  for name in names { write_file("t/{folder}{name}", text) }
+}
+
+const batch = "@echo off\r\n"
+
+fn crlf_sections(patterns: [Str]) -> Text {
+  patterns.map(pattern => "\n[/{pattern}]\nend_of_line = crlf\n").join("")
+}
+
+const batch_report = """
+  Examined 7 text files.
+
+  Regions
+    folder  files  encoding  line endings  indentation
+    ./          7  utf-8     lf            no indentation
+
+  Files that differ from their region
+    build.bat: crlf, not lf
+    clean.bat: crlf, not lf
+    run.bat: crlf, not lf
+
+  """
+
+test "three exceptions of one type share a section, and the report names each" with scenarios {
+  scenarios.run(main, autostart: false, () => {
+    write_numbered("", 4, "café\n")
+    write_each("", ["build.bat", "clean.bat", "run.bat"], batch)
+    expect run_command("-e t")
+      == CommandResult { stdout: "{utf8_settings}\n# Exceptions\n\n[/*.bat]\nend_of_line = crlf\n" }
+    expect run_command("t") == CommandResult { stdout: batch_report }
+  })
+}
+
+test "another case, another folder or no extension doesn't make a third" with scenarios {
+  names = ["C.BAT", "NEWS", "README", "TODO", "a.bat", "b.bat", "sub/d.bat"]
+  scenarios.run(main, autostart: false, () => {
+    write_numbered("", 8, "café\n")
+    write_each("", names, batch)
+    expect run_command("-e t")
+      == CommandResult { stdout: "{utf8_settings}\n# Exceptions\n{crlf_sections(names)}" }
+  })
+}
+
+const shared_settings = """
+  root = true
+
+  [*]
+  charset = utf-8
+  end_of_line = lf
+  indent_style = space
+  indent_size = 2
+
+  # Exceptions
+
+  [/\\[été\\]/*.cmd]
+  end_of_line = crlf
+  indent_style = tab
+  indent_size = tab
+
+  [/\\[été\\]/b.ini]
+  end_of_line = crlf
+
+  [/\\[été\\]/*.m4]
+  indent_style = tab
+  indent_size = tab
+
+  """
+
+test "a shared section spells its folder, and stands where its first file's did" with scenarios {
+  scenarios.run(main, autostart: false, () => {
+    write_numbered("[été]/", 8, "café\n  menu\n")
+    write_each("[été]/", ["a.cmd", "d.old.cmd", "g.cmd"], "@echo off\r\n\techo\r\n")
+    write_each("[été]/", ["b.ini"], "x\r\n")
+    write_each("[été]/", ["c.m4", "e.m4", "f.m4"], "all:\n\tcc\n")
+    expect run_command("-e t") == CommandResult { stdout: shared_settings }
+  })
+}
+
+test "files that switch keep their own sections, however alike" with scenarios {
+  names = ["a.log", "b.log", "c.log"]
+  body = "# line endings: lf in line 1, crlf in line 2\nend_of_line = unset\n"
+  own = names.map(name => "\n[/{name}]\n{body}").join("")
+  scenarios.run(main, autostart: false, () => {
+    write_numbered("", 3, "café\n")
+    write_each("", names, "un\ndeux\r\n")
+    expect run_command("-e t") == CommandResult { stdout: "{utf8_settings}\n# Exceptions\n{own}" }
+  })
+}
+
+test "each folder shares by itself, whatever --min-files is" with scenarios {
+  both = crlf_sections(["tools/*.bat", "tools/old/*.bat"])
+  scenarios.run(main, autostart: false, () => {
+    write_numbered("", 8, "café\n")
+    for folder in ["tools/", "tools/old/"] {
+      write_each(folder, ["a.bat", "b.bat", "c.bat"], batch)
+    }
+
+    expect run_command("-e --min-files 9 t")
+      == CommandResult { stdout: "{utf8_settings}\n# Exceptions\n{both}" }
+  })
+}
+
 // Surveys a tree of one file, and returns what the report says of that file's switches.
 fn switches_in(contents: [u8]) -> Text {
   write_file("tree/a.txt", contents)

@@ -1,16 +1,18 @@
 // The sections of an .editorconfig, before they're spelled out. A later section overrides an
-// earlier one, so outer regions come first, then inner ones, and then single files.
+// earlier one, so outer regions come first, then inner ones, and then the exceptions.
 part proofs/sections
 
 import ./census { TextFile }
 import ./exceptions { Exception }
+import ./file_types { FileType }
 import ./folders { is_below }
 import ./habits { Axis, Habit }
 import ./profiles { Profile }
 import ./regions { Regions, Settings }
+import ./sharing { Name }
 import ./trails { Run }
 
-pub type Scope = everything | folder(Text) | file(Text)
+pub type Scope = everything | folder(Text) | file_type(FileType) | file(Text)
 
 // No setting describes a file that switches, so it gets none, and `runs` says what it has.
 pub data Setting { habit: Habit, runs: [Run] = [] }
@@ -28,6 +30,7 @@ spec fn Scope.matches(self, path: Text) -> Bool {
   match self {
     :everything => true
     :folder(folder) => is_below(path, folder)
+    :file_type(file_type) => file_type.matches(path)
     :file(name) => path == name
   }
 }
@@ -57,10 +60,12 @@ pub spec fn suit(sections: [Section], files: [TextFile]) -> Bool {
   }
 }
 
+// `patterns` has the paths that a heading can single out.
 pub fn of_survey(
-  files: ProofOnly<List<TextFile>>,
+  files: [TextFile],
   regions: Regions,
   found: [Exception],
+  patterns: Map<Text, Text>,
 ) -> List<Section> {
   proved require exceptions.cover(found, files, regions)
     and exceptions.are_real(found, files, regions)
@@ -69,29 +74,34 @@ pub fn of_survey(
   claim if census.has_distinct_names(files) { suit(result, files) }
 
   var sections = of_regions(regions)
-  for at, item in found {
-    invariant every path: Text {
-      every axis: Axis {
-        resolve(sections, path, axis) == intended(regions, found[..at], path, axis)
-      }
-    }
-
-    add_exception(edit sections, item.path, setting_for(item))
-  }
-
-  prove if census.has_distinct_names(files) { suit(sections, files) } by {
-    prove every file in files {
-      every path in file.paths {
-        every axis: Axis {
-          intended(regions, found, path, axis).suits(file.profile, axis)
-        }
-      }
-    } by {
-      intended_suits(files, regions, found, file, path, axis)
-    }
-  }
-
+  sharing.add_sections(edit sections, names_of(files, regions, found, patterns))
   sections
+}
+
+fn names_of(
+  files: [TextFile],
+  regions: Regions,
+  found: [Exception],
+  patterns: Map<Text, Text>,
+) -> List<Name> {
+  by_path = settings_by_path(found)
+  var names = List<Name>()
+  for file in files {
+    for path in file.paths {
+      own: List<Setting> = by_path.get(path) else []
+      encoding = own.last_where(setting => setting.habit.axis == :encoding)?.habit
+        else regions.settings_around(path).encoding
+      names.push(Name {
+        path,
+        profile: file.profile,
+        encoding,
+        own,
+        has_pattern: patterns.has(path),
+      })
+    }
+  }
+
+  names
 }
 
 fn of_regions(regions: Regions) -> List<Section> {
@@ -151,22 +161,8 @@ fn setting_for(item: Exception) -> Setting {
   }
 }
 
-// A name's exceptions come together, and share a section.
-fn add_exception(edit sections: List<Section>, path: Text, take setting: Setting) {
-  claim every other: Text {
-    every axis: Axis {
-      resolve(sections, other, axis)
-        == if other == path and axis == (old setting).habit.axis {
-          old setting
-        } else {
-          resolve(old sections, other, axis)
-        }
-    }
-  }
-
-  if sections.last()?.scope is some(:file(name)) and name == path {
-    sections[sections.size - 1].settings.push(setting)
-  } else {
-    sections.push(Section { scope: :file(path), settings: [setting] })
-  }
+fn settings_by_path(found: [Exception]) -> Map<Text, List<Setting>> {
+  var by_path = Map<Text, List<Setting>>()
+  for item in found { by_path.get_or_insert(item.path, []).push(setting_for(item)) }
+  by_path
 }
