@@ -1,7 +1,7 @@
 import ./census { Census, TextFile }
 import ./editorconfig
 import ./exceptions
-import ./regions
+import ./regions { Regions }
 import ./samples { profile_of, raw }
 
 fn alike(paths: [Str], text: Str) -> List<TextFile> {
@@ -103,4 +103,127 @@ test "a folder's wildcard is kept, and a folder that has none shares nothing" {
   expect headings(files + alike(["e/a.bat"], "x\n")) == "[!e]/*.bat"
   expect document_for(files + alike(["\u{2}/a.bat"], "x\n"), "x\n").left_out
     == files.map(file => file.paths[0])
+}
+
+// The rest is a slow model from the ticket's words. It begins with a section for each exception,
+// and tries each merger by reading the whole list back for every file.
+data Part { heading: Text, habits: List<Habit>, switches: Bool }
+
+fn applies(heading: Str, path: Str) -> Bool {
+  (before, some(after)) = heading.cut('*') else return heading == path
+  path.strip_prefix(before) is some(name) and not name.has('/') and name.ends_with(after)
+}
+
+fn wildcard_for(path: Str) -> Text? {
+  name = path.split('/').last() else ""
+  (stem, extension) = name.cut_last('.')
+  if stem.is_empty() { return none }
+  "{path.trim_suffix(name)}*.{try extension}"
+}
+
+fn habit_from(parts: [Part], path: Str, axis: Axis, divided: Regions) -> Habit {
+  var habit = divided.settings_around(path).on(axis)
+  for item in parts {
+    if applies(item.heading, path) {
+      habit = item.habits.first_where(own => own.axis == axis) else habit
+    }
+  }
+
+  habit
+}
+
+// No sample has accents that two encodings read differently, so it's enough that a file fits.
+fn does_no_harm(before: [Part], after: [Part], files: [TextFile], divided: Regions) -> Bool {
+  files.all(file => Axis.all.all(axis => {
+    habit = habit_from(after, file.paths[0], axis, divided)
+    habit == habit_from(before, file.paths[0], axis, divided) or file.profile.fits(axis).has(habit)
+  }))
+}
+
+fn unshared(files: [TextFile], divided: Regions) -> List<Part> {
+  var parts = List<Part>()
+  for path, items in exceptions.find(files, divided).group_by(item => item.path) {
+    parts.push(Part {
+      heading: path,
+      habits: items.map(item => if item.finding is :differs(habit) {
+        habit
+      } else {
+        sections.silence_on(item.axis)
+      }),
+      switches: items.any(item => item.finding is :switches(_)),
+    })
+  }
+
+  parts
+}
+
+fn model(files: [TextFile], divided: Regions) -> List<Part> {
+  own = unshared(files, divided)
+  var parts = copy own
+  for first in own {
+    heading = wildcard_for(first.heading) else continue
+    group = own.filter(item => {
+      wildcard_for(item.heading) == heading and item.habits == first.habits and not item.switches
+    })
+
+    if group.size < 3 or group[0] != first { continue }
+    merged = parts
+      .map(item => if item == first { Part { ..item, heading } } else { item })
+      .filter(item => not group.has(item))
+    if does_no_harm(own, merged, files, divided) { parts = merged }
+  }
+
+  parts
+}
+
+table Spot | path: Str {
+  top      | "N.bat"
+  top_too  | "N.x.bat"
+  capitals | "N.BAT"
+  dot      | ".bat"
+  inner    | "a/N.bat"
+  bare     | "a/N"
+}
+
+table Content | text: Str {
+  empty       | ""
+  unbroken    | "x"
+  lf          | "x\n"
+  crlf        | "x\r\n"
+  cr          | "x\r"
+  tabs        | "\tx\r\n"
+  spaces      | "x\n  x\r\n"
+  utf8        | "été\r\n"
+  latin1      | "Qu%E9bec\r\n"
+  curly       | "l%92%E9t%E9\r\n"
+  marked      | "%EF%BB%BFx\r\n"
+}
+
+type Few = Int where 1 <= it <= 4
+data Batch { spot: Spot, content: Content, count: Few }
+type Batches = List<Batch> where it.size <= 8
+
+test "the sections are those of a slow model, and never more than without sharing" (
+  batches: Batches,
+  is_interleaved: Bool,
+) {
+  var files = List<TextFile>()
+  for index, item in batches {
+    for number in 0..item.count {
+      path = item.spot.path.replace(
+        "N",
+        if is_interleaved { "{number}{index}" } else { "{index}{number}" },
+      )
+      if not files.any(file => file.paths[0] == path) {
+        files.append(alike([path], item.content.text))
+      }
+    }
+  }
+
+  files.sort_by(file => file.paths[0][..])
+  usual = "été\n  x\n"
+  divided = regions.divide(alike(["usual"], usual), 3)
+  expected = model(files, divided)
+  expect headings(files, usual) == expected.map(item => item.heading).join(" ")
+  expect expected.size <= unshared(files, divided).size
 }

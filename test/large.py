@@ -34,6 +34,18 @@ for number in range(30_000):
 
 assert survey("--editorconfig", "flat", seconds=20).count("end_of_line = crlf\n") == 10_000
 
+# One folder where 10,000 files share a section, and 10,000 can't because of the last of their type.
+for number in range(10_000):
+    for extension in (b"bat", b"cmd"):
+        write(b"typed/%d.%s" % (number, extension), b"a\r\n")
+    for extension in (b"c", b"h", b"txt"):
+        write(b"typed/%d.%s" % (number, extension), b"a\n")
+write(b"typed/z.cmd", b"a\n")
+
+config = survey("--editorconfig", "typed", seconds=20)
+assert config.count("bat]") == 1 and "[/*.bat]" in config, config[:1000]
+assert config.count(".cmd]") == 10_000 and "[/*.cmd]" not in config, config[:1000]
+
 line = "Le ministère a été créé à Montréal, il y a trente ans."
 write("big/pasted", (line + "\r\n").encode("latin1") * 500_000 + (line + "\n").encode() * 500_000)
 write("big/stripes", ((line + "\n").encode("latin1") + (line + "\n").encode("cp850")) * 250_000)

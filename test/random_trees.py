@@ -70,6 +70,19 @@ def fill(rng, folder, style, depth, written):
                     written[path] = lines
 
 
+def add_batches(rng, top, written):
+    """Adds files that could share a section, among others that its heading would match."""
+    for folder, _, _ in list(os.walk(top)):
+        for stem in rng.sample([b"a", b"m", b"z"], rng.randint(0, 2)):
+            style, extension = random_style(rng), rng.choice([b".bat", b".BAT", b".m4"])
+            names = [stem + name + extension for name in rng.sample(NAMES, rng.randint(1, 4))]
+            for name in names + [extension] * (rng.random() < 0.1):
+                path = folder + b"/" + name
+                written[path] = random_lines(rng, style[0])
+                with open(path, "wb") as file:
+                    file.write(render(written[path], style))
+
+
 def regex_for(pattern):
     def translate(match):
         token = match.group()
@@ -77,7 +90,10 @@ def regex_for(pattern):
             return re.escape(token[1])
         if token.startswith("[!"):
             return "[^/" + token[2:]
-        assert token not in "*[]{}", pattern
+        if token == "*":
+            assert re.fullmatch(r"/\*\.[A-Za-z0-9]+", pattern[match.start() - 1:]), pattern
+            return "[^/]*"
+        assert token not in "[]{}", pattern
         return {"**": ".*", "?": "[^/]"}.get(token, re.escape(token))
 
     return ".*" if pattern == "*" else re.sub(r"\\.|\*\*|\[!(?:\\.|[^]])+\]|.", translate, pattern)
@@ -96,11 +112,15 @@ def resolve(config, path):
     return settings
 
 
-for seed in range(150):
+shared_count = 0
+for seed in range(300):
     rng = random.Random(seed)
     top, written = b"tree%d" % seed, {}
     fill(rng, top, random_style(rng), 0, written)
+    if seed >= 150:
+        add_batches(rng, top, written)
     config = subprocess.check_output([os.environ["PROGRAM"], "--editorconfig", top]).decode()
+    shared_count += config.count("/*.")
     for path, lines in written.items():
         settings = resolve(config, path[len(top):].decode("utf-8", "surrogateescape"))
         style = [settings.get(key, "unset") for key in ("charset", "end_of_line", "indent_size")]
@@ -118,3 +138,5 @@ for seed in range(150):
     report = subprocess.check_output([os.environ["PROGRAM"], top]).decode()
     file_count = len({os.stat(path).st_ino for path in written})
     assert report.startswith(f"Examined {file_count} text file"), (seed, report)
+
+assert shared_count >= 100, shared_count
