@@ -7,8 +7,17 @@ pub spec fn FileType.matches(self, path: Text) -> Bool {
   parent_of(path) == @folder and path.bytes.ends_with(".".bytes + @extension.bytes)
 }
 
+pub spec fn FileType.is_valid(self) -> Bool {
+  @extension.size > 0 and every byte in @extension.bytes { byte.is_letter() or byte.is_digit() }
+}
+
 // Returns the type that matches a path. A name such as .bat has one, though it has no extension.
 pub fn matching(path: Text) -> FileType? {
+  claim if result is some(file_type) { file_type.is_valid() and file_type.matches(path) }
+  claim every file_type: FileType {
+    if file_type.is_valid() and file_type.matches(path) { result == file_type }
+  }
+
   (_, some(extension)) = path.cut_last('.') else return none
   if extension.is_empty() or not extension.bytes.all(byte => byte.is_letter() or byte.is_digit()) {
     return none

@@ -60,6 +60,11 @@ pub spec fn suit(sections: [Section], files: [TextFile]) -> Bool {
   }
 }
 
+// Whether two encodings give the same text for any file that fits both.
+pub spec fn is_same_reading(one: Habit, other: Habit) -> Bool {
+  one == other or (one, other) is (:latin1, :windows_1252) | (:windows_1252, :latin1)
+}
+
 // `patterns` has the paths that a heading can single out.
 pub fn of_survey(
   files: [TextFile],
@@ -73,8 +78,31 @@ pub fn of_survey(
   // An editor that reads these in order gets settings that suit every name of every file.
   claim if census.has_distinct_names(files) { suit(result, files) }
 
+  // And it reads each file as the survey does: in its exception's encoding, or else its region's.
+  claim every file in files {
+    every path in file.paths {
+      file.profile.encoding.runs.is_empty()
+        or is_same_reading(
+          resolve(result, path, :encoding).habit,
+          intended(regions, found, path, :encoding).habit,
+        )
+    }
+  }
+
   var sections = of_regions(regions)
   sharing.add_sections(edit sections, names_of(files, regions, found, patterns))
+  prove if census.has_distinct_names(files) { suit(sections, files) } by {
+    prove every file in files {
+      every path in file.paths {
+        every axis: Axis {
+          intended(regions, found, path, axis).suits(file.profile, axis)
+        }
+      }
+    } by {
+      intended_suits(files, regions, found, file, path, axis)
+    }
+  }
+
   sections
 }
 
@@ -84,10 +112,25 @@ fn names_of(
   found: [Exception],
   patterns: Map<Text, Text>,
 ) -> List<Name> {
+  proved require every item in found { setting_for(item).habit.axis == item.axis }
+  claim sharing.agree(result)
+  claim every file in files {
+    every path in file.paths { has_name(result, path, file.profile, regions, found) }
+  }
+
   by_path = settings_by_path(found)
   var names = List<Name>()
-  for file in files {
-    for path in file.paths {
+  for index, file in files {
+    for at, path in file.paths {
+      invariant every name in names { name.own == (by_path.get(name.path) else []) }
+      invariant every done in files[..index] {
+        every other in done.paths { has_name(names, other, done.profile, regions, found) }
+      }
+
+      invariant every done in file.paths[..at] {
+        has_name(names, done, file.profile, regions, found)
+      }
+
       own: List<Setting> = by_path.get(path) else []
       encoding = own.last_where(setting => setting.habit.axis == :encoding)?.habit
         else regions.settings_around(path).encoding
@@ -162,7 +205,15 @@ fn setting_for(item: Exception) -> Setting {
 }
 
 fn settings_by_path(found: [Exception]) -> Map<Text, List<Setting>> {
+  proved require every item in found { setting_for(item).habit.axis == item.axis }
+  claim every path: Text { are_own(result.get(path) else [], found, path) }
+
   var by_path = Map<Text, List<Setting>>()
-  for item in found { by_path.get_or_insert(item.path, []).push(setting_for(item)) }
+  for at, item in found {
+    invariant every path: Text { are_own(by_path.get(path) else [], found[..at], path) }
+
+    by_path.get_or_insert(item.path, []).push(setting_for(item))
+  }
+
   by_path
 }

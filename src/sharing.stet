@@ -2,10 +2,13 @@
 //
 // A shared heading also matches the other files of its type, and overrides the sections before it.
 // So it's only used where it leaves each of those files with settings that suit it.
+part proofs/sharing
+
+import ./exceptions { describes }
 import ./file_types { FileType }
 import ./habits { Axis, Habit }
 import ./profiles { Profile }
-import ./sections { Section, Setting }
+import ./sections { Section, Setting, is_same_reading, resolve }
 
 // One name of a text file, whether or not it's an exception.
 pub data Name {
@@ -22,6 +25,8 @@ data Group { file_type: FileType, habits: List<Habit> }
 const min_members = 3
 
 fn Name.group(self) -> Group? {
+  claim if result is some(group) { group.holds(self) }
+
   if @own.is_empty() or @own.any(setting => not setting.runs.is_empty()) { return none }
   Group { file_type: try file_types.of(@path), habits: @own.map(setting => setting.habit) }
 }
@@ -30,6 +35,8 @@ fn Name.sets(self, axis: Axis) -> Bool { @own.any(setting => setting.habit.axis 
 
 // Fitting an encoding isn't enough, since a Mac's "d’état" fits UTF-8, and is "dՎtat" there.
 fn Name.tolerates(self, habit: Habit) -> Bool {
+  claim result == @is_unharmed_by(habit)
+
   @profile.fits(habit.axis).has(habit)
     and (habit.axis is not :encoding or @profile.is_plain() or read_alike(habit, @encoding))
 }
@@ -42,41 +49,98 @@ fn read_alike(one: Habit, other: Habit) -> Bool {
 // Adds the sections in the order of the names. A shared one comes at its group's first name.
 pub fn add_sections(edit listed: List<Section>, take names: List<Name>) {
   from names
+  proved require agree(names)
+  claim every name in old names {
+    every axis: Axis { name.is_served(listed, old listed, axis) }
+  }
+
+  // There's at most a section for each exception.
+  claim listed.size <= (old listed).size + (old names).count(name => not name.own.is_empty())
 
   by_type = names.group_by(name => file_types.matching(name.path))
   var tried = Set<Group>(), placed = Set<Text>()
-  for name in names {
-    if name.own.is_empty() or placed.has(name.path) { continue }
-    if name.group() is some(group) and tried.add(group) {
-      if try_sharing(edit listed, edit placed, group, by_type[group.file_type]) { continue }
-    }
+  for at, name in names {
+    invariant are_on_track(names, listed, old listed, placed)
+    invariant every done in names[..at] { done.own.is_empty() or placed.has(done.path) }
+    invariant listed.size <= (old listed).size + names[..at].count(done => not done.own.is_empty())
 
-    listed.push(Section { scope: :file(name.path), settings: name.own })
-    placed.add(name.path)
+    if name.own.is_empty() or placed.has(name.path) { continue }
+    spec before = listed
+    spec placed_before = placed
+    if name.group() is some(group)
+        and tried.add(group)
+        and can_share(group, by_type[group.file_type], placed) {
+      add_shared(edit listed, edit placed, group, by_type[group.file_type])
+      spec matched = by_type[group.file_type]
+      prove every other in matched {
+        any known in names { identical(known, other) }
+      }
+
+      prove every other in names {
+        if group.file_type.matches(other.path) {
+          file_types.matching(other.path) == group.file_type
+        }
+      }
+
+      prove every other in names {
+        if group.file_type.matches(other.path) {
+          any known in matched { identical(known, other) }
+        }
+      }
+
+      prove every other in names {
+        if group.file_type.matches(other.path) { group.spares(other, placed_before) }
+      }
+
+      prove every other in names {
+        if placed.has(other.path) { placed_before.has(other.path) or group.holds(other) }
+      }
+
+      prove are_on_track(names, listed, old listed, placed) by {
+        prove every other in names {
+          every axis: Axis {
+            other.awaits(placed, axis) or other.is_served(listed, old listed, axis)
+          }
+        } by {
+          shared_keeps_track(other, axis, group, before, listed, old listed, placed_before, placed)
+        }
+      }
+    } else {
+      listed.push(Section { scope: :file(name.path), settings: name.own })
+      placed.add(name.path)
+    }
   }
 }
 
 // `matched` has all the names of the group's type, and `placed` the paths that have their section.
-fn try_sharing(
-  edit listed: List<Section>,
-  edit placed: Set<Text>,
-  group: Group,
-  matched: [Name],
-) -> Bool {
+fn can_share(group: Group, matched: [Name], placed: Set<Text>) -> Bool {
+  claim if result {
+    every name in matched { group.spares(name, placed) }
+  }
+
   members = matched.filter(name => name.group() == group)
 
   // To replace nothing but comments would make one more section.
   if members.size < min_members or not members.any(name => name.has_pattern) { return false }
 
-  is_harmless = matched.all(name => {
+  matched.all(name => {
     name.group() == group or group.habits.all(habit => {
       name.tolerates(habit) or (name.sets(habit.axis) and not placed.has(name.path))
     })
   })
+}
 
-  if not is_harmless { return false }
+fn add_shared(edit listed: List<Section>, edit placed: Set<Text>, group: Group, matched: [Name]) {
+  claim group.is_added(old listed, listed)
+  claim every path: Text {
+    placed.has(path)
+      == ((old placed).has(path)
+        or any name in matched { name.path == path and name.group() == group })
+  }
+
   settings = group.habits.map(habit => Setting { habit })
   listed.push(Section { scope: :file_type(group.file_type), settings })
-  for member in members { placed.add(member.path) }
-  true
+  for name in matched {
+    if name.group() == group { placed.add(name.path) }
+  }
 }

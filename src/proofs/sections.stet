@@ -59,6 +59,31 @@ spec fn intended(regions: Regions, found: [Exception], path: Text, axis: Axis) -
   Setting { habit: regions.settings_around(path).on(axis) }
 }
 
+// Whether these settings are those of a path's exceptions.
+spec fn are_own(settings: [Setting], found: [Exception], path: Text) -> Bool {
+  every axis: Axis {
+    settings.last_where(setting => setting.habit.axis == axis)
+      == found
+        .last_where(item => item.path == path and item.axis == axis)
+        .map(item => setting_for(item))
+  }
+}
+
+spec fn has_name(
+  names: [Name],
+  path: Text,
+  profile: Profile,
+  regions: Regions,
+  found: [Exception],
+) -> Bool {
+  any name in names {
+    name.path == path
+      and identical(name.profile, profile)
+      and name.encoding == intended(regions, found, path, :encoding).habit
+      and are_own(name.own, found, path)
+  }
+}
+
 proof fn intended_suits(
   files: [TextFile],
   regions: Regions,
