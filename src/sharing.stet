@@ -57,7 +57,7 @@ pub fn add_sections(edit listed: List<Section>, take names: List<Name>) {
   // There's at most a section for each exception.
   claim listed.size <= (old listed).size + (old names).count(name => not name.own.is_empty())
 
-  by_type = names.group_by(name => file_types.matching(name.path))
+  by_type = group_by_type(names)
   var tried = Set<Group>(), placed = Set<Text>()
   for at, name in names {
     invariant are_on_track(names, listed, old listed, placed)
@@ -71,45 +71,29 @@ pub fn add_sections(edit listed: List<Section>, take names: List<Name>) {
         and tried.add(group)
         and can_share(group, by_type[group.file_type], placed) {
       add_shared(edit listed, edit placed, group, by_type[group.file_type])
-      spec matched = by_type[group.file_type]
-      prove every other in matched {
-        any known in names { identical(known, other) }
-      }
-
-      prove every other in names {
-        if group.file_type.matches(other.path) {
-          file_types.matching(other.path) == group.file_type
-        }
-      }
-
-      prove every other in names {
-        if group.file_type.matches(other.path) {
-          any known in matched { identical(known, other) }
-        }
-      }
-
-      prove every other in names {
-        if group.file_type.matches(other.path) { group.spares(other, placed_before) }
-      }
-
-      prove every other in names {
-        if placed.has(other.path) { placed_before.has(other.path) or group.holds(other) }
-      }
-
-      prove are_on_track(names, listed, old listed, placed) by {
-        prove every other in names {
-          every axis: Axis {
-            other.awaits(placed, axis) or other.is_served(listed, old listed, axis)
-          }
-        } by {
-          shared_keeps_track(other, axis, group, before, listed, old listed, placed_before, placed)
-        }
-      }
+      proof sharing_keeps_all_on_track(
+        names,
+        by_type[group.file_type],
+        group,
+        before,
+        listed,
+        old listed,
+        placed_before,
+        placed,
+      )
     } else {
-      listed.push(Section { scope: :file(name.path), settings: name.own })
+      listed.push(Section { scope: :file(name.path), settings: copy name.own })
       placed.add(name.path)
     }
   }
+}
+
+fn group_by_type(names: [Name]) -> Map<FileType?, List<Name>> {
+  claim every key, matched in result {
+    if key is some(file_type) and file_type.is_valid() { are_matched(matched, file_type, names) }
+  }
+
+  names.group_by(name => file_types.matching(name.path))
 }
 
 // `matched` has all the names of the group's type, and `placed` the paths that have their section.

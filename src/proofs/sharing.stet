@@ -44,6 +44,7 @@ spec fn are_on_track(
 
 spec fn Group.settings(self) -> [Setting] { @habits.map(habit => Setting { habit }) }
 
+// Whether the group's section can take the place of this name's.
 spec fn Group.holds(self, name: Name) -> Bool {
   @file_type.is_valid() and @file_type.matches(name.path) and name.own == @settings()
 }
@@ -61,7 +62,50 @@ spec fn Group.is_added(self, before: [Section], after: [Section]) -> Bool {
     and after[before.size].settings == @settings()
 }
 
-proof fn shared_keeps_track(
+// Whether these are some of the names, and include all that a type matches.
+spec fn are_matched(matched: [Name], file_type: FileType, names: [Name]) -> Bool {
+  (every name in matched {
+    any known in names { identical(known, name) }
+  })
+    and every name in names {
+      if file_type.matches(name.path) {
+        any known in matched { identical(known, name) }
+      }
+    }
+}
+
+proof fn sharing_keeps_all_on_track(
+  names: [Name],
+  matched: [Name],
+  group: Group,
+  before: [Section],
+  after: [Section],
+  outer: [Section],
+  placed_before: Set<Text>,
+  placed: Set<Text>,
+) {
+  require agree(names), are_matched(matched, group.file_type, names), group.is_added(before, after)
+  require are_on_track(names, before, outer, placed_before)
+  require every name in matched { group.spares(name, placed_before) }
+  require every name in names {
+    if placed.has(name.path) {
+      placed_before.has(name.path)
+        or any member in matched { member.path == name.path and group.holds(member) }
+    }
+  }
+
+  claim are_on_track(names, after, outer, placed)
+
+  prove every name in names {
+    every axis: Axis {
+      name.awaits(placed, axis) or name.is_served(after, outer, axis)
+    }
+  } by {
+    sharing_keeps_one_on_track(name, axis, group, before, after, outer, placed_before, placed)
+  }
+}
+
+proof fn sharing_keeps_one_on_track(
   name: Name,
   axis: Axis,
   group: Group,
