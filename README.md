@@ -33,7 +33,13 @@ It prints:
         line endings: crlf in line 1, lf in lines 2-3
 
 `tmp/habits --editorconfig tmp/demo` prints the same survey as an `.editorconfig` for the top of the
-tree, with a section for each region and then one for each exception.
+tree, with a section for each region and then those of the exceptions.
+
+Three or more exceptions share one section, such as `[/tools/*.bat]`, if they're directly in one
+folder, have the same extension and set the same things. It stands where the first of theirs would.
+An extension is ASCII letters or digits, and its case matters. A file that switches habit never
+shares. Since the heading matches every `.bat` in the folder, they don't share if that would give
+another text file a wrong setting, as it would a `.bat` with LF. The report names each one either way.
 
 | Option | Effect |
 |-|-|
@@ -110,8 +116,14 @@ walk meets no path twice.
   runs. A file switches only if it has several runs, or one of mixtures.
 - An `.editorconfig` that comes with exit code 0 has sections that, read in order, give every name a
   habit that fits it, or `unset` with its runs if it switches. What's printed is those sections.
-- The proof stops at the spelling. That a pattern matches just its own path, and that a habit or a
-  list of runs is put in the right words, are only tested. So is the whole report.
+- That includes the other files that a shared section matches. And a file that isn't plain ASCII gets
+  the encoding of its exception, or else of its region, except that Latin-1 and Windows-1252 may stand
+  for each other where it fits both.
+- There's at most one section for each name that has an exception, besides the regions'. That counts
+  a section that's only a comment. That sharing never adds a heading is only tested, and so are which
+  exceptions share and where their section stands.
+- The proof stops at the spelling. That a pattern matches just its own path or file type, and that a
+  habit or a list of runs is put in the right words, are only tested. So is the whole report.
 
 **ASCII files and hard links don't vote.**
 - Two trees that differ only in ASCII files never give a path two different ASCII-compatible
@@ -163,11 +175,12 @@ Also only tested:
   That no division of the lines reads better is tested by trying every one on short files.
 - That joins between UTF-16 and bytes are found, and that other scripts and DOS tables make none.
 - That the regions are the cheapest that the rules allow, by trying every choice on small trees.
+- That exceptions share wherever the rules allow, against a slow model that tries each merger.
 - That an editor can use the `.editorconfig`. A script writes random trees with Python's codecs and
   awkward names, reads the settings back by its own matcher, and rebuilds each file's bytes from
   them.
-- Unreadable and replaced files, pipes, links, very long paths, 30,000 Latin-1 names in one folder
-  and a 50 MB line.
+- Unreadable and replaced files, pipes, links, very long paths, 30,000 Latin-1 names in one folder,
+  20,000 exceptions of two file types in another, and a 50 MB line.
 - Whole conversions. A script converts random trees, and compares the copies' bytes and permissions
   with what Python's codecs give. Simulations try a failing disk, a power cut, and a rewrite of the
   original at each moment.
