@@ -65,6 +65,11 @@ pub spec fn is_same_reading(one: Habit, other: Habit) -> Bool {
   one == other or (one, other) is (:latin1, :windows_1252) | (:windows_1252, :latin1)
 }
 
+// How many of these paths have an exception.
+spec fn listed_count(paths: [Text], found: [Exception]) -> Int {
+  paths.count(path => found.any(item => item.path == path))
+}
+
 // `patterns` has the paths that a heading can single out.
 pub fn of_survey(
   files: [TextFile],
@@ -88,6 +93,9 @@ pub fn of_survey(
         )
     }
   }
+
+  // There's at most a section for each region, and one for each name that has an exception.
+  claim result.size <= 1 + regions.inner.size + files.sum(file => listed_count(file.paths, found))
 
   var sections = of_regions(regions)
   sharing.add_sections(edit sections, names_of(files, regions, found, patterns))
@@ -114,6 +122,8 @@ fn names_of(
 ) -> List<Name> {
   proved require every item in found { setting_for(item).habit.axis == item.axis }
   claim sharing.agree(result)
+  claim result.count(name => not name.own.is_empty())
+    <= files.sum(file => listed_count(file.paths, found))
   claim every file in files {
     every path in file.paths { has_name(result, path, file.profile, regions, found) }
   }
@@ -121,7 +131,13 @@ fn names_of(
   by_path = settings_by_path(found)
   var names = List<Name>()
   for index, file in files {
+    invariant names.count(name => not name.own.is_empty())
+      <= files[..index].sum(done => listed_count(done.paths, found))
+
     for at, path in file.paths {
+      invariant names.count(name => not name.own.is_empty())
+        <= files[..index].sum(done => listed_count(done.paths, found))
+          + listed_count(file.paths[..at], found)
       invariant every name in names { name.own == (by_path.get(name.path) else []) }
       invariant every done in files[..index] {
         every other in done.paths { has_name(names, other, done.profile, regions, found) }
@@ -148,6 +164,7 @@ fn names_of(
 }
 
 fn of_regions(regions: Regions) -> List<Section> {
+  claim result.size == 1 + regions.inner.size
   claim every path: Text {
     every axis: Axis {
       resolve(result, path, axis) == Setting { habit: regions.settings_around(path).on(axis) }
