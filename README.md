@@ -108,62 +108,73 @@ you put them back, above all those of files with few accents.
 ## What's proved, and what's tested
 These are proved for every run that finishes. None says that it does, or that it can't panic.
 
-**The settings describe every file exactly,** given what was measured of each, and provided that the
-walk meets no path twice.
-- A name gets the settings of the innermost region around it. On each of the three counts, those
-  describe it or it has an exception.
-- Every exception is real, and is listed once. It gives the file's own habit, or else all of its
-  runs. A file switches only if it has several runs, or one of mixtures.
-- An `.editorconfig` that comes with exit code 0 has sections that, read in order, give every name a
-  habit that fits it, or `unset` with its runs if it switches. What's printed is those sections.
-- That includes the other files that a shared section matches. And a file that isn't plain ASCII gets
-  the encoding of its exception, or else of its region, except that Latin-1 and Windows-1252 may stand
-  for each other where it fits both.
-- There's at most one section for each name that has an exception, besides the regions'. That counts
-  a section that's only a comment. That sharing never adds a heading is only tested, and so are which
+**No proof says that the survey judges a file's encoding rightly.** Below, a file *fits* each habit
+that the survey's measurements allow it. It may fit several encodings that give different text, as "½"
+in Latin-1 is "œ" in ISO 8859-15, and it may not fit its true one. A *run* is a stretch of lines with
+one habit, and a *mixture* is a line that changes encoding within itself. The proofs also assume that
+the walk through the tree meets no path twice.
+
+**The settings and the exceptions describe every file as it was measured.**
+- Each name of a file gets the settings of the innermost region around it. For encoding, line endings
+  and indentation, the file fits the setting or has an exception.
+- No exception is for a setting that the file fits, and none comes twice. It gives a habit that the
+  file fits, or else all of its runs. A file switches only if it has several runs, or one of mixtures.
+- If an `.editorconfig` comes with exit code 0, its sections, read in order, give every text file a
+  habit that it fits, or `unset` with its runs if it switches. That includes the other text files that
+  a shared section matches. What's printed is those sections.
+- There, a file that isn't plain ASCII gets the encoding of its exception, or else of its region.
+  Latin-1 and Windows-1252 may stand for each other if it fits both.
+- Apart from the regions', there are no more sections in all than names with an exception, counting
+  sections that are only comments. That sharing never adds a heading is only tested, and so are which
   exceptions share and where their section stands.
 - The proof stops at the spelling. That a pattern matches just its own path or file type, and that a
   habit or a list of runs is put in the right words, are only tested. So is the whole report.
 
-**ASCII files and hard links don't vote.**
+**ASCII files don't choose among compatible encodings, and a hard-linked file votes once.**
 - Two trees that differ only in ASCII files never give a path two different ASCII-compatible
   encodings. The proof takes an ASCII file to be one in which no evidence was measured. That ASCII
   bytes give none is only tested.
 - A file's names after its first make no difference to the regions.
-- On the same proviso, each text file is in the census once, with all the names that the walk found
-  for its inode and no others. A binary file is set aside, and no name of a regular file is lost.
-  The walk is only tested.
+- Each text file is counted once, with all the names that the walk found for it and no others. A file
+  that's judged binary is set aside, and no name that the walk found for a regular file is lost. That
+  the walk finds them all is only tested.
 
-**The runs of a file are sound,** on all three counts.
+**A file's runs cover its lines,** for encoding, line endings and indentation.
 - They're in order and don't overlap. Each begins and ends at a line with evidence, and every such
   line is in one. The exception is the plain ASCII before a pasted mark or UTF-16, which gets a run
   too.
-- Each run fits all of its lines. For indentation that means tabs or spaces, and not the width.
-- What counts as a line, and what each line's bytes show, are only tested.
+- Every line fits its run's habit. For indentation that means tabs or spaces, and not the width.
+- What counts as a line, and what each line's bytes show, are only tested. Apart from the next rule,
+  no proof says that a reported switch is a real change of habit.
 
 **A file that one encoding reads naturally has no switch of encoding,** however it's cut into pieces,
-if it has no zero byte and no byte-order mark after its start.
+if it has no zero byte and no byte-order mark after its start. That doesn't say that the survey reads
+it in that encoding: a file in UTF-8 can still be taken for Latin-1 throughout.
 - In UTF-8, with or without a mark, that's any valid text.
 - In a single-byte encoding, it's text whose every character is natural by the program's own
   spelling rules, and in which no bytes spell a Western letter, punctuation mark or sign in UTF-8.
-  In DOS, nor may two boxes that spell a UTF-8 character run into a small letter. The proof can't say
-  that those rules are good ones. Text with unusual characters, such as foreign names, is only tested.
+  In DOS, nor may two boxes that spell a UTF-8 character run into a small letter.
+- Those spelling rules leave out many foreign names, and some ordinary text too, such as "OÙ", "25 ¢"
+  and "Nom§Ville". A single-byte file with any of that can be called pasted when it isn't.
 - UTF-16 is only tested.
 
-**A copy reads as exactly its original's text,** if the original stays the same while it's read.
-- What's written, read in the target encoding, is a mark if the target has one, and then each line as
-  the survey's encoding for it reads it, with no marks and with the target's line breaks. The draft
-  gets the copy's name only after that, and after a sync.
-- A file that's refused for a mixture, a byte or a character does have such a flaw. That the right
-  line is named, and which text passes for a mark, are only tested.
-- A name is planned for a copy just if it doesn't fit its target, or isn't plain ASCII and fits its
-  region's encoding where that isn't the target's. It's read by its runs if it switches, or else in an
-  encoding that fits it, which is its region's if that does.
+**A copy has exactly the text that the survey reads in its original,** if the original stays the same
+while it's read.
+- Apart from the encoding, only the line breaks and byte-order marks change, to those of the target.
+- A copy gets its name only once all of that text is written. That it survives a power cut whole is
+  only tested.
+- A file that's refused for a mixture, a byte or a character does have one of those flaws. That the
+  right line is named, and which text passes for a mark, are only tested.
+- A name is due a copy in just two cases: it doesn't fit its target, or it isn't plain ASCII and is
+  read in its region's encoding, which isn't the target's.
+- A file is read by its runs if it switches. Otherwise it's read in its region's encoding if it fits
+  that, or else in another that it fits.
 - The proof takes the tables of the single-byte encodings as given. They're tested against Python's.
   It's also only tested that a region gives the right target, that a line here is the line that the
   survey counted, that a change since the survey is noticed, and that a refused file leaves nothing.
 
-**Exit code 0** means that nothing was recorded as unreadable, and no copy as refused.
+**Exit code 0** means that nothing was recorded as unreadable, and no copy as refused. That every
+failure is recorded, so that each copy that's due is written or else named, is only tested.
 
 **Without `--convert`, the program only reads.** With it, the runtime lets it write only in OUT, and
 read only there and in the tree. That an OUT inside the tree is refused is only tested.
