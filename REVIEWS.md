@@ -73,3 +73,73 @@ These follow the rules or limits as written, but could hurt. Each was seen, with
 - **Lines that end in CR CR LF,** as after a second conversion to DOS, are copied double-spaced.
 - **A project inside the tree may have its own `.editorconfig`,** which outranks the proposed one in an
   editor. `-e` writes sections for its files all the same, and doesn't mention it.
+
+## 2027-01-09, a second review, at f7fbf1d
+The code is as it was above, so those five bugs stand. I looked where that review didn't:
+- Trees that change during the walk or the copying: names removed, renamed, or replaced by links and
+  pipes. The two worst bugs came from these.
+- Refused permissions (as root without its overrides), groups and ACLs, closed and full outputs,
+  limits on file size and open files, `-x`, and a kill while copying.
+- Odd names and times, and a TREE and an OUT whose names are Latin-1. All were handled.
+- Indentation, on five installed trees of code and manuals, and on 2,000 pastes of two real files.
+- 593 real files, mostly English, put into Windows-1252 and converted.
+- 400 random trees whose copies I put back. A second run found nothing left to copy.
+- 20,000 regions (2 s), 60,000 Latin-1 names that look alike (2 s), and nine odd 50 MB files (6 s at
+  most). A tree 1,500 folders deep converts in 2 s. One 3,000 deep hadn't finished after 200 s, which
+  I don't count, since no real tree is that deep.
+
+Nothing panicked. There's still no editor here that reads an `.editorconfig`.
+
+### Bugs, worst first
+In the first two, `t/a` has 30,000 small ASCII files, so that the walk takes a moment, and `t/z` has
+five files of the line S in Latin-1. Each command gave the same result five times out of five.
+
+1. **A folder that's renamed during the survey is left out without a word.**
+   - Input: `habits --convert out --to-utf8 t & sleep 0.03; mv t/z t/zz`
+   - Right: the five files are examined and copied, or else the folder is named on standard error and
+     the exit code is 1. Rule 6 says so, and README.md keeps exit code 0 for a complete survey.
+   - Seen: "Examined 30,000 text files.", an empty `out`, nothing on standard error, and exit code 0.
+     The files were in the tree all along. `-e` leaves out the folder's section in the same way.
+2. **One file that's removed during the walk ends the whole survey.**
+   - Input: there's also a file `t/y`, and the command is `habits t & sleep 0.03; rm t/y`.
+   - Right: the report on everything else, with at worst y named as unreadable and exit code 1, as
+     NOTES.md says of a removed file. Exit code 2 is for a bad command line, TREE or OUT.
+   - Seen: `habits: "y": no such file or folder`, no report at all, and exit code 2. It's the same with
+     `-e` and `--convert`, and if y is renamed. With one temporary file that came and went ten times a
+     second, 9 of 30 runs ended so.
+3. **The copy of a file with an ACL is open to a group that the original shuts out.**
+   - Input: an LF tree has a CR LF file whose ACL is `user::rw-, user:1234:rw-, group::---, mask::rw-,
+     other::---`, as after `chmod 600` and `setfacl -m u:1234:rw`. The command is `habits --convert out t`.
+   - Right: a copy that the group can't read or write, since README.md says that copies take their
+     originals' permissions. NOTES.md lists what a copy doesn't take, and that has no ACL in it.
+   - Seen: exit code 0, and a copy with mode 660 and no ACL. So the whole group may read and write it,
+     and user 1234 has lost the grant.
+4. **A few more lines at a file's end erase a clear switch of indentation before them.**
+   - Input: a block is the line `item:` and then an indented line `value`. The file has 50 blocks with
+     4 spaces and 50 with 2, and then three with 4 and two with 6.
+   - Right: "4 spaces in lines 2-100" and a switch to 2 spaces at line 102, which is what it reports
+     without the last five blocks. By NOTES.md's rule for widths, each side of that switch takes one
+     width in well over three quarters of its steps, whichever run the last five blocks are put in.
+   - Seen: no switch and no exception. The file is "4 spaces", and `-e` gives it `indent_size = 4`.
+
+### For the owner to decide
+These follow the rules or limits as written, but could hurt. Each was seen, with exit code 0.
+- **A copy keeps its mode, but not its group or the sticky bit, which can let others in.** A file of
+  mode 640 in the group `staff` becomes readable by the group of whoever ran the program. A tree whose
+  top has mode 1777 gets an OUT of mode 777, where anyone can replace the copies.
+- **A backup made of hard links takes the votes of the tree that's in use,** if its name sorts first.
+  After `cp -al site backup`, the Latin-1 region `site/fr/` becomes `backup/fr/`. Every file in
+  `site/fr/` is then an exception, and `--convert` copies it into UTF-8.
+- **Converting can break a script, or change data.** In a CR LF region, the copy of an executable
+  `#!/bin/sh` script no longer runs, and in a utf-8-bom region it gets a mark before the `#!`. An LF
+  inside a quoted cell of a CR LF spreadsheet export counts as a paste, and becomes CR LF.
+- **Half of real pastes between 2 and 4 spaces are missed or misplaced.** Of the 2,000, 1,029 were
+  placed rightly, 500 were missed, 427 were late (by up to 292 lines) and 44 were early. A C++ class
+  with 100 steps of two spaces is missed if ` public:` comes first, since no step is from the left edge.
+  README.md's limits are all about encodings. Should it give this one?
+- **A doubtful reading needn't be a rare one.** In a Windows-1252 region, an English file of 30 lines
+  of "Use Windows™ and Excel™ daily." is called macintosh, and copied as "Windowsô". Among Latin-1
+  files, "Copyright © 2008" above "Kristian Høgsberg" is called cp850, which reads "®" and "H°gsberg".
+  Of the 593 real files, 33 were copied with other text, many of them for a name such as "Tamás".
+- **A lone CR counts as a line,** so after the CRs of a progress bar in a log, the line numbers in the
+  report and on standard error aren't those of `grep -n` or `sed`.
