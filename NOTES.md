@@ -1,10 +1,7 @@
 # Notes
 
 ## Open questions
-- `[/tools/*.bat]` also applies to the folder's other `.bat` files, such as one with LF. Where it would
-  give one a wrong setting, rule 1 outranks the ticket, and the exceptions keep their own sections.
-  That includes an exception whose own section comes earlier, and would be overridden. Should such a
-  section move below the shared one, so that the others can still share?
+None.
 
 ## Rules that must always hold
 1. The settings and the exceptions together describe every examined text file exactly.
@@ -104,6 +101,8 @@
 - They share only if each setting suits every other text file that the heading matches, a file named
   just `.bat` included, or is overridden by that file's own section further down. An empty file is no
   obstacle, and nor is whatever was set aside or couldn't be read.
+- An earlier exception's section doesn't move below a shared one. If the shared one would override it
+  wrongly, the exceptions keep their own sections.
 - A shared encoding suits a file that isn't plain ASCII only if the survey reads the file in it, with
   Latin-1 and Windows-1252 counting as one where it fits both. So a Mac file's "d’état" keeps its
   UTF-8 neighbors from sharing, though its bytes would pass for UTF-8.
