@@ -556,3 +556,55 @@ test "a file that's rewritten at any moment gets a true copy or none" with scena
     }
   })
 }
+
+const sentence = "Le ministère a été créé à Montréal.\n"
+
+// Runs a scene in which the files a, b and c make the tree t Latin-1.
+fn among_latin1(scene: fn()) {
+  scenarios.run(main, autostart: false, () => {
+    write_latin1(["a", "b", "c"], sentence)
+    scene()
+  })
+}
+
+fn write_latin1(names: [Str], text: Str) {
+  for name in names { write_file("t/{name}", pasted([(text, :latin1)])) }
+}
+
+const fractions_report = """
+  Examined 5 text files.
+
+  Regions
+    folder  files  encoding  line endings  indentation
+    ./          5  latin1    lf            no indentation
+
+  """
+
+const paper = "{sentence}Papier 8½x11.\n"
+const duration = "{sentence}Durée : 2½ heures, ¼ de page.\n"
+
+test "fractions leave a tree Latin-1, and are copied as fractions" with scenarios {
+  among_latin1(() => {
+    write_latin1(["x"], paper)
+    write_latin1(["y"], duration)
+    expect run_command("t") == CommandResult { stdout: fractions_report }
+    expect run_command("--convert out --to-utf8 t").exit_code == 0
+    expect_files("out", [
+      ("a", sentence),
+      ("b", sentence),
+      ("c", sentence),
+      ("x", paper),
+      ("y", duration),
+    ])
+  })
+}
+
+test "a neighbor's ligatures don't make ligatures of fractions" with scenarios {
+  heart = "{sentence}Le cœur de l'œuvre.\n"
+  among_latin1(() => {
+    write_file("t/x", pasted([(heart, :latin9)]))
+    write_latin1(["y"], duration)
+    expect run_command("--convert out --to-utf8 t").exit_code == 0
+    expect read_file("out/x") == heart and read_file("out/y") == duration
+  })
+}

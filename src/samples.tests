@@ -39,16 +39,16 @@ pub fn raw(text: Str) -> List<u8> {
   bytes
 }
 
-pub const characters = "àâçèéêëîôùûÉÈÀ«»\u{a0}’“”…œ™½²°áäíñóöüÄÚŽŠ‡"
+pub const characters = "àâçèéêëîôùûÉÈÀ«»\u{a0}’“”…œ™½²°áäíñóöüÄÚŽŠ‡¼¾€"
 
 // Two hex digits for each of `characters`, as Python's codecs have them.
 table codes(encoding: Habit) -> Str {
-  :latin1       => "e0e2e7e8e9eaebeef4f9fbc9c8c0abbba0------------bdb2b0e1e4edf1f3f6fcc4da------"
-  :windows_1252 => "e0e2e7e8e9eaebeef4f9fbc9c8c0abbba0929394859c99bdb2b0e1e4edf1f3f6fcc4da8e8a87"
-  :latin9       => "e0e2e7e8e9eaebeef4f9fbc9c8c0abbba0--------bd----b2b0e1e4edf1f3f6fcc4dab4a6--"
-  :dos_850      => "8583878a8288898c93979690d4b7aeafff------------abfdf8a084a1a4a294818ee9------"
-  :dos_863      => "8583878a8288898c93979690918eaeafff------------abfdf8--------a2--81----------"
-  :mac_roman    => "88898d8f8e909194999d9e83e9cbc7c8cad5d2d3c9cfaa----a1878a9296979a9f80f2----e0"
+  :latin1       => "e0e2e7e8e9eaebeef4f9fbc9c8c0abbba0------------bdb2b0e1e4edf1f3f6fcc4da------bcbe--"
+  :windows_1252 => "e0e2e7e8e9eaebeef4f9fbc9c8c0abbba0929394859c99bdb2b0e1e4edf1f3f6fcc4da8e8a87bcbe80"
+  :latin9       => "e0e2e7e8e9eaebeef4f9fbc9c8c0abbba0--------bd----b2b0e1e4edf1f3f6fcc4dab4a6------a4"
+  :dos_850      => "8583878a8288898c93979690d4b7aeafff------------abfdf8a084a1a4a294818ee9------acf3--"
+  :dos_863      => "8583878a8288898c93979690918eaeafff------------abfdf8--------a2--81----------acad--"
+  :mac_roman    => "88898d8f8e909194999d9e83e9cbc7c8cad5d2d3c9cfaa----a1878a9296979a9f80f2----e0----db"
   else          => ""
 }
 
