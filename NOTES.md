@@ -68,6 +68,9 @@ None.
 - A character is out of place if it's a symbol between letters, or a capital after a small letter,
   other than the É of a name such as "InfoÉtat". That rules out an encoding for the line, unless the
   line has such a character in all of them. The bytes of a DOS table's "│" and "║" never are.
+- A "¼", "½" or "¾" that follows a digit or touches no letter is a fraction. A run with one doesn't
+  fit ISO 8859-15, unless another of its characters is more natural there than in Latin-1. In a
+  pasted file, each run is judged by itself.
 - Bytes that spell a Western letter, a punctuation mark or a sign such as "€" or "™" in UTF-8 are
   taken for UTF-8, unless they're part of a longer DOS ruling, such as "─┬┐".
 - Any other line that's valid UTF-8 may also be in a single-byte encoding that reads it naturally,

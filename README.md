@@ -60,6 +60,15 @@ DOS pages 850 and 863, and Mac Roman. The single-byte ones are told apart by whi
 naturally as French or English. That's a judgment: it can err on a file with very few accents, and
 it means nothing for another language's legacy encoding.
 
+Latin-1's "¼", "½" and "¾" are "Œ", "œ" and "Ÿ" in ISO 8859-15. One that follows a digit or touches
+no letter is taken for a fraction. A file with one isn't ISO 8859-15, whatever its neighbors are,
+unless another of its characters shows that, as in "cœur" or "40 €". That rule has limits:
+- A "½oz" with no digit before it passes for "œoz", and a lone "¤" for "€". Either makes the file
+  ISO 8859-15, and then its other fractions are read as letters too.
+- A file in ISO 8859-15 with only "la lettre œ" or "2œufs" to show it is read with a "½".
+- A file with no other accent, and only a "2½ heures", also fits the DOS and Mac pages. Among such
+  files it's read as they are.
+
 A switch between single-byte encodings has to spare more than one garbled accent, such as the one in
 "publi‚" for "publié", or in English "donít" for "don’t". So a pasted piece is found if it has two of
 them at the start or end of a file, or three in the middle. A character that's plainly out of place,
@@ -109,8 +118,8 @@ you put them back, above all those of files with few accents.
 These are proved for every run that finishes. None says that it does, or that it can't panic.
 
 **No proof says that the survey judges a file's encoding rightly.** Below, a file *fits* each habit
-that the survey's measurements allow it. It may fit several encodings that give different text, as "½"
-in Latin-1 is "œ" in ISO 8859-15, and it may not fit its true one. A *run* is a stretch of lines with
+that the survey's measurements allow it. It may fit several encodings that give different text, as "¦"
+in Latin-1 is "Š" in ISO 8859-15, and it may not fit its true one. A *run* is a stretch of lines with
 one habit, and a *mixture* is a line that changes encoding within itself. The proofs also assume that
 the walk through the tree meets no path twice.
 
@@ -184,6 +193,7 @@ Also only tested:
   pieces changes nothing. Line endings are compared with what was written, on drawn files.
 - That pasted pieces convert back to their text, on files drawn from French and English sentences.
   That no division of the lines reads better is tested by trying every one on short files.
+- That fractions rule out ISO 8859-15, and that one "cœur" outweighs them, on drawn files.
 - That joins between UTF-16 and bytes are found, and that other scripts and DOS tables make none.
 - That the regions are the cheapest that the rules allow, by trying every choice on small trees.
 - That exceptions share wherever the rules allow, against a slow model that tries each merger.

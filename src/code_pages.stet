@@ -91,7 +91,7 @@ fn glyph(character: Char) -> Glyph {
 }
 
 // An `unusual` character counts against a page. One that's `out_of_place` rules the page out, if
-// another reads the line without any.
+// another reads the line without any. They go from best to worst.
 type Verdict = natural | unusual | out_of_place | impossible
 
 fn Glyph.is_letter(self) -> Bool { @role is :lower | :upper }
@@ -166,6 +166,26 @@ inline fn verdict(before: Glyph, glyph: Glyph, after: Glyph) -> Verdict {
 // rule out no page, since excusing them in DOS alone would make a paste of Latin-1's "m³de".
 fn is_upright(byte: u8) -> Bool { byte is 0xb3 | 0xba }
 
+const latin1 = pages.find_where(page => page.habit is :latin1) else panic("Latin-1 is a page")
+const latin9 = pages.find_where(page => page.habit is :latin9) else panic("ISO 8859-15 is a page")
+
+// Whether a byte is Latin-1's ¼, ½ or ¾ where a fraction would stand. ISO 8859-15 has Œ, œ and Ÿ
+// there.
+fn is_fraction(before: u8, byte: u8, after: u8) -> Bool {
+  glyphs = pages[latin1].glyphs
+  byte is 0xbc..=0xbe
+    and (before.is_digit() or not (glyphs[before].is_letter() or glyphs[after].is_letter()))
+}
+
+// Whether a byte is another character in ISO 8859-15 than in Latin-1, and a more natural one, as in
+// "cœur" and "40 €".
+fn favors_latin9(before: u8, byte: u8, after: u8) -> Bool {
+  (one, nine) = (pages[latin1].glyphs, pages[latin9].glyphs)
+  one[byte].character != nine[byte].character
+    and Int(verdict(nine[before], nine[byte], nine[after]))
+      < Int(verdict(one[before], one[byte], one[after]))
+}
+
 // How well each page reads some bytes.
 pub type Scores {
   garbled: [Size; page_count] = [0; page_count],
@@ -173,6 +193,8 @@ pub type Scores {
   rarities: [Int; page_count] = [0; page_count],
   out_of_place: HabitSet = HabitSet {},
   impossible: HabitSet = HabitSet {},
+  has_fraction: Bool = false,
+  shows_latin9: Bool = false,  // by something other than a fraction
 }
 
 // Whether an encoding is a page in which a byte is natural, given its neighbors.
@@ -207,6 +229,15 @@ pub fn Scores.add_byte(edit self, before: u8, byte: u8, after: u8, ends_word: Bo
     }
   }
 
+  // Latin-1 and ISO 8859-15 differ only here, and most accents are elsewhere.
+  if byte is 0xa4..=0xbe {
+    if is_fraction(before, byte, after) {
+      @has_fraction = true
+    } else if favors_latin9(before, byte, after) {
+      @shows_latin9 = true
+    }
+  }
+
   var has_telltale = false, is_odd = [false; page_count]
   for index, page in pages {
     (left, glyph, right) = (page.glyphs[before], page.glyphs[byte], page.glyphs[after])
@@ -236,7 +267,19 @@ pub fn Scores.cost_in(self, encoding: Habit) -> Cost? {
   claim (result is not none) == all.has(encoding)
   claim if result is some(cost) and @is_clean_in(encoding) { cost.points == 0 }
 
-  index = try page_numbers[Int(encoding)]
+  cost = @cost_at(try page_numbers[Int(encoding)])
+  if not @has_fraction or @shows_latin9 or @impossible.has(:latin9) { return cost }
+
+  // "8½x11" is as natural as "8œx11" seems, and wins the tie. A penalty wouldn't do, since enough
+  // fractions would then outweigh a "40 €" on another line.
+  match encoding {
+    :latin1 | :windows_1252 => min(cost, @cost_at(latin9))
+    :latin9 => Cost { ..cost, lost_fractions: 1 }
+    else => cost
+  }
+}
+
+fn Scores.cost_at(self, index: Size) -> Cost {
   Cost { points: @garbled[index], penalty: @penalties[index], rarity: @rarities[index] }
 }
 

@@ -8,7 +8,13 @@ import ./trails { Clue, Run, accounts_for, are_in_order, are_on, has_line }
 
 // What a reading has against it. Each field matters more than those after it. There's a point for
 // each garbled accent and each switch, so a switch has to spare more than one such accent.
-pub data Cost { points: Size = 0, switches: Int = 0, penalty: Int = 0, rarity: Int = 0 }
+pub data Cost {
+  points: Size = 0,
+  switches: Int = 0,
+  penalty: Int = 0,
+  lost_fractions: Int = 0,  // lines whose fractions it would read as letters
+  rarity: Int = 0,
+}
 
 Cost is Ordered
 
@@ -17,6 +23,7 @@ fn Cost.plus(self, other: Cost) -> Cost {
     points: @points + other.points,
     switches: @switches + other.switches,
     penalty: @penalty + other.penalty,
+    lost_fractions: @lost_fractions + other.lost_fractions,
     rarity: @rarity + other.rarity,
   }
 }
