@@ -3,6 +3,7 @@ import sim
 import server/scenarios {
   CommandResult, main_host, read_file, read_file_bytes, run_command, start_command, write_file,
 }
+import ./habits { Habit }
 import ./samples { pasted, raw, utf16 }
 
 fn with_department(scene: fn()) {
@@ -558,6 +559,7 @@ test "a file that's rewritten at any moment gets a true copy or none" with scena
 }
 
 const sentence = "Le ministère a été créé à Montréal.\n"
+const raw_sentence = "Le minist%E8re a %E9t%E9 cr%E9%E9 %E0 Montr%E9al.\n"
 
 // Runs a scene in which the files a, b and c make the tree t Latin-1.
 fn among_latin1(scene: fn()) {
@@ -606,5 +608,54 @@ test "a neighbor's ligatures don't make ligatures of fractions" with scenarios {
     write_latin1(["y"], duration)
     expect run_command("--convert out --to-utf8 t").exit_code == 0
     expect read_file("out/x") == heart and read_file("out/y") == duration
+  })
+}
+
+// Expects a command to give the file x no copy, for just this reason, and to copy `others`.
+fn expect_refusal(command: Str, reason: Str, others: [(Str, [u8])]) {
+  result = run_command(command)
+  expect result.exit_code == 1 and result.stderr == "habits: no copy of x: {reason}\n"
+  expect_files("out", others)
+}
+
+test "a doubtful paste gets no copy, and its first line is named" with scenarios {
+  (parts, line, encoding) = each<(List<Text>, Int, Str)>(
+    (["Nom%A7Ville\n", "C%F4t%E9%A7Qu%E9bec\n", "Roy%A7Hull\n"], 1, "cp850"),
+    ([raw_sentence, "Les %E9tudiant%95e%95s\n", raw_sentence], 2, "macintosh"),
+    (
+      [
+        raw_sentence.repeat(20),
+        "Premi%E8re r%E9vision, d%E9j%E0 approuv%E9e %81\n",
+        raw_sentence.repeat(20),
+      ],
+      21,
+      "cp863",
+    ),
+  )
+
+  reason =
+    "line {line} begins a doubtful paste, with no common French accent as {encoding} reads it"
+  among_latin1(() => {
+    write_file("t/x", raw(parts.join("")))
+    if each(true, false) {
+      others: List<(Str, [u8])> = [("a", sentence), ("b", sentence), ("c", sentence)]
+      expect_refusal("--convert out --to-utf8 t", reason, others)
+    } else {
+      expect_refusal("--convert out t", reason, [])
+    }
+  })
+}
+
+test "a paste is copied if it has a common accent, or fits its region" with scenarios {
+  pieces = each<List<(Str, Habit)>>(
+    [(sentence, :latin1), ("Le rapport a été publié.\n", :dos_850)],
+    [("Noël\n", :latin1), (sentence, :utf8)],
+  )
+
+  among_latin1(() => {
+    write_file("t/x", pasted(pieces))
+    result = run_command("--convert out --to-utf8 t")
+    expect result.exit_code == 0 and result.stdout.contains("as if pasted together\n  x\n")
+    expect read_file("out/x") == pieces.map(piece => piece.0).join("")
   })
 }
