@@ -116,6 +116,8 @@ None.
   encoding, even if its bytes would pass for UTF-8.
 - When a file is converted, a run that fits several encodings is read in the one that the report
   names. The lines between runs are plain ASCII.
+- A run of plain ASCII is never a doubtful paste. In a region whose encoding is undecided, no other
+  single-byte run fits, so each needs a common accent. `--to-utf8` makes no difference to that.
 - An encoding has the characters that the survey knows in it. So Latin-1 and ISO 8859-15 lack the
   controls U+0080 to U+009F. An accent isn't joined to its letter to make it fit.
 - Text whose copy would begin with the bytes of a byte-order mark, as "ï»¿" or "ÿþ" would in Latin-1,

@@ -113,6 +113,13 @@ you put them back, above all those of files with few accents.
   a byte that its encoding doesn't define or a character that its target lacks, or if the copy would
   begin with text that passes for a mark. Standard error gives the first such line. Nor does it get
   one if it changed after the survey, or its copy can't be written.
+- A file that switches encoding gets no copy if it has a *doubtful paste*: a run in a single-byte
+  encoding that doesn't fit the region's, and as read has none of é, É, è, à, ê, ç and ’. That run's
+  first line is named. So Latin-1's "Nom§Ville", which the survey calls cp850, isn't copied as
+  "NomºVille". That rule has limits:
+  - A real paste is refused too if it has only other accents, as Latin-1's "Noël" among UTF-8 files.
+  - A false one is still copied if it's misread as one of those characters, as a Mac's "‡" is as "à",
+    or as UTF-8, or if the whole file is misread and so has no switch.
 
 ## What's proved, and what's tested
 These are proved for every run that finishes. None says that it does, or that it can't panic.
@@ -170,8 +177,8 @@ it in that encoding: a file in UTF-8 can still be taken for Latin-1 throughout.
 **A copy has exactly the text that the survey reads in its original,** if the original stays the same
 while it's read.
 - Apart from the encoding, only the line breaks and byte-order marks change, to those of the target.
-- A copy gets its name only once all of that text is written. That it survives a power cut whole is
-  only tested.
+- A copy gets its name only once all of that text is written, and a search for a doubtful paste has
+  found none. That the search is right, and that a copy survives a power cut whole, are only tested.
 - A file that's refused for a mixture, a byte or a character does have one of those flaws. That the
   right line is named, and which text passes for a mark, are only tested.
 - A name is due a copy in just two cases: it doesn't fit its target, or it isn't plain ASCII and is

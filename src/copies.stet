@@ -9,6 +9,7 @@ import ./census { Census, Identity, Version }
 import ./characters
 import ./corrections { Correction }
 import ./folders { parent_of }
+import ./pastes { Screen }
 import ./transcoder { BadLine, Target, Transcoder, text_of_copy }
 
 // The tree, which is open only for reading, and a new folder outside it.
@@ -131,12 +132,13 @@ fn Destination.write(self, item: Correction, draft: Str) {
     from == draft and to == item.path and transcode returned none and io.File.sync returned _
   }
 
+  claim before io.Folder.rename_new(_, _, _, _, _) { doubtful_paste returned none }
   claim if succeeds { io.Folder.rename_new returned _ }
 
   original = @tree.open(item.path) catch e { fail Refusal.unreadable(e.reason) }
   mode = metadata_if_unchanged(original, item).mode
   var output = Output { file: @out.create_new(draft, replacing: none, mode: private_file) }
-  bad_line = transcode(original, item, edit output)
+  bad_line = earlier(doubtful_paste(original, item), transcode(original, item, edit output))
 
   // If the file has changed meanwhile, that may be all that's wrong with the line.
   _ = metadata_if_unchanged(original, item)
@@ -156,6 +158,26 @@ fn metadata_if_unchanged(original: io.File, item: Correction) -> unix.Metadata {
   metadata = file_details.metadata_of(original) catch e { fail Refusal.unreadable(e.reason) }
   if item.version != Version.of(metadata) { fail Refusal.changed }
   metadata
+}
+
+fn earlier(one: BadLine?, other: BadLine?) -> BadLine? {
+  first = one else return other
+  if other is some(second) and second.number < first.number { second } else { first }
+}
+
+// This takes a reading of its own, since a run is judged by all of its lines, and `transcode` may
+// stop in the middle of one. Most files have no run to judge.
+fn doubtful_paste(original: io.File, item: Correction) -> BadLine? {
+  var screen = Screen.new(item.source, item.setting), piece = List<u8>(), at = 0
+  while screen.needs_more() {
+    piece.grow_to(piece_size, 0)
+    size = original.read_at(at, edit piece) catch e { fail Refusal.unreadable(e.reason) }
+    is_last = size < piece_size
+    at += screen.read(piece[..size], is_last)
+    if is_last { break }
+  }
+
+  screen.finish()
 }
 
 // A new file, and for proofs, what's been put in it.

@@ -6,7 +6,14 @@ import ./profiles { Profile }
 import ./regions { Regions, Settings }
 import ./transcoder { Source, Target }
 
-pub data Correction { path: Text, version: Version?, source: Source, target: Target }
+// `setting` is the encoding of the name's region.
+pub data Correction {
+  path: Text,
+  version: Version?,
+  setting: Habit,
+  source: Source,
+  target: Target,
+}
 
 // Whether a file is in its target's encoding and line endings throughout. Unless it's plain ASCII,
 // it isn't if the survey reads it in its region's encoding, `setting`, and that's another one.
@@ -33,6 +40,7 @@ spec fn is_due(item: Correction, file: TextFile, regions: Regions, to_utf8: Bool
   settings = regions.settings_around(item.path)
   file.paths.has(item.path)
     and item.version == file.version
+    and item.setting == settings.encoding
     and item.target == target_of(settings, to_utf8)
     and not is_at_target(file.profile, settings.encoding, item.target)
     and is_as_surveyed(item.source, file.profile, settings.encoding)
@@ -78,7 +86,13 @@ pub fn plan(files: [TextFile], regions: Regions, to_utf8: Bool) -> List<Correcti
       target = target_of(settings, to_utf8)
       if needs_no_copy(file.profile, settings.encoding, target) { continue }
       source = source_of(file.profile, settings.encoding)
-      planned.push(Correction { path, version: file.version, source, target })
+      planned.push(Correction {
+        path,
+        version: file.version,
+        setting: settings.encoding,
+        source,
+        target,
+      })
     }
   }
 

@@ -65,6 +65,8 @@ fn flaw_phrase(flaw: Flaw) -> Text {
       "has {shown}, which {encoding.title} lacks"
     }
     :false_mark => "begins with text that would pass for a byte-order mark"
+    :doubtful_paste(encoding) =>
+      "begins a doubtful paste, with no common French accent as {encoding.title} reads it"
   }
 }
 

@@ -12,7 +12,7 @@ import ./trails { Trail }
 pub type Source = throughout(Habit) | by_runs(Trail)
 
 // Returns none for a line that's a mixture. Only a line of plain ASCII can be outside every run.
-fn Source.encoding_of(self, line: Int) -> Habit? {
+pub fn Source.encoding_of(self, line: Int) -> Habit? {
   claim result == @reading_of(line)
 
   match self {
@@ -35,7 +35,8 @@ pub type Flaw =
   | mixture
   | undefined_byte(Habit)
   | missing_character(Char, Habit)
-  | false_mark  // The copy would begin with text whose bytes are a byte-order mark's.
+  | false_mark             // The copy would begin with text whose bytes are a byte-order mark's.
+  | doubtful_paste(Habit)  // A run begins here that the survey may well have misread.
 
 pub data BadLine { number: Int, flaw: Flaw }
 

@@ -1,0 +1,74 @@
+// Finds a paste that's too doubtful to convert. One odd byte can make the survey read a line in
+// another page, which then makes gibberish of its accents.
+import ./characters
+import ./code_pages
+import ./habits { Habit }
+import ./trails { Run }
+import ./transcoder { BadLine, Source, lookahead }
+
+// Reads a file in pieces, for as long as it takes to find a doubtful run or to clear them all.
+pub type Screen {
+  source: Source,
+  suspects: List<Run>,  // those that haven't shown a common accent yet, the next one last
+  line_number: Int = 1,
+  encoding: Habit?,  // of the current line, or none once there's no point in going on
+}
+
+// `setting` is the encoding of the file's region.
+pub fn Screen.new(take source: Source, setting: Habit) -> Screen {
+  suspects = match source {
+    :throughout(_) => List<Run>()
+    :by_runs(trail) => trail.runs.filter(run => is_suspect(run, setting)).reversed()
+  }
+
+  Screen { encoding: source.encoding_of(1), source, suspects }
+}
+
+fn is_suspect(run: Run, setting: Habit) -> Bool {
+  run.fits.preferred() is some(encoding)
+    and code_pages.all.has(encoding)
+    and not run.fits.has(setting)
+}
+
+fn is_common_accent(character: Char) -> Bool {
+  character is 'é' | 'É' | 'è' | 'à' | 'ê' | 'ç' | '’'
+}
+
+pub fn Screen.needs_more(self) -> Bool { @encoding is not none and not @suspects.is_empty() }
+
+// Returns how many bytes it took, and leaves some for the next piece as a Transcoder does.
+pub fn Screen.read(edit self, piece: [u8], is_last: Bool) -> Size {
+  end = if is_last { piece.size } else { piece.size - lookahead }
+  var at = 0
+  while at < end and @encoding is some(encoding) and @suspects.last() is some(run) {
+    (character, size) = characters.decode(encoding, piece[at..]) else {
+      @encoding = none
+      break
+    }
+
+    at += size
+    if character == '\r' and characters.decode(encoding, piece[at..]) is some(('\n', more)) {
+      at += more
+    }
+
+    if character is '\r' | '\n' {
+      @line_number += 1
+      @encoding = if @line_number > run.last_line {
+        none
+      } else {
+        @source.encoding_of(@line_number)
+      }
+    } else if @line_number >= run.first_line and is_common_accent(character) {
+      _ = @suspects.pop()
+    }
+  }
+
+  at
+}
+
+// Returns the start of the first run that wasn't cleared. If a line before it couldn't be read, the
+// transcoder names that one.
+pub fn Screen.finish(self) -> BadLine? {
+  run = try @suspects.last()
+  BadLine { number: run.first_line, flaw: :doubtful_paste(try run.fits.preferred()) }
+}
