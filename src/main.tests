@@ -659,3 +659,50 @@ test "a paste is copied if it has a common accent, or fits its region" with scen
     expect read_file("out/x") == pieces.map(piece => piece.0).join("")
   })
 }
+
+// Converts a tree with the ASCII files a/1 and y and with z/1 and z/2 in Latin-1, and runs `change`
+// just before one of the file operations.
+fn while_changing(change: concurrent fn() fails io.Error, check: fn(CommandResult)) {
+  scenarios.run(main, autostart: false, () => {
+    write_each("", ["a/1", "y"], "plain\n")
+    write_latin1(["z/1", "z/2"], sentence)
+    operation = each(1..=200)
+    (result, changed) = sim.pause_at_file_operation(
+      operation,
+      1m,
+      () => run_command("--convert out --to-utf8 t"),
+      _ => change(),
+    )
+
+    if operation == 200 { expect changed is none }  // So no operation was left out.
+    check(result)
+  })
+}
+
+fn has_copies_in(folder: Str) -> Bool {
+  ["1", "2"].all(name => read_file("out/{folder}/{name}") == sentence)
+}
+
+test "a folder that's renamed at any moment is copied or named" with scenarios {
+  while_changing(
+    () => io.rename("t/z", "t/zz"),
+    result => {
+      names_it =
+        ["read z: ", "read .: ", "no copy of z/"].any(words => result.stderr.contains(words))
+      expect result.stdout.starts_with("Examined ")
+      expect has_copies_in("z") or has_copies_in("zz") or (result.exit_code == 1 and names_it)
+    },
+  )
+}
+
+test "a file that's removed or renamed at any moment doesn't stop the rest" with scenarios {
+  is_removed = each(true, false)
+  while_changing(
+    () => if is_removed { io.remove("t/y") } else { io.rename("t/y", "t/yy") },
+    result => {
+      expect result.stdout.starts_with("Examined ") and has_copies_in("z")
+      expect (result.exit_code, result.stderr) is (0, "")
+        | (1, "habits: couldn't read y: no such file or folder\n")
+    },
+  )
+}
