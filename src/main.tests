@@ -1,5 +1,7 @@
 // These tests run the real main on a simulated machine.
+import io
 import sim
+import system
 import server/scenarios {
   CommandResult, main_host, read_file, read_file_bytes, run_command, start_command, write_file,
 }
@@ -705,4 +707,37 @@ test "a file that's removed or renamed at any moment doesn't stop the rest" with
         | (1, "habits: couldn't read y: no such file or folder\n")
     },
   )
+}
+
+const busy_files: List<Text> = ["a/1", "m/deep/sub/1", "m/deep/sub/2", "y", "z/1"]
+
+test "whatever moves wherever and whenever, each file is examined or accounted for" with scenarios {
+  from = each("a", "a/1", "m/deep", "m/deep/sub", "m/deep/sub/1", "y", "z")
+  to = each("0", "zz", "a/new", "m/deep/new", "z/new")
+  if to.starts_with("{from}/") { return }
+  scenarios.run(main, autostart: false, () => {
+    // These switch, so that the report names each one that's examined.
+    for path in busy_files { write_file("t/{path}", "un\ndeux\r\n") }
+    operation = each(1..=120)
+    (result, moved) = sim.pause_at_file_operation(
+      operation,
+      1m,
+      () => run_command("t"),
+      _ => io.rename(system.any_path("t/{from}"), system.any_path("t/{to}")),
+    )
+
+    if operation == 120 { expect moved is none }  // So no operation was left out.
+    expect result.exit_code == Int(not result.stderr.is_empty())
+    for path in busy_files {
+      is_examined = result.stdout.contains("\n  {path}\n")
+      rest = "{path}/".strip_prefix("{from}/") else {
+        expect is_examined
+        continue
+      }
+
+      expect is_examined
+        or result.stdout.contains("\n  {"{to}/{rest}".trim_suffix("/")}\n")
+        or result.stderr.contains("couldn't read {from}: ")
+    }
+  })
 }
