@@ -14,7 +14,10 @@ None.
      where those end up in a region of `utf-8-bom`.
 4. Binary files are set aside, and a file with several hard links votes once.
 5. A switch of habit is reported at the lines where it happens, however the file was read.
-6. Whatever couldn't be examined is named, and the exit code says so.
+6. Every name that the survey has seen is examined, set aside or named as unreadable. Whatever couldn't
+   be examined is named, even if it moved meanwhile, and the exit code says so.
+   - Limit: a move between two folders can be missed if it comes within one tick of the disk's clock
+     after their last change.
 7. The survey changes nothing in the tree, and follows no link out of it.
    - Limit: reading a file may update its time of last access, here and in rule 11. Mounting the tree
      read-only or with `noatime` prevents that.
@@ -43,6 +46,9 @@ None.
   aside. The top of the tree may itself be a link. What's set aside is counted by its names, so a
   binary file with three hard links counts as three.
 - A file that's replaced, removed or written during the survey may be reported as unreadable.
+- If a folder changes during the walk, the tree is walked once more. A name that only the first walk
+  saw is unreadable, even if what it named is examined under a new one. A folder that changes during
+  the second walk is named too, the top as ".", and what was found in it is still examined.
 - A file with hard links in different folders votes at the name that the walk meets first. Each of
   its names is still compared with its own region.
 - A region is a folder and all below it, less the regions inside it. A habit that follows a file

@@ -55,6 +55,10 @@ named in the `.editorconfig` or converted, and standard error says what. It's 2,
 for a bad command line, a tree that can't be opened, or an OUT that exists, can't be made or would lie
 inside the tree. It's 3 if the output couldn't be written.
 
+The tree may be in use. A file or a folder that's removed or renamed meanwhile is examined, or else
+named as unreadable, and the rest of the survey goes on. A folder that keeps changing is named too,
+since something may have moved into it unseen.
+
 It knows UTF-8 with and without a byte-order mark, UTF-16, Latin-1, Windows-1252, ISO 8859-15, the
 DOS pages 850 and 863, and Mac Roman. The single-byte ones are told apart by which reads most
 naturally as French or English. That's a judgment: it can err on a file with very few accents, and
@@ -207,6 +211,8 @@ Also only tested:
 - That an editor can use the `.editorconfig`. A script writes random trees with Python's codecs and
   awkward names, reads the settings back by its own matcher, and rebuilds each file's bytes from
   them.
+- A tree that's in use. A simulation tries each kind of move at each moment, and a script moves
+  folders back and forth, and makes and removes files, all at once.
 - Unreadable and replaced files, pipes, links, very long paths, 30,000 Latin-1 names in one folder,
   20,000 exceptions of two file types in another, and a 50 MB line.
 - Whole conversions. A script converts random trees, and compares the copies' bytes and permissions

@@ -1,16 +1,17 @@
 // Walks a tree and measures each file in it once. Nothing else in a survey touches the disk.
+part walk
+
 import cores
 import file_details
-import file_trees
 import io
 import system
-import unix { Metadata }
+import unix { FileInfo, Metadata }
 import ./habits { Habit }
 import ./meter { Contents, Meter, reads_naturally }
 import ./profiles { Profile }
 
-// Every path here is relative to the top of the tree. A file has one for each of its hard links, in
-// the order of the walk.
+// Every path here is relative to the top of the tree, which is "". A file has one for each of its
+// hard links, in the order of the walk.
 pub type Paths = List<Text> where it.size > 0
 
 // `version` is the one that was measured, and is none only for a file that wasn't on a disk.
@@ -39,11 +40,15 @@ pub table Omission | title: Str                      | plural: Str {
 
 pub data SetAside { path: Text, reason: Omission }
 pub data Unreadable { path: Text, reason: system.FsError }
-pub data Subfolder { identity: Identity, mode: Int }
+pub data Folder { version: Version, mode: Int }
+
+fn Folder.of(metadata: Metadata) -> Folder {
+  Folder { version: Version.of(metadata), mode: metadata.mode }
+}
 
 pub data Census {
   files: List<TextFile> = [],
-  subfolders: Map<Text, Subfolder> = Map(),  // those that the walk entered, by path
+  folders: Map<Text, Folder> = Map(),  // those that the walk entered or tried to, by path
   set_aside: List<SetAside> = [],
   unreadable: List<Unreadable> = [],
 }
@@ -76,7 +81,6 @@ pub fn Version.of(metadata: Metadata) -> Version {
 data Name { path: Text, identity: Identity }
 data Linked { identity: Identity, paths: Paths }
 
-const version_control_folders: List<Text> = [".git", ".hg", ".svn", ".bzr"]
 const piece_size = 1 << 16
 
 // The names of one file, in the order of the walk.
@@ -109,63 +113,25 @@ spec fn Census.accounts_for(self, names: [Name]) -> Bool {
 pub fn take_census(top_path: Path, stays_on_one_file_system: Bool) -> Census {
   claim never uses files except [files.read]
   claim if succeeds {
-    any list_files returned names { result.accounts_for(names) }
+    any walk_with_care returned walk { result.accounts_for(walk.names) }
   }
 
   top = io.Folder.open_to_read(top_path)
   device = if stays_on_one_file_system { file_details.metadata_of(top).device } else { none }
-  var census = Census {}
-  names = list_files(top, device, edit census)
+  Walk { names, census: listed } = take walk_with_care(top, device)
+  var census = listed
   files = join_links(names)
   census.record_all(files, cores.map(files, file => examine(top, file)))
+
+  // Files may have failed because their folder was renamed since the walk.
+  if not census.unreadable.is_empty() {
+    census.add_unreadable(census.changed_folders(top).filter(item => item.reason is :missing))
+  }
+
   prove census.accounts_for(names)
   census.set_aside.sort_by(item => item.path[..])
   census.unreadable.sort_by(item => item.path[..])
   census
-}
-
-// Returns the regular files, and records everything else in `census`.
-fn list_files(top: io.Folder, only_device: Int?, edit census: Census) -> List<Name> {
-  claim census.files == old census.files
-
-  var names = List<Name>()
-  file_trees.walk_in(top, entry => {
-    path = system.decode_file_name(entry.relative_path)
-    if entry.event is :failed(reason) { census.unreadable.push(Unreadable { path, reason }) }
-    if entry.event is not :found(_) { return :skip }
-    metadata = (file_trees.metadata_of(entry)
-        else fail file_trees.error_at(entry, :missing)) catch e {
-      census.unreadable.push(Unreadable { path, reason: e.reason })
-      return :skip
-    }
-
-    is_elsewhere = only_device is some(device) and metadata.device != device
-    if omission(entry.name, metadata.kind, is_elsewhere) is some(reason) {
-      census.set_aside.push(SetAside { path, reason })
-      return :skip
-    }
-
-    identity = Identity.of(metadata)
-    if metadata.kind is :file {
-      names.push(Name { path, identity })
-    } else {
-      census.subfolders[path] = Subfolder { identity, mode: metadata.mode }
-    }
-
-    :enter
-  })
-
-  names
-}
-
-fn omission(name: [u8], kind: system.FileKind, is_elsewhere: Bool) -> Omission? {
-  match kind {
-    :file => none
-    :folder if version_control_folders.any(folder => folder.bytes == name) => :version_control
-    :folder => if is_elsewhere { :mount } else { none }
-    :link => :symbolic_link
-    :pipe | :socket | :char_device | :block_device | :unknown => :special_file
-  }
 }
 
 spec fn share_no_name(files: [Linked]) -> Bool {
@@ -229,16 +195,25 @@ fn join_links(names: [Name]) -> List<Linked> {
 type Outcome = measured(Contents, Version) | failed(system.FsError)
 
 fn examine(top: io.Folder, linked: Linked) -> Outcome {
-  (contents, version) = measure(top, linked) catch e { return :failed(e.reason) }
-  :measured(contents, version)
+  // If one hard link has gone, another may still lead to the file.
+  for path in linked.paths {
+    (contents, version) = measure(top, path, linked.identity) catch e {
+      if e.reason is :missing { continue }
+      return :failed(e.reason)
+    }
+
+    return :measured(contents, version)
+  }
+
+  :failed(:missing)
 }
 
 // Fails with `changed` if the file was replaced after the walk or is written while it's read, since
 // the result would describe neither version.
-fn measure(top: io.Folder, linked: Linked) -> (Contents, Version) {
-  file = top.open(linked.paths[0])
+fn measure(top: io.Folder, path: Str, identity: Identity) -> (Contents, Version) {
+  file = top.open(path)
   version = Version.of(file_details.metadata_of(file))
-  if version.identity != linked.identity { fail file.error(:changed) }
+  if version.identity != identity { fail file.error(:changed) }
   (file.fail_if_changed(() => read_through(file)), version)
 }
 

@@ -28,8 +28,10 @@ test "a mount is entered unless the survey stays on one file system" {
   Fs.write_file("top/disk/a", "text\n")
   Fs.mount("top/disk")
   expect paths_of(take_census("top", false)) == ["disk/a"]
-  expect take_census("top", true)
-    == Census { set_aside: [SetAside { path: "disk", reason: :mount }] }
+  census = take_census("top", true)
+  expect census.folders.keys() == [""]
+  expect census
+    == Census { folders: census.folders, set_aside: [SetAside { path: "disk", reason: :mount }] }
 }
 
 test "what can't be read is named, and the rest is measured" {
@@ -45,8 +47,7 @@ test "what can't be read is named, and the rest is measured" {
 test "a file that was replaced after the walk isn't measured" {
   Fs.write_file("top/a", "old\n")
   top = io.Folder.open_to_read("top")
-  var census = Census {}
-  files = join_links(list_files(top, none, edit census))
+  files = join_links(walk_once(top, none).names)
   io.save("top/a", "new\r\n")
   expect examine(top, files[0]) == :failed(:changed)
 }
@@ -72,4 +73,19 @@ test "a file has another version once it's edited, even with its size and time k
   io.open_to_write("top/a").write_at(0, "new\n")
   file_details.set_times("top/a", modified: before.modified, accessed: before.modified)
   expect take_census("top", false).files[0].version != before
+}
+
+test "a file is still measured if the first of its names has gone" {
+  Fs.write_file("top/a", "text\n")
+  file_details.make_hard_link("top/a", "top/b")
+  top = io.Folder.open_to_read("top")
+  files = join_links(walk_once(top, none).names)
+  io.remove("top/a")
+  expect examine(top, files[0]) is :measured(:text(_), _)
+}
+
+test "names come in the order of their bytes, and a folder's come where it does" {
+  paths = ["a/z", "a.b", "b/c/d", "b/e", system.decode_file_name([0xc0]), "é"]
+  for path in paths { Fs.write_file("top/{path}", "text\n") }
+  expect paths_of(take_census("top", false)) == paths
 }

@@ -63,7 +63,7 @@ fn would_lie_inside(out_path: Path, tree: io.Folder, census: Census) -> Bool {
 
   identity = Identity.of(file_details.metadata_of(parent))
   if identity == Identity.of(file_details.metadata_of(tree))
-      or census.subfolders.any((_, folder) => folder.identity == identity) {
+      or census.folders.any((_, folder) => folder.version.identity == identity) {
     return true
   }
 
@@ -107,7 +107,7 @@ fn Destination.finish_folder(self, path: Str, census: Census) {
 
   _ = @out.remove_folder_if_empty(path, durable: false)
   if not @out.exists(path) { return }
-  original = census.subfolders.get(path) else panic("the walk entered each folder above a file")
+  original = census.folders.get(path) else panic("the walk entered each folder above a file")
   file_details.set_metadata(@out, path, mode: original.mode & permissions)
 }
 

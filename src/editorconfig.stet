@@ -80,7 +80,7 @@ fn patterns_for(census: Census) -> Map<Text, Text> {
   globs.for_tree(
     census.files.flat_map(file => file.paths)
       + census.set_aside.map(item => item.path)
-      + census.unreadable.map(item => item.path)
+      + census.unreadable.map(item => item.path).filter(path => not path.is_empty())
   )
 }
 

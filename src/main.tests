@@ -741,3 +741,10 @@ test "whatever moves wherever and whenever, each file is examined or accounted f
     }
   })
 }
+
+test "a file that's added at any moment leaves the survey complete" with scenarios {
+  while_changing(
+    () => io.save("t/a/new", "plain\n"),
+    result => { expect result.exit_code == 0 and has_copies_in("z") },
+  )
+}

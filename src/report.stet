@@ -41,8 +41,7 @@ pub fn copies(conversion: Conversion) -> Text {
 pub fn problems_of(conversion: Conversion) -> List<Text> {
   conversion.refused.map(((path, refusal)) => "no copy of {wording.path(path)}: {reason(refusal)}")
     + conversion.unfinished_folders.map(((path, error)) => {
-      folder = if path.is_empty() { "." } else { wording.path(path) }
-      "couldn't finish the copy of the folder {folder}/: {error}"
+      "couldn't finish the copy of the folder {wording.path(path)}/: {error}"
     })
 }
 
@@ -102,7 +101,7 @@ fn region_table(census: Census, regions: Regions) -> List<Text> {
 
   var rows: List<List<Text>> = [["folder", "files"]]
   for axis in Axis.all { rows[0].push(axis.title) }
-  rows.push(region_row(".", counts.get("") else 0, regions.top))
+  rows.push(region_row("", counts.get("") else 0, regions.top))
   for folder, settings in regions.inner {
     rows.push(region_row(folder, counts.get(folder) else 0, settings))
   }

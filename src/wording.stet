@@ -3,8 +3,9 @@ import system
 import ./trails { Run }
 
 // Writes control characters and bytes that aren't UTF-8 as \xNN. It doubles backslashes, so that no
-// two paths look the same.
+// two paths look the same. The top of the tree is ".".
 pub fn path(name: Str) -> Text {
+  if name.is_empty() { return "." }
   var text = ""
   for character in name.chars {
     if character == '\\' {

@@ -1,0 +1,126 @@
+part of census
+
+// Finds the names in a tree that may be in use. `file_trees.walk_in` won't do, since it passes over
+// a folder that has gone without a word.
+
+// A walk's regular files, in its order. All the other names are in `census`.
+data Walk { names: List<Name> = [], census: Census = Census {} }
+
+// A regular file or a folder that has been listed, and is yet to be visited.
+data Entry { path: Text, metadata: Metadata }
+
+const version_control_folders: List<Text> = [".git", ".hg", ".svn", ".bzr"]
+
+// A name can move from a folder that hasn't been listed to one that has, and so escape a walk. So
+// if any folder has changed, the tree is walked again, and if that happens again, the folder is
+// named. Fails only if the top itself can't be listed.
+fn walk_with_care(top: io.Folder, only_device: Int?) -> Walk {
+  first = walk_once(top, only_device)
+  if first.census.changed_folders(top).is_empty() { return first }
+
+  var second = walk_once(top, only_device)
+  second.census.add_unreadable(second.census.changed_folders(top))
+  found = Set.of(second.paths())
+  lost = first.paths().filter(path => not found.has(path))
+  second.census.add_unreadable(lost.map(path => Unreadable { path, reason: :missing }))
+  second
+}
+
+fn Walk.paths(self) -> List<Text> {
+  @names.map(name => name.path)
+    + @census.folders.keys()
+    + @census.set_aside.map(item => item.path)
+    + @census.unreadable.map(item => item.path)
+}
+
+// Goes through each folder in the order of its names' bytes, and enters a subfolder where it comes.
+fn walk_once(top: io.Folder, only_device: Int?) -> Walk {
+  var walk = Walk {}
+  var waiting = walk.census.list(top, "", only_device)
+  while waiting.pop() is some(entry) {
+    if entry.metadata.kind is :file {
+      walk.names.push(Name { path: entry.path, identity: Identity.of(entry.metadata) })
+      continue
+    }
+
+    walk.census.folders[entry.path] = Folder.of(entry.metadata)
+    waiting.append(walk.census.list(top.subfolder(entry.path), entry.path, only_device) catch e {
+      walk.census.unreadable.push(Unreadable { path: entry.path, reason: e.reason })
+      continue
+    })
+  }
+
+  walk
+}
+
+// Returns a folder's regular files and subfolders, the first last, and records its other names.
+fn Census.list(edit self, folder: io.Folder, folder_path: Str, only_device: Int?) -> List<Entry> {
+  // This is the version that's listed. Opening an automount point makes it another folder.
+  @folders[folder_path] = Folder.of(file_details.metadata_of(folder))
+  var entries = List<Entry>()
+  for name in reverse names_in(folder) {
+    path = if folder_path.is_empty() { name } else { "{folder_path}/{name}" }
+    metadata = metadata_below(folder, name) catch e {
+      @unreadable.push(Unreadable { path, reason: e.reason })
+      continue
+    }
+
+    is_elsewhere = only_device is some(device) and metadata.device != device
+    if omission(name, metadata.kind, is_elsewhere) is some(reason) {
+      @set_aside.push(SetAside { path, reason })
+    } else {
+      entries.push(Entry { path, metadata })
+    }
+  }
+
+  entries
+}
+
+// `Folder.list_names` would put a Latin-1 name in another place.
+fn names_in(folder: io.Folder) -> List<Text> {
+  match FileInfo.read_folder(folder.handle) {
+    :ok(entries) =>
+      entries.sorted_by(entry => entry.name[..]).map(entry => system.decode_file_name(entry.name))
+    :failed(reason) => fail folder.error("", reason)
+  }
+}
+
+fn metadata_below(folder: io.Folder, path: Str) -> Metadata {
+  if path.is_empty() { return file_details.metadata_of(folder) }
+  file_details.metadata_in(folder, path) else fail folder.error(path, :missing)
+}
+
+fn omission(name: Str, kind: system.FileKind, is_elsewhere: Bool) -> Omission? {
+  match kind {
+    :file => none
+    :folder if version_control_folders.any(folder => folder == name) => :version_control
+    :folder => if is_elsewhere { :mount } else { none }
+    :link => :symbolic_link
+    :pipe | :socket | :char_device | :block_device | :unknown => :special_file
+  }
+}
+
+// The folders that aren't as they were listed. One that has gone, or been replaced, is `missing`.
+fn Census.changed_folders(self, top: io.Folder) -> List<Unreadable> {
+  @folders.filter_map((path, folder) => {
+    now = Version.of(metadata_below(top, path) catch e {
+      return Unreadable { path, reason: e.reason }
+    })
+
+    if now == folder.version { return none }
+    Unreadable {
+      path,
+      reason: if now.identity == folder.version.identity { :changed } else { :missing },
+    }
+  })
+}
+
+// Leaves out the names that are there already.
+fn Census.add_unreadable(edit self, items: [Unreadable]) {
+  var named = Set.of(@unreadable.map(item => item.path))
+  for item in items {
+    if named.has(item.path) { continue }
+    named.add(item.path)
+    @unreadable.push(item)
+  }
+}
