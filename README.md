@@ -159,6 +159,10 @@ the walk through the tree meets no path twice.
   that's judged binary is set aside, and no name that the walk found for a regular file is lost. That
   the walk finds them all is only tested.
 
+**Every name that the survey has seen is examined, set aside or named as unreadable,** or else is
+recorded as a folder, however the tree changes meanwhile. That each such folder is then listed or
+named, and that nothing escapes the walk by moving, are only tested.
+
 **A file's runs cover its lines,** for encoding, line endings and indentation.
 - They're in order and don't overlap. Each begins and ends at a line with evidence, and every such
   line is in one. The exception is the plain ASCII before a pasted mark or UTF-16, which gets a run

@@ -100,6 +100,16 @@ spec fn Census.mentions(self, path: Text) -> Bool {
     or (any item in @unreadable { item.path == path })
 }
 
+spec fn Census.has(self, path: Text) -> Bool { @mentions(path) or @folders.has(path) }
+
+// Whether it still has all that it had before.
+spec fn Census.extends(self, before: Census) -> Bool {
+  every path: Text {
+    (if before.mentions(path) { @mentions(path) })
+      and if before.folders.has(path) { @folders.has(path) }
+  }
+}
+
 // Whether no name is lost, and each text file is there once, with all the names of its inode.
 spec fn Census.accounts_for(self, names: [Name]) -> Bool {
   (every name in names { @mentions(name.path) })
@@ -116,12 +126,30 @@ pub fn take_census(top_path: Path, stays_on_one_file_system: Bool) -> Census {
     any walk_with_care returned walk { result.accounts_for(walk.names) }
   }
 
+  // Every name that was seen is examined, set aside or named as unreadable, or else is a folder.
+  claim if succeeds {
+    every listing_of returned listing {
+      every item in listing { result.has(item.path) }
+    }
+  }
+
   top = io.Folder.open_to_read(top_path)
   device = if stays_on_one_file_system { file_details.metadata_of(top).device } else { none }
-  Walk { names, census: listed } = take walk_with_care(top, device)
+  examine_all(top, walk_with_care(top, device))
+}
+
+fn examine_all(top: io.Folder, take walk: Walk) -> Census {
+  proved require walk.census.files.is_empty()
+  claim result.accounts_for(old walk.names)
+  claim every path: Text {
+    if (old walk).has(path) { result.has(path) }
+  }
+
+  Walk { names, census: listed } = take walk
   var census = listed
   files = join_links(names)
   census.record_all(files, cores.map(files, file => examine(top, file)))
+  prove census.accounts_for(names)
 
   // Files may have failed because their folder was renamed since the walk.
   if not census.unreadable.is_empty() {
@@ -129,9 +157,15 @@ pub fn take_census(top_path: Path, stays_on_one_file_system: Bool) -> Census {
   }
 
   prove census.accounts_for(names)
-  census.set_aside.sort_by(item => item.path[..])
-  census.unreadable.sort_by(item => item.path[..])
+  census.sort()
   census
+}
+
+fn Census.sort(edit self) {
+  claim @files == old @files and @extends(old self)
+
+  @set_aside.sort_by(item => item.path[..])
+  @unreadable.sort_by(item => item.path[..])
 }
 
 spec fn share_no_name(files: [Linked]) -> Bool {
@@ -281,8 +315,10 @@ fn Census.record_all(edit self, files: [Linked], take outcomes: List<Outcome>) {
   }
 
   claim if share_no_name(files) { has_distinct_names(@files) }
+  claim @extends(old self)
 
   for index, outcome in take outcomes {
+    invariant @extends(old self)
     invariant every at in 0..index { @has_record(files[at].paths, (old outcomes)[at]) }
     invariant every text in @files {
       any at in 0..index {

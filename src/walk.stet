@@ -6,15 +6,29 @@ part of census
 // A walk's regular files, in its order. All the other names are in `census`.
 data Walk { names: List<Name> = [], census: Census = Census {} }
 
+data Listed { name: Text, path: Text }
+
 // A regular file or a folder that has been listed, and is yet to be visited.
 data Entry { path: Text, metadata: Metadata }
 
 const version_control_folders: List<Text> = [".git", ".hg", ".svn", ".bzr"]
 
+spec fn Walk.has(self, path: Text) -> Bool {
+  (any name in @names { name.path == path }) or @census.has(path)
+}
+
 // A name can move from a folder that hasn't been listed to one that has, and so escape a walk. So
 // if any folder has changed, the tree is walked again, and if that happens again, the folder is
 // named. Fails only if the top itself can't be listed.
 fn walk_with_care(top: io.Folder, only_device: Int?) -> Walk {
+  claim if succeeds {
+    every listing_of returned listing {
+      every item in listing { result.has(item.path) }
+    }
+  }
+
+  claim if succeeds { result.census.files.is_empty() }
+
   first = walk_once(top, only_device)
   if first.census.changed_folders(top).is_empty() { return first }
 
@@ -27,6 +41,10 @@ fn walk_with_care(top: io.Folder, only_device: Int?) -> Walk {
 }
 
 fn Walk.paths(self) -> List<Text> {
+  claim every path: Text {
+    if @census.files.is_empty() { result.has(path) == @has(path) }
+  }
+
   @names.map(name => name.path)
     + @census.folders.keys()
     + @census.set_aside.map(item => item.path)
@@ -35,9 +53,23 @@ fn Walk.paths(self) -> List<Text> {
 
 // Goes through each folder in the order of its names' bytes, and enters a subfolder where it comes.
 fn walk_once(top: io.Folder, only_device: Int?) -> Walk {
+  claim if succeeds {
+    every listing_of returned listing {
+      every item in listing { result.has(item.path) }
+    }
+  }
+
+  claim if succeeds { result.census.files.is_empty() }
+
   var walk = Walk {}
   var waiting = walk.census.list(top, "", only_device)
   while waiting.pop() is some(entry) {
+    invariant every listing_of returned listing {
+      every item in listing {
+        walk.has(item.path) or any other in waiting { other.path == item.path }
+      }
+    }
+
     if entry.metadata.kind is :file {
       walk.names.push(Name { path: entry.path, identity: Identity.of(entry.metadata) })
       continue
@@ -55,11 +87,23 @@ fn walk_once(top: io.Folder, only_device: Int?) -> Walk {
 
 // Returns a folder's regular files and subfolders, the first last, and records its other names.
 fn Census.list(edit self, folder: io.Folder, folder_path: Str, only_device: Int?) -> List<Entry> {
+  claim @files == old @files and @extends(old self)
+  claim every listing_of returned listing {
+    succeeds and every item in listing {
+      @has(item.path) or any entry in result { entry.path == item.path }
+    }
+  }
+
   // This is the version that's listed. Opening an automount point makes it another folder.
   @folders[folder_path] = Folder.of(file_details.metadata_of(folder))
   var entries = List<Entry>()
-  for name in reverse names_in(folder) {
-    path = if folder_path.is_empty() { name } else { "{folder_path}/{name}" }
+  listing = listing_of(folder, folder_path)
+  for at, Listed { name, path } in reverse listing {
+    invariant @extends(old self)
+    invariant every item in listing[at..] {
+      @has(item.path) or any entry in entries { entry.path == item.path }
+    }
+
     metadata = metadata_below(folder, name) catch e {
       @unreadable.push(Unreadable { path, reason: e.reason })
       continue
@@ -77,12 +121,16 @@ fn Census.list(edit self, folder: io.Folder, folder_path: Str, only_device: Int?
 }
 
 // `Folder.list_names` would put a Latin-1 name in another place.
-fn names_in(folder: io.Folder) -> List<Text> {
-  match FileInfo.read_folder(folder.handle) {
-    :ok(entries) =>
-      entries.sorted_by(entry => entry.name[..]).map(entry => system.decode_file_name(entry.name))
+fn listing_of(folder: io.Folder, path: Str) -> List<Listed> {
+  entries = match FileInfo.read_folder(folder.handle) {
+    :ok(entries) => entries
     :failed(reason) => fail folder.error("", reason)
   }
+
+  entries.sorted_by(entry => entry.name[..]).map(entry => {
+    name = system.decode_file_name(entry.name)
+    Listed { name, path: if path.is_empty() { name } else { "{path}/{name}" } }
+  })
 }
 
 fn metadata_below(folder: io.Folder, path: Str) -> Metadata {
@@ -117,8 +165,16 @@ fn Census.changed_folders(self, top: io.Folder) -> List<Unreadable> {
 
 // Leaves out the names that are there already.
 fn Census.add_unreadable(edit self, items: [Unreadable]) {
+  claim @files == old @files and @extends(old self)
+  claim every item in items { @has(item.path) }
+
   var named = Set.of(@unreadable.map(item => item.path))
-  for item in items {
+  for at, item in items {
+    invariant @extends(old self) and every done in items[..at] { @has(done.path) }
+    invariant every path in named {
+      any other in @unreadable { other.path == path }
+    }
+
     if named.has(item.path) { continue }
     named.add(item.path)
     @unreadable.push(item)
