@@ -38,6 +38,9 @@ None.
     file is written.
 12. Sharing never gives the `.editorconfig` more sections than it would have without.
 13. The report names every exception, one by one.
+14. A copy never lets in anyone whom its original shuts out, apart from whoever runs the program.
+    - Limit: this goes by the owners, modes and POSIX ACLs in the tree. It doesn't see the folders
+      above the tree, an NFSv4 or Windows ACL, or an SELinux label.
 
 ## Other rules
 - A file is binary if it begins with `%PDF-`, has a zero character, is broken UTF-16, or has at least
@@ -137,5 +140,10 @@ None.
 - A copy gets its name only once it's whole and on the disk, and never replaces another, as it could
   on a disk that ignores case. A run that's killed, or whose disk won't remove a draft, can leave
   files named `unfinished-…` at the top of OUT.
-- A copy doesn't take its original's owner, times, or set-ID and sticky bits. A folder whose
-  permissions can't be set keeps its copies and is named, and the exit code is 1.
+- A copy doesn't take its original's times or set-ID bits. A folder keeps its sticky bit, since others
+  could otherwise replace the copies in it. Nothing keeps an ACL that it inherits from above OUT.
+- An owner, a group or an ACL that can't be kept is passed over without a word, if nobody gains by it.
+  Anyone is taken to be possibly in any group. The right to execute counts as a gain, and so does a
+  right that the original denies its own owner.
+- A folder takes the permissions that its original has when the copying ends. If they can't be set, or
+  the original has gone by then, it stays private with its copies and is named, and the exit code is 1.

@@ -112,7 +112,11 @@ you put them back, above all those of files with few accents.
 - Each line is read in the encoding of its run, or of its file's exception, or else of its region.
   Every line break becomes the target's, and nothing else changes, not even indentation.
 - A copy begins with a byte-order mark if its target is utf-8-bom or UTF-16, and has no other.
-- Copies and their folders, OUT included, take their originals' read, write and execute permissions.
+- Copies and their folders, OUT included, take their originals' read, write and execute permissions,
+  ACL and group, and the owner too where you may set it. A folder also takes its sticky bit and default
+  ACL. If that can't be done, and the copy would let in anyone but you whom the original shuts out, a
+  file gets no copy and a folder stays private. Standard error names it. The folders above the tree
+  don't count, so if they're what keeps it private, put OUT somewhere as private.
 - No character is ever substituted or dropped. A file gets no copy if it has a line that's a mixture,
   a byte that its encoding doesn't define or a character that its target lacks, or if the copy would
   begin with text that passes for a mark. Standard error gives the first such line. Nor does it get
@@ -197,8 +201,15 @@ while it's read.
   It's also only tested that a region gives the right target, that a line here is the line that the
   survey counted, that a change since the survey is noticed, and that a refused file leaves nothing.
 
-**Exit code 0** means that nothing was recorded as unreadable, and no copy as refused. That every
-failure is recorded, so that each copy that's due is written or else named, is only tested.
+**A copy lets in nobody but you whom its original shuts out.** This is checked for each copy, before
+any text is written to it, on the permissions that the disk reports for it. The check is proved sound
+for every user, in any groups. It takes as given how a mode and an ACL are turned into rights, which is
+tested against a model in Python. That a copy gets all the permissions that it can, that none is refused
+needlessly, and that a folder that fails the check stays private, are only tested.
+
+**Exit code 0** means that nothing was recorded as unreadable, no copy as refused, and no folder as
+lacking its permissions. That every failure is recorded, so that each copy that's due is written or
+else named, is only tested.
 
 **Without `--convert`, the program only reads.** With it, the runtime lets it write only in OUT, and
 read only there and in the tree. That an OUT inside the tree is refused is only tested.
@@ -221,7 +232,8 @@ Also only tested:
   20,000 exceptions of two file types in another, and a 50 MB line.
 - Whole conversions. A script converts random trees, and compares the copies' bytes and permissions
   with what Python's codecs give. Simulations try a failing disk, a power cut, and a rewrite of the
-  original at each moment.
+  original at each moment. Another script draws owners, groups and ACLs, and converts with and without
+  the right to give a file away. No test acts as a second user.
 
 A file is read in pieces, at about 500 MB a second for French in UTF-8 and 300 MB in a single-byte
 encoding, and files are spread over the cores. Converting one takes a further second for each 100 MB.

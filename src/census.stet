@@ -40,15 +40,10 @@ pub table Omission | title: Str                      | plural: Str {
 
 pub data SetAside { path: Text, reason: Omission }
 pub data Unreadable { path: Text, reason: system.FsError }
-pub data Folder { version: Version, mode: Int }
-
-fn Folder.of(metadata: Metadata) -> Folder {
-  Folder { version: Version.of(metadata), mode: metadata.mode }
-}
 
 pub data Census {
   files: List<TextFile> = [],
-  folders: Map<Text, Folder> = Map(),  // those that the walk entered or tried to, by path
+  folders: Map<Text, Version> = Map(),  // those that the walk entered or tried to, by path
   set_aside: List<SetAside> = [],
   unreadable: List<Unreadable> = [],
 }

@@ -1,10 +1,13 @@
 // Writes corrected copies into a new folder, OUT. Nothing else changes the disk.
+part permissions
+
 import codec
 import cores
 import file_details
 import io
-import system { FsError }
-import unix { FileInfo }
+import system { FsError, OpenFile }
+import unix { FileControl, FileInfo, Process }
+import ./access { Permissions }
 import ./census { Census, Identity, Version }
 import ./characters
 import ./corrections { Correction }
@@ -13,7 +16,7 @@ import ./pastes { Screen }
 import ./transcoder { BadLine, Target, Transcoder, text_of_copy }
 
 // The tree, which is open only for reading, and a new folder outside it.
-pub type Destination { tree: io.Folder, tree_mode: Int, out: io.Folder }
+pub type Destination { tree: io.Folder, out: io.Folder }
 
 pub data InsideTree { path: Text }
 
@@ -22,26 +25,31 @@ pub InsideTree is Shown {
 }
 
 // Why a name got no copy.
-pub type Refusal = bad_line(BadLine) | changed | unreadable(FsError) | unwritable(FsError)
+pub type Refusal =
+  | bad_line(BadLine)
+  | changed
+  | unreadable(FsError)
+  | unwritable(FsError)
+  | too_open
 
 // `unfinished_folders` are those in OUT that couldn't be given their permissions, or be removed.
+// `private_folders` are those whose permissions would have let in others than their originals do.
 pub data Conversion {
   written: List<(Text, Target)> = [],
   refused: List<(Text, Refusal)> = [],
   unfinished_folders: List<(Text, FsError)> = [],
+  private_folders: List<Text> = [],
 }
 
-// Until it's finished, a file or a folder has to let us in, and mustn't let anyone else.
+// Until it has its permissions, a file or a folder has to let us in, and mustn't let anyone else.
 const private_file = 0o600
 const private_folder = 0o700
 
-const permissions = 0o777
 const piece_size = 1 << 16
 
 // Makes OUT, or else fails with nothing made.
 pub fn Destination.create(tree_path: Path, out_path: Path, census: Census) -> Destination {
   tree = io.Folder.open_to_read(tree_path)
-  tree_mode = file_details.metadata_of(tree).mode
   if would_lie_inside(out_path, tree, census) { fail InsideTree { path: out_path.display() } }
   file_details.make_folder(out_path, private_folder, durable: false)
   out = io.Folder.open_to_edit(out_path) catch e {
@@ -49,7 +57,7 @@ pub fn Destination.create(tree_path: Path, out_path: Path, census: Census) -> De
     fail e
   }
 
-  Destination { tree, tree_mode, out }
+  Destination { tree, out }
 }
 
 // This judges the folder that would hold OUT. Its real path sees through links, and its identity
@@ -63,7 +71,7 @@ fn would_lie_inside(out_path: Path, tree: io.Folder, census: Census) -> Bool {
 
   identity = Identity.of(file_details.metadata_of(parent))
   if identity == Identity.of(file_details.metadata_of(tree))
-      or census.folders.any((_, folder) => folder.version.identity == identity) {
+      or census.folders.any((_, folder) => folder.identity == identity) {
     return true
   }
 
@@ -72,7 +80,7 @@ fn would_lie_inside(out_path: Path, tree: io.Folder, census: Census) -> Bool {
   top == "/" or holder.starts_with("{top}/")
 }
 
-fn real_path(handle: system.OpenFile) -> Text {
+fn real_path(handle: OpenFile) -> Text {
   match FileInfo.real_path_of(handle) {
     :ok(path) => path
     :failed(reason) => fail reason
@@ -91,24 +99,45 @@ pub fn Destination.write_all(self, planned: [Correction], census: Census) -> Con
 
   // Inner folders come first, since a folder's permissions may shut us out of it.
   for folder in reverse folders.Tree.of(planned.map(item => parent_of(item.path))).numbers.keys() {
-    @finish_folder(folder, census) catch e {
-      conversion.unfinished_folders.push((folder, e.reason))
+    is_finished = @finish_folder(folder, census) catch e {
+      conversion.unfinished_folders.push(
+        (
+          folder,
+          match e {
+            FsError(reason) => reason
+            io.Error(failure) => failure.reason
+          },
+        )
+      )
+      continue
     }
+
+    if not is_finished { conversion.private_folders.push(folder) }
   }
 
   conversion
 }
 
 // Gives a folder its original's permissions, or removes it if none of its copies could be written.
-fn Destination.finish_folder(self, path: Str, census: Census) {
-  if path.is_empty() {
-    return file_details.set_metadata(@out, mode: @tree_mode & permissions)
+// Returns false if it has to stay private.
+fn Destination.finish_folder(self, path: Str, census: Census) -> Bool {
+  surveyed = census.folders.get(path) else panic("the walk entered each folder above a file")
+  if path.is_empty() { return open_up(@out, @tree, surveyed.identity) }
+  _ = @out.remove_folder_if_empty(path, durable: false)
+  if not @out.exists(path) { return true }
+  open_up(@out.subfolder(path), @tree.subfolder(path), surveyed.identity)
+}
+
+fn open_up(folder: io.Folder, original: io.Folder, surveyed: Identity) -> Bool {
+  if Identity.of(file_details.metadata_of(original)) != surveyed { fail FsError.changed }
+  give_default_acl(folder.handle, original.handle)
+  is_given = give_permissions(folder.handle, permissions_of(original.handle)) catch reason {
+    set_mode(folder.handle, private_folder)
+    fail reason
   }
 
-  _ = @out.remove_folder_if_empty(path, durable: false)
-  if not @out.exists(path) { return }
-  original = census.folders.get(path) else panic("the walk entered each folder above a file")
-  file_details.set_metadata(@out, path, mode: original.mode & permissions)
+  if not is_given { set_mode(folder.handle, private_folder) }
+  is_given
 }
 
 // Tries to write a copy, and returns none if it did.
@@ -119,6 +148,7 @@ fn Destination.refusal_of(self, item: Correction) -> Refusal? {
     return match e {
       Refusal(refusal) => refusal
       io.Error(failure) => :unwritable(failure.reason)
+      FsError(reason) => :unwritable(reason)
     }
   }
 
@@ -135,16 +165,20 @@ fn Destination.write(self, item: Correction, draft: Str) {
   claim before io.Folder.rename_new(_, _, _, _, _) { doubtful_paste returned none }
   claim if succeeds { io.Folder.rename_new returned _ }
 
+  // None of the text is written until the draft is known to let in nobody else.
+  claim before transcode(_, _, _) { give_permissions returned true }
+
   original = @tree.open(item.path) catch e { fail Refusal.unreadable(e.reason) }
-  mode = metadata_if_unchanged(original, item).mode
+  permissions = permissions_of(original.handle) catch reason { fail Refusal.unreadable(reason) }
+  check_unchanged(original, item)
   var output = Output { file: @out.create_new(draft, replacing: none, mode: private_file) }
+  if not give_permissions(output.file.handle, permissions) { fail Refusal.too_open }
   bad_line = earlier(doubtful_paste(original, item), transcode(original, item, edit output))
 
   // If the file has changed meanwhile, that may be all that's wrong with the line.
-  _ = metadata_if_unchanged(original, item)
+  check_unchanged(original, item)
   if bad_line is some(line) { fail Refusal.bad_line(line) }
 
-  file_details.set_metadata(output.file, mode: mode & permissions)
   output.file.sync()
   folder = parent_of(item.path)
   if not folder.is_empty() {
@@ -154,10 +188,9 @@ fn Destination.write(self, item: Correction, draft: Str) {
   @out.rename_new(draft, item.path, durable: false)
 }
 
-fn metadata_if_unchanged(original: io.File, item: Correction) -> unix.Metadata {
+fn check_unchanged(original: io.File, item: Correction) {
   metadata = file_details.metadata_of(original) catch e { fail Refusal.unreadable(e.reason) }
   if item.version != Version.of(metadata) { fail Refusal.changed }
-  metadata
 }
 
 fn earlier(one: BadLine?, other: BadLine?) -> BadLine? {

@@ -56,9 +56,13 @@ fn main() -> u8 {
     every census.take_census returned taken { taken.unreadable.is_empty() }
   }
 
-  // It also means that every copy was written.
+  // It also means that every copy was written, and every folder has its permissions.
   claim if result == 0 {
-    every Destination.write_all returned conversion { conversion.refused.is_empty() }
+    every Destination.write_all returned conversion {
+      conversion.refused.is_empty()
+        and conversion.unfinished_folders.is_empty()
+        and conversion.private_folders.is_empty()
+    }
   }
 
   options = cli.read<Options>("habits") catch e { return cli.report(e) }

@@ -43,6 +43,9 @@ pub fn problems_of(conversion: Conversion) -> List<Text> {
     + conversion.unfinished_folders.map(((path, error)) => {
       "couldn't finish the copy of the folder {wording.path(path)}/: {error}"
     })
+    + conversion.private_folders.map(path => {
+      "couldn't open up the copy of the folder {wording.path(path)}/: {reason(:too_open)}"
+    })
 }
 
 fn reason(refusal: Refusal) -> Text {
@@ -51,6 +54,7 @@ fn reason(refusal: Refusal) -> Text {
     :changed => "it changed after it was surveyed"
     :unreadable(error) => "it couldn't be read again: {error}"
     :unwritable(error) => "it couldn't be written: {error}"
+    :too_open => "it can't have the original's owner, group and ACL, and so would let in others"
   }
 }
 

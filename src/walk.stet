@@ -75,7 +75,7 @@ fn walk_once(top: io.Folder, only_device: Int?) -> Walk {
       continue
     }
 
-    walk.census.folders[entry.path] = Folder.of(entry.metadata)
+    walk.census.folders[entry.path] = Version.of(entry.metadata)
     waiting.append(walk.census.list(top.subfolder(entry.path), entry.path, only_device) catch e {
       walk.census.unreadable.push(Unreadable { path: entry.path, reason: e.reason })
       continue
@@ -95,7 +95,7 @@ fn Census.list(edit self, folder: io.Folder, folder_path: Str, only_device: Int?
   }
 
   // This is the version that's listed. Opening an automount point makes it another folder.
-  @folders[folder_path] = Folder.of(file_details.metadata_of(folder))
+  @folders[folder_path] = Version.of(file_details.metadata_of(folder))
   var entries = List<Entry>()
   listing = listing_of(folder, folder_path)
   for at, Listed { name, path } in reverse listing {
@@ -150,16 +150,13 @@ fn omission(name: Str, kind: system.FileKind, is_elsewhere: Bool) -> Omission? {
 
 // The folders that aren't as they were listed. One that has gone, or been replaced, is `missing`.
 fn Census.changed_folders(self, top: io.Folder) -> List<Unreadable> {
-  @folders.filter_map((path, folder) => {
+  @folders.filter_map((path, listed) => {
     now = Version.of(metadata_below(top, path) catch e {
       return Unreadable { path, reason: e.reason }
     })
 
-    if now == folder.version { return none }
-    Unreadable {
-      path,
-      reason: if now.identity == folder.version.identity { :changed } else { :missing },
-    }
+    if now == listed { return none }
+    Unreadable { path, reason: if now.identity == listed.identity { :changed } else { :missing } }
   })
 }
 
