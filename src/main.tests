@@ -748,3 +748,74 @@ test "a file that's added at any moment leaves the survey complete" with scenari
     result => { expect result.exit_code == 0 and has_copies_in("z") },
   )
 }
+
+const twice_report = """
+  Examined 5 text files.
+
+  Regions
+    folder  files  encoding  line endings  indentation
+    ./          5  utf-8     lf            no indentation
+
+  Files that differ from their region
+    z.txt: crlf, not lf
+
+  Files that switch habit partway, as if pasted together
+    twice.txt
+      line endings: lf in line 1, cr in line 2, crlf in line 3, cr in line 4, crlf in line 5
+
+  Converted copies
+    z.txt: utf-8, lf
+
+  """
+
+test "a file with CR CR LF gets no copy, and is surveyed as before" with scenarios {
+  scenarios.run(main, autostart: false, () => {
+    write_each("", ["a.txt", "b.txt", "c.txt"], "café\n")
+    write_file("t/twice.txt", "un\ndeux\r\r\ntrois\r\r\n")
+    write_file("t/z.txt", "été\r\n")
+    expect run_command("--convert out t") == CommandResult {
+      exit_code: 1,
+      stdout: twice_report,
+      stderr: "habits: no copy of twice.txt: line 2 ends in CR CR LF, which could be one line break or two\n",
+    }
+
+    expect_files("out", [("z.txt", "été\n")])
+  })
+}
+
+const blank_lines_report = """
+  Examined 6 text files.
+
+  Regions
+    folder  files  encoding  line endings  indentation
+    ./          6  utf-8     lf            no indentation
+
+  Files that differ from their region
+    dos.txt: crlf, not lf
+    mac.txt: cr, not lf
+
+  Files that switch habit partway, as if pasted together
+    joined.txt
+      line endings: cr in line 1, crlf in line 2
+
+  Converted copies
+    dos.txt: utf-8, lf
+    joined.txt: utf-8, lf
+    mac.txt: utf-8, lf
+
+  """
+
+test "blank lines, and a CR with text before the next CR LF, are still copied" with scenarios {
+  scenarios.run(main, autostart: false, () => {
+    write_each("", ["a.txt", "b.txt", "c.txt"], "café\n")
+    write_file("t/dos.txt", "un\r\n\r\ndeux\r\n")
+    write_file("t/joined.txt", "un\rdeux\r\n")
+    write_file("t/mac.txt", "un\r\rdeux\r")
+    expect run_command("--convert out t") == CommandResult { stdout: blank_lines_report }
+    expect_files("out", [
+      ("dos.txt", "un\n\ndeux\n"),
+      ("joined.txt", "un\ndeux\n"),
+      ("mac.txt", "un\n\ndeux\n"),
+    ])
+  })
+}
