@@ -167,3 +167,28 @@ test "whatever the survey takes for text has the same lines here" (fragments: Li
   break_count = profile.line_ending.runs.last()?.last_line else 0
   expect mixture is none and converted.count(byte => byte == '\n') == break_count
 }
+
+type Stroke = letter | cr | lf
+
+test "just a CR CR LF is refused, at its first CR's line, wherever the file is cut" (
+  strokes: List<Stroke>,
+  step: u8,
+) {
+  text = strokes
+    .map(stroke => match stroke {
+      :letter => "é"
+      :cr => "\r"
+      :lf => "\n"
+    })
+    .join("")
+  encoding = each(Habit.utf8, :dos_850, :utf16_le, :utf16_be)
+  original = stored(text, encoding) else panic("each has an é")
+  (before, rest) = text.cut_text("\r\r\n")
+  lines = before.replace("\r\n", "\n").replace("\r", "\n")
+  converted = copy_of(original, :throughout(encoding), unix, Int(step % 8) + 1) catch bad {
+    expect rest is not none and bad.number == lines.count("\n") + 1
+    return
+  }
+
+  expect rest is none and converted == lines.bytes
+}

@@ -13,13 +13,20 @@ pub spec fn Source.reading_of(self, line: Int) -> Habit? {
 }
 
 // The code points of a file from somewhere in a line on, with no marks and with `line_break` for
-// each line break. It's none if there's a mixture, or a byte that its encoding doesn't define.
+// each line break. It's none if there's a mixture, a byte that its encoding doesn't define, or a
+// CR CR LF, which could be one line break or two.
 pub spec fn text_of(source: Source, line: Int, bytes: [u8], line_break: [Int]) -> [Int]? {
   decreases bytes.size
 
   if bytes.is_empty() { return [] }
   encoding = try source.reading_of(line)
   (code, size) = try characters.first_of(encoding, bytes)
+  if code == 0x0d
+      and characters.first_of(encoding, bytes[size..]) is some((0x0d, second))
+      and characters.first_of(encoding, bytes[size + second..]) is some((0x0a, _)) {
+    return none
+  }
+
   if code == 0x0d and characters.first_of(encoding, bytes[size..]) is some((0x0a, more)) {
     return line_break + try text_of(source, line + 1, bytes[size + more..], line_break)
   }
