@@ -121,6 +121,10 @@ you put them back, above all those of files with few accents.
   a byte that its encoding doesn't define or a character that its target lacks, or if the copy would
   begin with text that passes for a mark. Standard error gives the first such line. Nor does it get
   one if it changed after the survey, or its copy can't be written.
+- A file that has CR CR LF anywhere gets no copy, and the line that its first CR ends is named. The
+  survey counts a CR and then a CR LF there. That rule has limits:
+  - It also refuses a file in which a blank line from DOS really does follow a line from a Mac.
+  - Other doubled breaks, such as LF CR, are still two, so those lines are copied double-spaced.
 - A file that switches encoding gets no copy if it has a *doubtful paste*: a run in a single-byte
   encoding that doesn't fit the region's, and as read has none of é, É, è, à, ê, ç and ’. That run's
   first line is named. So Latin-1's "Nom§Ville", which the survey calls cp850, isn't copied as
@@ -191,8 +195,9 @@ while it's read.
 - Apart from the encoding, only the line breaks and byte-order marks change, to those of the target.
 - A copy gets its name only once all of that text is written, and a search for a doubtful paste has
   found none. That the search is right, and that a copy survives a power cut whole, are only tested.
-- A file that's refused for a mixture, a byte or a character does have one of those flaws. That the
-  right line is named, and which text passes for a mark, are only tested.
+- A file with CR CR LF gets no copy. One that's refused for that, or for a mixture, a byte or a
+  character, does have one of those flaws. That the right line is named, and which text passes for a
+  mark, are only tested.
 - A name is due a copy in just two cases: it doesn't fit its target, or it isn't plain ASCII and is
   read in its region's encoding, which isn't the target's.
 - A file is read by its runs if it switches. Otherwise it's read in its region's encoding if it fits

@@ -273,3 +273,13 @@ test "a pasted file is refused at its first flawed line, and leaves nothing" (
     expect named == [] and io.exists("out/sub/x")
   }
 }
+
+test "a doubtful paste is named before a CR CR LF inside it, unless a later line clears it" {
+  (last, expected) = each(
+    ("No%EBl\n", BadLine { number: 2, flaw: :doubtful_paste(:latin1) }),
+    ("%E9t%E9\n", BadLine { number: 3, flaw: :doubled_cr }),
+  )
+
+  Fs.write_file("tree/x", raw("été\nNo%EBl\nplain\r\r\n{last}"))
+  expect convert().refused == [("x", :bad_line(expected))]
+}

@@ -67,6 +67,7 @@ fn flaw_phrase(flaw: Flaw) -> Text {
       shown = if character.is_unsafe_to_print() { code } else { "{character} ({code})" }
       "has {shown}, which {encoding.title} lacks"
     }
+    :doubled_cr => "ends in CR CR LF, which could be one line break or two"
     :false_mark => "begins with text that would pass for a byte-order mark"
     :doubtful_paste(encoding) =>
       "begins a doubtful paste, with no common French accent as {encoding.title} reads it"

@@ -35,13 +35,14 @@ pub type Flaw =
   | mixture
   | undefined_byte(Habit)
   | missing_character(Char, Habit)
+  | doubled_cr             // CR CR LF
   | false_mark             // The copy would begin with text whose bytes are a byte-order mark's.
   | doubtful_paste(Habit)  // A run begins here that the survey may well have misread.
 
 pub data BadLine { number: Int, flaw: Flaw }
 
-// Enough to see a CR and the character after it.
-pub const lookahead = 2 * characters.max_size
+// Enough to see a CR and the two characters after it.
+pub const lookahead = 3 * characters.max_size
 
 pub type Transcoder {
   source: Source,
@@ -132,9 +133,15 @@ fn Transcoder.convert_next(edit self, bytes: [u8], edit out: List<u8>) -> Size {
   encoding = @encoding else fail @bad_line(:mixture)
   (character, size) =
     characters.decode(encoding, bytes) else fail @bad_line(:undefined_byte(encoding))
-  if character == '\r' and characters.decode(encoding, bytes[size..]) is some(('\n', more)) {
-    @end_line(edit out)
-    return size + more
+  if character == '\r' and characters.decode(encoding, bytes[size..]) is some((next, more)) {
+    if next == '\r' and characters.decode(encoding, bytes[size + more..]) is some(('\n', _)) {
+      fail @bad_line(:doubled_cr)
+    }
+
+    if next == '\n' {
+      @end_line(edit out)
+      return size + more
+    }
   }
 
   if character is '\r' | '\n' {

@@ -26,7 +26,7 @@ test "every line break becomes the target's, and a last line without one stays s
     (Habit.cr, "a\r\tb\r\r  c\r\r\rd"),
   )
 
-  expect copy_by_runs("a\n\tb\r\r\n  c\r\n\n\rd", Target { ..unix, line_ending }) == expected.bytes
+  expect copy_by_runs("a\n\tb\r\n\r  c\r\n\n\rd", Target { ..unix, line_ending }) == expected.bytes
 }
 
 test "page breaks, Unicode's separators and DOS's end-of-file mark are text" {
@@ -160,7 +160,15 @@ test "whatever the survey takes for text has the same lines here" (fragments: Li
   source: Source = :by_runs(profile.encoding)
   mixture = profile.encoding.runs.first_where(run => run.fits.is_empty())
   converted = copy_of(original, source, unix) catch bad {
-    expect bad.flaw is :mixture and bad.number == mixture?.first_line
+    if bad.flaw is :doubled_cr {
+      endings = profile.line_ending.runs
+      expect endings.any(run => run.fits.has(:cr) and run.last_line == bad.number)
+      expect endings.any(run => run.fits.has(:crlf) and run.first_line == bad.number + 1)
+      expect mixture is none or (mixture is some(run) and run.first_line > bad.number)
+    } else {
+      expect bad.flaw is :mixture and bad.number == mixture?.first_line
+    }
+
     return
   }
 

@@ -73,7 +73,7 @@ pub spec fn Transcoder.has_added(self, before: Transcoder, old_out: [u8], out: [
 // Whether a flaw really keeps a text from having a copy. This takes a false mark on trust.
 pub spec fn Flaw.spoils(self, text: [Int]?, target: Target) -> Bool {
   match self {
-    :mixture | :undefined_byte(_) => text is none
+    :mixture | :undefined_byte(_) | :doubled_cr => text is none
     :missing_character(character, _) => characters.lacks(target.encoding, character)
       and if text is some(codes) { codes.has(Int(character)) }
     :false_mark => code_pages.all.has(target.encoding)
