@@ -819,3 +819,85 @@ test "blank lines, and a CR with text before the next CR LF, are still copied" w
     ])
   })
 }
+
+const undecided_report = """
+  Examined 1 text file.
+
+  Regions
+    folder  files  encoding   line endings  indentation
+    ./          1  undecided  undecided     undecided
+
+  Files that switch habit partway, as if pasted together
+    x.txt
+      encoding: utf-8 in line 1, utf-8-bom in line 3
+      line endings: lf in lines 1-2, crlf in lines 3-4
+      indentation: tabs in line 2, 2 spaces in line 4
+
+  Converted copies
+    x.txt: utf-8, lf
+
+  """
+
+test "a region whose only file switches on every count is undecided" with scenarios {
+  scenarios.run(main, autostart: false, () => {
+    write_file("t/x.txt", "café\n\tmenu\n\u{feff}thé\r\n  menu\r\n")
+    expect run_command("--convert out t") == CommandResult { stdout: undecided_report }
+    expect_files("out", [("x.txt", "café\n\tmenu\nthé\n  menu\n")])
+  })
+}
+
+const undecided_endings_report = """
+  Examined 1 text file.
+
+  Regions
+    folder  files  encoding  line endings  indentation
+    ./          1  ascii     undecided     no indentation
+
+  Files that switch habit partway, as if pasted together
+    x.txt
+      line endings: lf in line 1, crlf in line 2
+
+  """
+
+const undecided_settings = """
+  root = true
+
+  [*]
+
+  # Exceptions
+
+  [/x.txt]
+  # line endings: lf in line 1, crlf in line 2
+  end_of_line = unset
+
+  """
+
+test "only the count that switches is undecided, and the settings don't say so" with scenarios {
+  scenarios.run(main, autostart: false, () => {
+    write_file("t/x.txt", "un\ndeux\r\n")
+    expect run_command("t") == CommandResult { stdout: undecided_endings_report }
+    expect run_command("-e t") == CommandResult { stdout: undecided_settings }
+  })
+}
+
+const undecided_encoding_report = """
+  Examined 2 text files.
+
+  Regions
+    folder  files  encoding   line endings  indentation
+    ./          2  undecided  lf            no indentation
+
+  Files that switch habit partway, as if pasted together
+    x.txt
+      encoding: utf-8 in line 1, utf-8-bom in line 2
+      line endings: lf in line 1, crlf in line 2
+
+  """
+
+test "a plain file decides the line endings, but not the encoding" with scenarios {
+  scenarios.run(main, autostart: false, () => {
+    write_file("t/plain.txt", "plain\n")
+    write_file("t/x.txt", "café\n\u{feff}thé\r\n")
+    expect run_command("t") == CommandResult { stdout: undecided_encoding_report }
+  })
+}
