@@ -1,5 +1,5 @@
 import ./census { TextFile }
-import ./sample_trees { Group, Place, file, files_of, generated_files }
+import ./sample_trees { Group, Place, Sample, file, files_of, generated_files }
 import ./samples { profile_of, raw }
 
 fn report_for(files: [TextFile]) -> Text {
@@ -60,4 +60,25 @@ test "the report has each exception once, and nothing else" (groups: List<Group>
   }
 
   expect listed == switches
+}
+
+test "a region shows no habit only if no file there switches, and is undecided only if one does" (
+  samples: List<(Place, Sample)>,
+  linked: Place,
+) {
+  var files = files_of(samples.map(((place, sample)) => (place, sample, 1)))
+  files.push(file(["pasted", "{linked.prefix}link"], :pasted))
+  divided = regions.divide(files, 1)
+  report = text(Census { files }, divided, exceptions.find(files, divided), lists_all: true)
+  for row in lines_under(report, "Regions")[1..] {
+    cells = row.split_text("  ").map(cell => cell.trim()).filter(cell => not cell.is_empty())
+    folder = cells[0].trim_suffix("/").trim_prefix(".")
+    inside = files.filter(file => file.paths.any(path => divided.around(path) == folder))
+    for at, axis in Axis.all {
+      setting = divided.settings_around("{cells[0].trim_prefix("./")}name").on(axis).title
+      is_false = setting is "ascii" | "no line breaks" | "no indentation"
+        and inside.any(file => file.profile.trail(axis).is_mixed())
+      expect cells[2 + at] == if is_false { "undecided" } else { setting }
+    }
+  }
 }
