@@ -63,6 +63,7 @@ None.
 - A file fits every setting that its evidence allows. So Latin-1 text is no exception in a
   Windows-1252 region, a file with no indentation is none anywhere, and an empty file fits everything.
 - A file that switches habit doesn't vote on that count, and is an exception wherever it is.
+- Any name of a hard-linked file that switches can make its own region "undecided".
 - The regions minimize the exceptions plus a price for each setting that a folder changes, separately
   for encoding, line endings and indentation. In a tie, a folder keeps its parent's setting.
 - A run of lines goes from the first line that shows its habit to the last. The paste itself may be

@@ -32,6 +32,9 @@ It prints:
         encoding: latin1 in line 1, utf-8 in line 2
         line endings: crlf in line 1, lf in lines 2-3
 
+A file that switches has no vote on that count. Where that would leave its region as "ascii", "no line
+breaks" or "no indentation", the table says "undecided".
+
 `tmp/habits --editorconfig tmp/demo` prints the same survey as an `.editorconfig` for the top of the
 tree, with a section for each region and then those of the exceptions.
 
@@ -103,9 +106,10 @@ NOTES.md has the finer rules.
 or misses a pasted piece, the copy has the misreading and nothing says so. Look at the copies before
 you put them back, above all those of files with few accents.
 
-- A file's target is its region's encoding and line endings, where "ascii" stands for utf-8 and "no
-  line breaks" for lf. It gets a copy, under its path in the tree, if it doesn't fit its target or
-  switches on either count. Each name of a hard-linked file is judged and copied by itself.
+- A file's target is its region's encoding and line endings, where "ascii" stands for utf-8, "no line
+  breaks" for lf, and "undecided" for the same. It gets a copy, under its path in the tree, if it
+  doesn't fit its target or switches on either count. Each name of a hard-linked file is judged and
+  copied by itself.
 - Under `--to-utf8`, a file that isn't plain ASCII gets a copy whenever the survey reads it in another
   encoding, even if its bytes would pass for UTF-8, as a Mac's "d’état" does. That has a limit: a lone
   "10 MΩ" in UTF-8, among Mac files, is converted as Mac text too, and becomes "10 MŒ©".

@@ -11,7 +11,7 @@ import ./wording
 // `lists_all` gives every switch, and names what's otherwise only counted.
 pub fn text(census: Census, regions: Regions, found: [Exception], lists_all: Bool) -> Text {
   var text = summary(census)
-  text.add(section("Regions", region_table(census, regions)))
+  text.add(section("Regions", region_table(census, regions, found)))
   text.add(section("Files that differ from their region", differences(found)))
   (pasted, restless) = switches(found, lists_all)
   text.add(section("Files that switch habit partway, as if pasted together", pasted))
@@ -99,24 +99,40 @@ fn summary(census: Census) -> Text {
   text
 }
 
-fn region_table(census: Census, regions: Regions) -> List<Text> {
+fn region_table(census: Census, regions: Regions, found: [Exception]) -> List<Text> {
   if census.files.is_empty() { return [] }
   var counts = Map<Text, Int>()
   for file in census.files { counts.increment(regions.around(file.paths[0])) }
 
+  // A file that switches has no vote, so its region may show no habit though the file has several.
+  var undecided = Set<(Text, Axis)>()
+  for item in found {
+    if item.finding is :switches(_) and item.setting is :ascii | :unbroken | :unindented {
+      undecided.add((regions.around(item.path), item.axis))
+    }
+  }
+
   var rows: List<List<Text>> = [["folder", "files"]]
   for axis in Axis.all { rows[0].push(axis.title) }
-  rows.push(region_row("", counts.get("") else 0, regions.top))
+  rows.push(region_row("", counts.get("") else 0, regions.top, undecided))
   for folder, settings in regions.inner {
-    rows.push(region_row(folder, counts.get(folder) else 0, settings))
+    rows.push(region_row(folder, counts.get(folder) else 0, settings, undecided))
   }
 
   unicode.format_table(rows, [:left, :right, :left, :left, :left]).lines().map(line => "{line}")
 }
 
-fn region_row(folder: Str, file_count: Int, settings: Settings) -> List<Text> {
+fn region_row(
+  folder: Str,
+  file_count: Int,
+  settings: Settings,
+  undecided: Set<(Text, Axis)>,
+) -> List<Text> {
   var row: List<Text> = ["{wording.path(folder)}/", file_count.with_commas()]
-  for axis in Axis.all { row.push(settings.on(axis).title) }
+  for axis in Axis.all {
+    row.push(if undecided.has((folder, axis)) { "undecided" } else { settings.on(axis).title })
+  }
+
   row
 }
 
