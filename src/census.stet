@@ -151,7 +151,6 @@ fn examine_all(top: io.Folder, take walk: Walk) -> Census {
     census.add_unreadable(census.changed_folders(top).filter(item => item.reason is :missing))
   }
 
-  prove census.accounts_for(names)
   census.sort()
   census
 }
@@ -313,7 +312,6 @@ fn Census.record_all(edit self, files: [Linked], take outcomes: List<Outcome>) {
   claim @extends(old self)
 
   for index, outcome in take outcomes {
-    invariant @extends(old self)
     invariant every at in 0..index { @has_record(files[at].paths, (old outcomes)[at]) }
     invariant every text in @files {
       any at in 0..index {

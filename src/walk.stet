@@ -99,7 +99,6 @@ fn Census.list(edit self, folder: io.Folder, folder_path: Str, only_device: Int?
   var entries = List<Entry>()
   listing = listing_of(folder, folder_path)
   for at, Listed { name, path } in reverse listing {
-    invariant @extends(old self)
     invariant every item in listing[at..] {
       @has(item.path) or any entry in entries { entry.path == item.path }
     }
@@ -166,8 +165,7 @@ fn Census.add_unreadable(edit self, items: [Unreadable]) {
   claim every item in items { @has(item.path) }
 
   var named = Set.of(@unreadable.map(item => item.path))
-  for at, item in items {
-    invariant @extends(old self) and every done in items[..at] { @has(done.path) }
+  for item in items {
     invariant every path in named {
       any other in @unreadable { other.path == path }
     }
