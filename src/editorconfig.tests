@@ -1,5 +1,5 @@
 import system
-import ./census { TextFile }
+import ./census { TextFile, Unreadable }
 import ./sample_trees { Group, Place, file, files_of, generated_files }
 
 fn document_for(files: [TextFile]) -> Document {
@@ -83,4 +83,14 @@ test "an editor that reads it gets settings that suit every name" (
       }
     }
   }
+}
+
+test "folders that are named as unreadable, even the top, leave the sections as they were" {
+  files = files_of([(:top, :unix, 9), (:a, :windows, 3)])
+    + ["x.bat", "y.bat", "z.bat"].map(name => file([name], :dos))
+  divided = regions.divide(files, 3)
+  unreadable = ["", "a"].map(path => Unreadable { path, reason: :changed })
+  document =
+    write(Census { files, unreadable }, divided, exceptions.find(files, divided), lists_all: true)
+  expect document.text == document_for(files).text and document.text.contains("\n[/*.bat]\n")
 }
