@@ -173,7 +173,7 @@ the walk through the tree meets no path twice.
 
 **Every name that the survey has seen is examined, set aside or named as unreadable,** or else is
 recorded as a folder, however the tree changes meanwhile. That each such folder is then listed or
-named, and that nothing escapes the walk by moving, are only tested.
+named, that nothing escapes the walk by moving, and that standard error has each name, are only tested.
 
 **A file's runs cover its lines,** for encoding, line endings and indentation.
 - They're in order and don't overlap. Each begins and ends at a line with evidence, and every such
@@ -213,8 +213,9 @@ while it's read.
 **A copy lets in nobody but you whom its original shuts out.** This is checked for each copy, before
 any text is written to it, on the permissions that the disk reports for it. The check is proved sound
 for every user, in any groups. It takes as given how a mode and an ACL are turned into rights, which is
-tested against a model in Python. That a copy gets all the permissions that it can, that none is refused
-needlessly, and that a folder that fails the check stays private, are only tested.
+tested against a model in Python. It's only tested that the check is given the right original, that a
+copy gets all the permissions that it can, that none is refused needlessly, and that a folder that fails
+the check stays private.
 
 **Exit code 0** means that nothing was recorded as unreadable, no copy as refused, and no folder as
 lacking its permissions. That every failure is recorded, so that each copy that's due is written or

@@ -100,15 +100,12 @@ pub fn Destination.write_all(self, planned: [Correction], census: Census) -> Con
   // Inner folders come first, since a folder's permissions may shut us out of it.
   for folder in reverse folders.Tree.of(planned.map(item => parent_of(item.path))).numbers.keys() {
     is_finished = @finish_folder(folder, census) catch e {
-      conversion.unfinished_folders.push(
-        (
-          folder,
-          match e {
-            FsError(reason) => reason
-            io.Error(failure) => failure.reason
-          },
-        )
-      )
+      cause = match e {
+        FsError(reason) => reason
+        io.Error(failure) => failure.reason
+      }
+
+      conversion.unfinished_folders.push((folder, cause))
       continue
     }
 
@@ -193,6 +190,7 @@ fn check_unchanged(original: io.File, item: Correction) {
   if item.version != Version.of(metadata) { fail Refusal.changed }
 }
 
+// A tie goes to `one`.
 fn earlier(one: BadLine?, other: BadLine?) -> BadLine? {
   first = one else return other
   if other is some(second) and second.number < first.number { second } else { first }

@@ -6,6 +6,7 @@ part of census
 // A walk's regular files, in its order. All the other names are in `census`.
 data Walk { names: List<Name> = [], census: Census = Census {} }
 
+// A name that a folder's listing gave.
 data Listed { name: Text, path: Text }
 
 // A regular file or a folder that has been listed, and is yet to be visited.
@@ -85,7 +86,7 @@ fn walk_once(top: io.Folder, only_device: Int?) -> Walk {
   walk
 }
 
-// Returns a folder's regular files and subfolders, the first last, and records its other names.
+// Returns a folder's regular files and subfolders in reverse order, and records its other names.
 fn Census.list(edit self, folder: io.Folder, folder_path: Str, only_device: Int?) -> List<Entry> {
   claim @files == old @files and @extends(old self)
   claim every listing_of returned listing {
