@@ -18,9 +18,10 @@ None.
    be examined is named, even if it moved meanwhile, and the exit code says so.
    - Limit: a move between two folders can be missed if it comes within one tick of the disk's clock
      after their last change.
-7. The survey changes nothing in the tree, and follows no link out of it.
-   - Limit: reading a file may update its time of last access, here and in rule 11. Mounting the tree
-     read-only or with `noatime` prevents that.
+7. The program changes nothing in the tree, and follows no link out of it. It writes no file except in
+   the OUT that `--convert` names.
+   - Limit: reading a file may update its time of last access. Mounting the tree read-only or with
+     `noatime` prevents that.
 8. When pieces that each clearly show their encoding are pasted together, converting each reported
    run from its reported encoding gives back their text.
    - Limit: a misreading that could have been meant never counts towards a switch, however often it
@@ -34,11 +35,8 @@ None.
      in Latin-1.
 10. A copy reads as exactly its original's text, apart from the kind of line break and byte-order
     marks. Otherwise there's no copy, not even part of one, and standard error and the exit code say so.
-11. Converting changes nothing in the tree, and writes nothing outside OUT. Without `--convert`, no
-    file is written.
-12. Sharing never gives the `.editorconfig` more sections than it would have without.
-13. The report names every exception, one by one.
-14. A copy never lets in anyone whom its original shuts out, apart from whoever runs the program.
+11. Sharing never gives the `.editorconfig` more sections than it would have without.
+12. A copy never lets in anyone whom its original shuts out, apart from whoever runs the program.
     - Limit: this goes by the owners, modes and POSIX ACLs in the tree. It doesn't see the folders
       above the tree, an NFSv4 or Windows ACL, or an SELinux label.
 
@@ -48,7 +46,6 @@ None.
 - Symbolic links, pipes, sockets, devices and the folders `.git`, `.hg`, `.svn` and `.bzr` are set
   aside. The top of the tree may itself be a link. What's set aside is counted by its names, so a
   binary file with three hard links counts as three.
-- A file that's replaced, removed or written during the survey may be reported as unreadable.
 - If a folder changes during the walk, the tree is walked once more. A name that only the first walk
   saw is unreadable, even if what it named is examined under a new one. A folder that changes during
   the second walk is named too, the top as ".", and what was found in it is still examined.
@@ -56,14 +53,12 @@ None.
   its names is still compared with its own region.
 - A region is a folder and all below it, less the regions inside it. A habit that follows a file
   type, such as CR LF in every `.bat`, shows up as exceptions.
-- A folder gets a setting of its own only if that spares at least three exceptions, or the number
-  that `--min-files` gives.
 - UTF-8 with a byte-order mark isn't compatible with ASCII, and nor is UTF-16, since an editor with
   that setting would change an ASCII file's bytes.
 - A file fits every setting that its evidence allows. So Latin-1 text is no exception in a
   Windows-1252 region, a file with no indentation is none anywhere, and an empty file fits everything.
-- A file that switches habit doesn't vote on that count, and is an exception wherever it is.
-- Any name of a hard-linked file that switches can make its own region "undecided".
+- A file that switches habit is an exception wherever it is, and any of its names can make that name's
+  region "undecided".
 - The regions minimize the exceptions plus a price for each setting that a folder changes, separately
   for encoding, line endings and indentation. In a tie, a folder keeps its parent's setting.
 - A run of lines goes from the first line that shows its habit to the last. The paste itself may be
@@ -78,9 +73,7 @@ None.
 - A character is out of place if it's a symbol between letters, or a capital after a small letter,
   other than the É of a name such as "InfoÉtat". That rules out an encoding for the line, unless the
   line has such a character in all of them. The bytes of a DOS table's "│" and "║" never are.
-- A "¼", "½" or "¾" that follows a digit or touches no letter is a fraction. A run with one doesn't
-  fit ISO 8859-15, unless another of its characters is more natural there than in Latin-1. In a
-  pasted file, each run is judged by itself.
+- In a pasted file, the fractions of each run are judged by themselves.
 - Bytes that spell a Western letter, a punctuation mark or a sign such as "€" or "™" in UTF-8 are
   taken for UTF-8, unless they're part of a longer DOS ruling, such as "─┬┐".
 - Any other line that's valid UTF-8 may also be in a single-byte encoding that reads it naturally,
@@ -109,11 +102,10 @@ None.
 - A character that an `.editorconfig` can't hold, such as a Latin-1 byte in a name, becomes a wildcard
   that matches no sibling. If two names differ only in such characters, their sections are comments.
   They may join a shared section, but only one that replaces a section that isn't a comment.
-- Three or more exceptions share a section if they're directly in one folder, have one extension and
-  set the same things. Each name of a hard-linked file counts. A file that switches never shares.
-- They share only if each setting suits every other text file that the heading matches, a file named
-  just `.bat` included, or is overridden by that file's own section further down. An empty file is no
-  obstacle, and nor is whatever was set aside or couldn't be read.
+- Each name of a hard-linked file counts towards a shared section.
+- A shared section has to suit a file named just `.bat` too. It needn't suit a file on a count that the
+  file's own section overrides further down. An empty file is no obstacle, and nor is whatever was set
+  aside or couldn't be read.
 - An earlier exception's section doesn't move below a shared one. If the shared one would override it
   wrongly, the exceptions keep their own sections.
 - A shared encoding suits a file that isn't plain ASCII only if the survey reads the file in it, with
@@ -122,16 +114,13 @@ None.
 - If several groups have the same folder and extension, they're tried in the order of their first
   sections. A heading comes twice if the second group's settings suit the first's files too.
 - An `.editorconfig` that's already in the tree is surveyed like any other text file, and isn't obeyed.
-- Under `--to-utf8`, a file that isn't plain ASCII gets a copy whenever the survey reads it in another
-  encoding, even if its bytes would pass for UTF-8.
 - When a file is converted, a run that fits several encodings is read in the one that the report
   names. The lines between runs are plain ASCII.
 - A run of plain ASCII is never a doubtful paste. In a region whose encoding is undecided, no other
-  single-byte run fits, so each needs a common accent. `--to-utf8` makes no difference to that.
+  single-byte run fits, so each needs a common accent.
 - An encoding has the characters that the survey knows in it. So Latin-1 and ISO 8859-15 lack the
   controls U+0080 to U+009F. An accent isn't joined to its letter to make it fit.
-- Text whose copy would begin with the bytes of a byte-order mark, as "ï»¿" or "ÿþ" would in Latin-1,
-  gets no copy. Further on, it's written like any other text.
+- Text passes for a byte-order mark only at the start of a copy, where "ï»¿" or "ÿþ" would in Latin-1.
 - A file has changed since the survey if it's another file, or has another size, time of modification
   or time of status change. So a `chmod` or a new hard link counts, and an edit that keeps the size
   within one tick of the disk's clock is missed.
@@ -141,8 +130,7 @@ None.
 - A copy gets its name only once it's whole and on the disk, and never replaces another, as it could
   on a disk that ignores case. A run that's killed, or whose disk won't remove a draft, can leave
   files named `unfinished-…` at the top of OUT.
-- A copy doesn't take its original's times or set-ID bits. A folder keeps its sticky bit, since others
-  could otherwise replace the copies in it. Nothing keeps an ACL that it inherits from above OUT.
+- A copy doesn't take its original's times or set-ID bits, or keep an ACL that it inherits from above OUT.
 - An owner, a group or an ACL that can't be kept is passed over without a word, if nobody gains by it.
   Anyone is taken to be possibly in any group. The right to execute counts as a gain, and so does a
   right that the original denies its own owner.

@@ -42,7 +42,8 @@ Three or more exceptions share one section, such as `[/tools/*.bat]`, if they're
 folder, have the same extension and set the same things. It stands where the first of theirs would.
 An extension is ASCII letters or digits, and its case matters. A file that switches habit never
 shares. Since the heading matches every `.bat` in the folder, they don't share if that would give
-another text file a wrong setting, as it would a `.bat` with LF. The report names each one either way.
+another text file a wrong setting, as it would a `.bat` with LF. The report names every
+exception, whether or not it shares.
 
 | Option | Effect |
 |-|-|
