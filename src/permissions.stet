@@ -58,6 +58,19 @@ fn give_permissions(file: OpenFile, original: Permissions) -> Bool {
   permissions_of(file).are_within(original, me)
 }
 
+// Gives a private folder its original's permissions. Returns false if it has to stay private.
+fn open_up(folder: io.Folder, original: io.Folder, surveyed: Identity) -> Bool {
+  if Identity.of(file_details.metadata_of(original)) != surveyed { fail FsError.changed }
+  give_default_acl(folder.handle, original.handle)
+  is_given = give_permissions(folder.handle, permissions_of(original.handle)) catch reason {
+    set_mode(folder.handle, private_folder)
+    fail reason
+  }
+
+  if not is_given { set_mode(folder.handle, private_folder) }
+  is_given
+}
+
 // Gives a folder the ACL that new files in it will start with, if the disk allows.
 fn give_default_acl(folder: OpenFile, original: OpenFile) {
   acl = acl_of(original, default_acl)
