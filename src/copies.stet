@@ -26,13 +26,13 @@ pub type Refusal =
   | unwritable(FsError)
   | too_open
 
-// `unfinished_folders` are those in OUT that couldn't be given their permissions, or be removed.
-// `private_folders` are those whose permissions would have let in others than their originals do.
+// Why a folder in OUT wasn't given its original's permissions, or wasn't removed if it's empty.
+pub type FolderProblem = failed(FsError) | too_open
+
 pub data Conversion {
   written: List<(Text, Target)> = [],
   refused: List<(Text, Refusal)> = [],
-  unfinished_folders: List<(Text, FsError)> = [],
-  private_folders: List<Text> = [],
+  unfinished_folders: List<(Text, FolderProblem)> = [],
 }
 
 // Until it has its permissions, a file or a folder has to let us in, and mustn't let anyone else.
@@ -51,17 +51,18 @@ pub fn Destination.write_all(self, planned: [Correction], census: Census) -> Con
 
   // Inner folders come first, since a folder's permissions may shut us out of it.
   for folder in reverse folders.Tree.of(planned.map(item => parent_of(item.path))).numbers.keys() {
-    is_finished = @finish_folder(folder, census) catch e {
-      cause = match e {
-        FsError(reason) => reason
-        io.Error(failure) => failure.reason
-      }
-
-      conversion.unfinished_folders.push((folder, cause))
-      continue
+    @finish_folder(folder, census) catch e {
+      conversion.unfinished_folders.push(
+        (
+          folder,
+          match e {
+            FolderProblem(problem) => problem
+            io.Error(failure) => :failed(failure.reason)
+            FsError(reason) => :failed(reason)
+          },
+        )
+      )
     }
-
-    if not is_finished { conversion.private_folders.push(folder) }
   }
 
   conversion

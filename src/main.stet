@@ -59,9 +59,7 @@ fn main() -> u8 {
   // It also means that every copy was written, and every folder has its permissions.
   claim if result == 0 {
     every Destination.write_all returned conversion {
-      conversion.refused.is_empty()
-        and conversion.unfinished_folders.is_empty()
-        and conversion.private_folders.is_empty()
+      conversion.refused.is_empty() and conversion.unfinished_folders.is_empty()
     }
   }
 

@@ -49,11 +49,10 @@ fn real_path(handle: OpenFile) -> Text {
 }
 
 // Gives a folder its original's permissions, or removes it if none of its copies could be written.
-// Returns false if it has to stay private.
-fn Destination.finish_folder(self, path: Str, census: Census) -> Bool {
+fn Destination.finish_folder(self, path: Str, census: Census) {
   surveyed = census.folders.get(path) else panic("the walk entered each folder above a file")
   if path.is_empty() { return open_up(@out, @tree, surveyed.identity) }
   _ = @out.remove_folder_if_empty(path, durable: false)
-  if not @out.exists(path) { return true }
+  if not @out.exists(path) { return }
   open_up(@out.subfolder(path), @tree.subfolder(path), surveyed.identity)
 }

@@ -58,8 +58,8 @@ fn give_permissions(file: OpenFile, original: Permissions) -> Bool {
   permissions_of(file).are_within(original, me)
 }
 
-// Gives a private folder its original's permissions. Returns false if it has to stay private.
-fn open_up(folder: io.Folder, original: io.Folder, surveyed: Identity) -> Bool {
+// Gives a private folder its original's permissions, or else fails and leaves it private.
+fn open_up(folder: io.Folder, original: io.Folder, surveyed: Identity) {
   if Identity.of(file_details.metadata_of(original)) != surveyed { fail FsError.changed }
   give_default_acl(folder.handle, original.handle)
   is_given = give_permissions(folder.handle, permissions_of(original.handle)) catch reason {
@@ -67,8 +67,10 @@ fn open_up(folder: io.Folder, original: io.Folder, surveyed: Identity) -> Bool {
     fail reason
   }
 
-  if not is_given { set_mode(folder.handle, private_folder) }
-  is_given
+  if not is_given {
+    set_mode(folder.handle, private_folder)
+    fail FolderProblem.too_open
+  }
 }
 
 // Gives a folder the ACL that new files in it will start with, if the disk allows.

@@ -1,7 +1,7 @@
 // Writes the survey for people to read.
 import unicode
 import ./census { Census, Omission }
-import ./copies { Conversion, Refusal }
+import ./copies { Conversion, FolderProblem, Refusal }
 import ./exceptions { Exception }
 import ./habits { Axis }
 import ./regions { Regions, Settings }
@@ -37,15 +37,24 @@ pub fn copies(conversion: Conversion) -> Text {
   }))
 }
 
-// The lines for standard error.
+// The lines for standard error: the files, the folders that failed, and those that were kept
+// private.
 pub fn problems_of(conversion: Conversion) -> List<Text> {
   conversion.refused.map(((path, refusal)) => "no copy of {wording.path(path)}: {reason(refusal)}")
-    + conversion.unfinished_folders.map(((path, error)) => {
-      "couldn't finish the copy of the folder {wording.path(path)}/: {error}"
-    })
-    + conversion.private_folders.map(path => {
-      "couldn't open up the copy of the folder {wording.path(path)}/: {reason(:too_open)}"
-    })
+    + conversion.unfinished_folders
+      .sorted_by(((_, problem)) => problem is :too_open)
+      .map(((path, problem)) => folder_line(path, problem))
+}
+
+const lets_in_others =
+  "it can't have the original's owner, group and ACL, and so would let in others"
+
+fn folder_line(path: Str, problem: FolderProblem) -> Text {
+  folder = "the copy of the folder {wording.path(path)}/"
+  match problem {
+    :failed(error) => "couldn't finish {folder}: {error}"
+    :too_open => "couldn't open up {folder}: {lets_in_others}"
+  }
 }
 
 fn reason(refusal: Refusal) -> Text {
@@ -54,7 +63,7 @@ fn reason(refusal: Refusal) -> Text {
     :changed => "it changed after it was surveyed"
     :unreadable(error) => "it couldn't be read again: {error}"
     :unwritable(error) => "it couldn't be written: {error}"
-    :too_open => "it can't have the original's owner, group and ACL, and so would let in others"
+    :too_open => lets_in_others
   }
 }
 

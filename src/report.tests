@@ -82,3 +82,18 @@ test "a region shows no habit only if no file there switches, and is undecided o
     }
   }
 }
+
+test "standard error has the files, then the folders that failed, then those kept private" {
+  conversion = Conversion {
+    refused: [("a/x", :too_open)],
+    unfinished_folders: [("b", :too_open), ("a", :failed(:denied)), ("", :too_open)],
+  }
+
+  why = "it can't have the original's owner, group and ACL, and so would let in others"
+  expect problems_of(conversion) == [
+    "no copy of a/x: {why}",
+    "couldn't finish the copy of the folder a/: access is denied",
+    "couldn't open up the copy of the folder b/: {why}",
+    "couldn't open up the copy of the folder ./: {why}",
+  ]
+}
