@@ -12,7 +12,7 @@ import ./census { Census, Identity, Version }
 import ./characters
 import ./corrections { Correction }
 import ./folders { parent_of }
-import ./pastes { Screen }
+import ./pastes { DoubtfulPaste, Screen }
 import ./transcoder { BadLine, Target, Transcoder, text_of_copy }
 
 // The tree, which is open only for reading, and a new folder outside it.
@@ -21,6 +21,7 @@ pub type Destination { tree: io.Folder, out: io.Folder }
 // Why a name got no copy.
 pub type Refusal =
   | bad_line(BadLine)
+  | doubtful_paste(DoubtfulPaste)
   | changed
   | unreadable(FsError)
   | unwritable(FsError)

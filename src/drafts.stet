@@ -35,11 +35,11 @@ fn Destination.write(self, item: Correction, draft: Str) {
   check_unchanged(original, item)
   var output = Output { file: @out.create_new(draft, replacing: none, mode: private_file) }
   if not give_permissions(output.file.handle, permissions) { fail Refusal.too_open }
-  bad_line = earlier(doubtful_paste(original, item), transcode(original, item, edit output))
+  refusal = earlier_of(doubtful_paste(original, item), transcode(original, item, edit output))
 
   // If the file has changed meanwhile, that may be all that's wrong with the line.
   check_unchanged(original, item)
-  if bad_line is some(line) { fail Refusal.bad_line(line) }
+  if refusal is some(reason) { fail reason }
 
   output.file.sync()
   folder = parent_of(item.path)
@@ -55,8 +55,12 @@ fn check_unchanged(original: io.File, item: Correction) {
   if item.version != Version.of(metadata) { fail Refusal.changed }
 }
 
-// A tie goes to `one`.
-fn earlier(one: BadLine?, other: BadLine?) -> BadLine? {
-  first = one else return other
-  if other is some(second) and second.number < first.number { second } else { first }
+// Of two reasons to refuse a text, the one on the earlier line is named. A tie goes to the paste.
+fn earlier_of(paste: DoubtfulPaste?, bad_line: BadLine?) -> Refusal? {
+  match (paste, bad_line) {
+    (some(run), some(line)) if line.number < run.first_line => :bad_line(line)
+    (some(run), _) => :doubtful_paste(run)
+    (none, some(line)) => :bad_line(line)
+    (none, none) => none
+  }
 }

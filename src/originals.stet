@@ -6,7 +6,7 @@ const piece_size = 1 << 16
 
 // This takes a reading of its own, since a run is judged by all of its lines, and `transcode` may
 // stop in the middle of one. Most files have no run to judge.
-fn doubtful_paste(original: io.File, item: Correction) -> BadLine? {
+fn doubtful_paste(original: io.File, item: Correction) -> DoubtfulPaste? {
   var screen = Screen.new(item.source, item.setting), piece = List<u8>(), at = 0
   while screen.needs_more() {
     piece.grow_to(piece_size, 0)

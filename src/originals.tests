@@ -57,6 +57,14 @@ fn first_flawed(lines: [Line], to_utf8: Bool) -> Int? {
   none
 }
 
+fn line_named_by(refusal: Refusal) -> Int? {
+  match refusal {
+    :bad_line(line) => line.number
+    :doubtful_paste(paste) => paste.first_line
+    else => none
+  }
+}
+
 test "a pasted file is refused at its first flawed line, and leaves nothing" (
   lines: List<Line>,
   to_utf8: Bool,
@@ -67,10 +75,7 @@ test "a pasted file is refused at its first flawed line, and leaves nothing" (
   planned = corrections.plan(taken.files, regions.divide(taken.files, 3), to_utf8)
   conversion = Destination.create("tree", "out", taken).write_all(planned, taken)
   if not taken.files[3].profile.encoding.is_mixed() { return }
-  named = conversion.refused.map(((path, refusal)) => {
-    ("{path}", if refusal is :bad_line(line) { line.number } else { 0 })
-  })
-
+  named = conversion.refused.map(((path, refusal)) => ("{path}", line_named_by(refusal)))
   if first_flawed(lines, to_utf8) is some(number) {
     expect named == [("sub/x", number)] and names_in_out().all(name => name.size == 1)
   } else {
@@ -80,10 +85,10 @@ test "a pasted file is refused at its first flawed line, and leaves nothing" (
 
 test "a doubtful paste is named before a CR CR LF inside it, unless a later line clears it" {
   (last, expected) = each(
-    ("No%EBl\n", BadLine { number: 2, flaw: :doubtful_paste(:latin1) }),
-    ("%E9t%E9\n", BadLine { number: 3, flaw: :doubled_cr }),
+    ("No%EBl\n", Refusal.doubtful_paste(DoubtfulPaste { first_line: 2, encoding: :latin1 })),
+    ("%E9t%E9\n", Refusal.bad_line(BadLine { number: 3, flaw: :doubled_cr })),
   )
 
   Fs.write_file("tree/x", raw("été\nNo%EBl\nplain\r\r\n{last}"))
-  expect convert().refused == [("x", :bad_line(expected))]
+  expect convert().refused == [("x", expected)]
 }

@@ -4,7 +4,10 @@ import ./characters
 import ./code_pages
 import ./habits { Habit }
 import ./trails { Run }
-import ./transcoder { BadLine, Source, lookahead }
+import ./transcoder { Source, lookahead }
+
+// A run that the survey may well have misread, and the encoding that it was read in.
+pub data DoubtfulPaste { first_line: Int, encoding: Habit }
 
 // Reads a file in pieces, for as long as it takes to find a doubtful run or to clear them all.
 pub type Screen {
@@ -66,9 +69,9 @@ pub fn Screen.read(edit self, piece: [u8], is_last: Bool) -> Size {
   at
 }
 
-// Returns the start of the first run that wasn't cleared. If a line before it couldn't be read, the
-// transcoder names that one.
-pub fn Screen.finish(self) -> BadLine? {
+// Returns the first run that wasn't cleared. If a line before it couldn't be read, the transcoder
+// names that one.
+pub fn Screen.finish(self) -> DoubtfulPaste? {
   run = try @suspects.last()
-  BadLine { number: run.first_line, flaw: :doubtful_paste(try run.fits.preferred()) }
+  DoubtfulPaste { first_line: run.first_line, encoding: try run.fits.preferred() }
 }

@@ -10,7 +10,7 @@ fn doubtful_line(bytes: [u8], setting: Habit, step: Int = 1000) -> Int? {
     if is_last { break }
   }
 
-  screen.finish()?.number
+  screen.finish()?.first_line
 }
 
 test "just the common accents clear a run, on any of its lines" {

@@ -60,6 +60,8 @@ fn folder_line(path: Str, problem: FolderProblem) -> Text {
 fn reason(refusal: Refusal) -> Text {
   match refusal {
     :bad_line(line) => "line {line.number} {flaw_phrase(line.flaw)}"
+    :doubtful_paste(paste) => "line {paste.first_line} begins a doubtful paste, "
+      + "with no common French accent as {paste.encoding.title} reads it"
     :changed => "it changed after it was surveyed"
     :unreadable(error) => "it couldn't be read again: {error}"
     :unwritable(error) => "it couldn't be written: {error}"
@@ -78,8 +80,6 @@ fn flaw_phrase(flaw: Flaw) -> Text {
     }
     :doubled_cr => "ends in CR CR LF, which could be one line break or two"
     :false_mark => "begins with text that would pass for a byte-order mark"
-    :doubtful_paste(encoding) =>
-      "begins a doubtful paste, with no common French accent as {encoding.title} reads it"
   }
 }
 

@@ -35,9 +35,8 @@ pub type Flaw =
   | mixture
   | undefined_byte(Habit)
   | missing_character(Char, Habit)
-  | doubled_cr             // CR CR LF
-  | false_mark             // The copy would begin with text whose bytes are a byte-order mark's.
-  | doubtful_paste(Habit)  // A run begins here that the survey may well have misread.
+  | doubled_cr  // CR CR LF
+  | false_mark  // The copy would begin with text whose bytes are a byte-order mark's.
 
 pub data BadLine { number: Int, flaw: Flaw }
 

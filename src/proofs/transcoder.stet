@@ -77,6 +77,5 @@ pub spec fn Flaw.spoils(self, text: [Int]?, target: Target) -> Bool {
     :missing_character(character, _) => characters.lacks(target.encoding, character)
       and if text is some(codes) { codes.has(Int(character)) }
     :false_mark => code_pages.all.has(target.encoding)
-    :doubtful_paste(_) => false  // That casts doubt on the source, and not on the text.
   }
 }
