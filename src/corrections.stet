@@ -6,33 +6,32 @@ import ./profiles { Profile }
 import ./regions { Regions, Settings }
 import ./transcoder { Source, Target }
 
-// `setting` is the encoding of the name's region.
 pub data Correction {
   path: Text,
   version: Version?,
-  setting: Habit,
+  region_encoding: Habit,
   source: Source,
   target: Target,
 }
 
 // Whether a file is in its target's encoding and line endings throughout. Unless it's plain ASCII,
-// it isn't if the survey reads it in its region's encoding, `setting`, and that's another one.
-spec fn is_at_target(profile: Profile, setting: Habit, target: Target) -> Bool {
+// it isn't if the survey reads it in its region's encoding, and that's another one.
+spec fn is_at_target(profile: Profile, region_encoding: Habit, target: Target) -> Bool {
   describes(target.encoding, profile, :encoding)
     and describes(target.line_ending, profile, :line_ending)
     and (profile.encoding.runs.is_empty()
-      or setting == target.encoding
-      or not describes(setting, profile, :encoding))
+      or region_encoding == target.encoding
+      or not describes(region_encoding, profile, :encoding))
 }
 
 // Whether a file is read by its runs if it switches, or else in an encoding that describes it,
 // which is its region's if that does.
-spec fn is_as_surveyed(source: Source, profile: Profile, setting: Habit) -> Bool {
+spec fn is_as_surveyed(source: Source, profile: Profile, region_encoding: Habit) -> Bool {
   match source {
     :by_runs(trail) => trail.runs == profile.encoding.runs
       and every habit: Habit { not describes(habit, profile, :encoding) }
     :throughout(encoding) => describes(encoding, profile, :encoding)
-      and (encoding == setting or not describes(setting, profile, :encoding))
+      and (encoding == region_encoding or not describes(region_encoding, profile, :encoding))
   }
 }
 
@@ -40,7 +39,7 @@ spec fn is_due(item: Correction, file: TextFile, regions: Regions, to_utf8: Bool
   settings = regions.settings_around(item.path)
   file.paths.has(item.path)
     and item.version == file.version
-    and item.setting == settings.encoding
+    and item.region_encoding == settings.encoding
     and item.target == target_of(settings, to_utf8)
     and not is_at_target(file.profile, settings.encoding, item.target)
     and is_as_surveyed(item.source, file.profile, settings.encoding)
@@ -89,7 +88,7 @@ pub fn plan(files: [TextFile], regions: Regions, to_utf8: Bool) -> List<Correcti
       planned.push(Correction {
         path,
         version: file.version,
-        setting: settings.encoding,
+        region_encoding: settings.encoding,
         source,
         target,
       })
@@ -110,12 +109,12 @@ fn target_of(settings: Settings, to_utf8: Bool) -> Target {
 
 // A file that switches fits nothing. One that fits its region is read in the region's encoding, so
 // it isn't enough that its bytes pass for the target's: a Mac's "d’état" is "dՎtat" in UTF-8.
-fn needs_no_copy(profile: Profile, setting: Habit, target: Target) -> Bool {
-  claim result == is_at_target(profile, setting, target)
+fn needs_no_copy(profile: Profile, region_encoding: Habit, target: Target) -> Bool {
+  claim result == is_at_target(profile, region_encoding, target)
 
   encodings = profile.fits(:encoding)
   is_read_otherwise =
-    not profile.is_plain() and encodings.has(setting) and setting != target.encoding
+    not profile.is_plain() and encodings.has(region_encoding) and region_encoding != target.encoding
   encodings.has(target.encoding)
     and not is_read_otherwise
     and profile.fits(:line_ending).has(target.line_ending)
@@ -123,11 +122,11 @@ fn needs_no_copy(profile: Profile, setting: Habit, target: Target) -> Bool {
 
 // A file that fits its region is read in the region's encoding, and not in the first that it fits,
 // since those can differ: Latin-1's "¤" is "€" in ISO 8859-15.
-fn source_of(profile: Profile, setting: Habit) -> Source {
-  claim is_as_surveyed(result, profile, setting)
+fn source_of(profile: Profile, region_encoding: Habit) -> Source {
+  claim is_as_surveyed(result, profile, region_encoding)
 
-  match exceptions.finding_for(profile, :encoding, setting) {
-    none => :throughout(setting)
+  match exceptions.finding_for(profile, :encoding, region_encoding) {
+    none => :throughout(region_encoding)
     some(:differs(own)) => :throughout(own)
     some(:switches(_)) => :by_runs(profile.encoding)
   }

@@ -7,7 +7,7 @@ const piece_size = 1 << 16
 // This takes a reading of its own, since a run is judged by all of its lines, and `transcode` may
 // stop in the middle of one. Most files have no run to judge.
 fn doubtful_paste(original: io.File, item: Correction) -> DoubtfulPaste? {
-  var screen = Screen.new(item.source, item.setting), piece = List<u8>(), at = 0
+  var screen = Screen.new(item.source, item.region_encoding), piece = List<u8>(), at = 0
   while screen.needs_more() {
     piece.grow_to(piece_size, 0)
     size = original.read_at(at, edit piece) catch e { fail Refusal.unreadable(e.reason) }

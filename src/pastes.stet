@@ -17,20 +17,19 @@ pub type Screen {
   encoding: Habit?,  // of the current line, or none once there's no point in going on
 }
 
-// `setting` is the encoding of the file's region.
-pub fn Screen.new(take source: Source, setting: Habit) -> Screen {
+pub fn Screen.new(take source: Source, region_encoding: Habit) -> Screen {
   suspects = match source {
     :throughout(_) => List<Run>()
-    :by_runs(trail) => trail.runs.filter(run => is_suspect(run, setting)).reversed()
+    :by_runs(trail) => trail.runs.filter(run => is_suspect(run, region_encoding)).reversed()
   }
 
   Screen { encoding: source.encoding_of(1), source, suspects }
 }
 
-fn is_suspect(run: Run, setting: Habit) -> Bool {
+fn is_suspect(run: Run, region_encoding: Habit) -> Bool {
   run.fits.preferred() is some(encoding)
     and code_pages.all.has(encoding)
-    and not run.fits.has(setting)
+    and not run.fits.has(region_encoding)
 }
 
 fn is_common_accent(character: Char) -> Bool {

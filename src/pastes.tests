@@ -1,8 +1,8 @@
 import ./samples { pasted, profile_of, utf16 }
 
 // Screens a file, `step` new bytes at a time, and returns the line that's named.
-fn doubtful_line(bytes: [u8], setting: Habit, step: Int = 1000) -> Int? {
-  var screen = Screen.new(:by_runs(profile_of(bytes).encoding), setting), at = 0
+fn doubtful_line(bytes: [u8], region_encoding: Habit, step: Int = 1000) -> Int? {
+  var screen = Screen.new(:by_runs(profile_of(bytes).encoding), region_encoding), at = 0
   while screen.needs_more() {
     piece = bytes[at..].first_items(lookahead + step)
     is_last = piece.size < lookahead + step
