@@ -1,10 +1,11 @@
 // Decides which names get a corrected copy, how each is read, and what it's written in.
 import ./census { TextFile, Version }
+import ./decoder { Source }
 import ./exceptions { describes }
 import ./habits { Habit }
 import ./profiles { Profile }
 import ./regions { Regions, Settings }
-import ./transcoder { Source, Target }
+import ./transcoder { Target }
 
 pub data Correction {
   path: Text,

@@ -1,20 +1,18 @@
 // Finds a paste that's too doubtful to convert. One odd byte can make the survey read a line in
 // another page, which then makes gibberish of its accents.
-import ./characters
 import ./code_pages
+import ./decoder { Decoder, Source, end_of_steps }
 import ./habits { Habit }
 import ./trails { Run }
-import ./transcoder { Source, lookahead }
 
 // A run that the survey may well have misread, and the encoding that it was read in.
 pub data DoubtfulPaste { first_line: Int, encoding: Habit }
 
 // Reads a file in pieces, for as long as it takes to find a doubtful run or to clear them all.
 pub type Screen {
-  source: Source,
-  suspects: List<Run>,  // those that haven't shown a common accent yet, the next one last
-  line_number: Int = 1,
-  encoding: Habit?,  // of the current line, or none once there's no point in going on
+  decoder: Decoder,
+  suspects: List<Run>,         // those that haven't shown a common accent yet, the next one last
+  has_given_up: Bool = false,  // The next suspect has ended, or a line couldn't be read.
 }
 
 pub fn Screen.new(take source: Source, region_encoding: Habit) -> Screen {
@@ -23,7 +21,7 @@ pub fn Screen.new(take source: Source, region_encoding: Habit) -> Screen {
     :by_runs(trail) => trail.runs.filter(run => is_suspect(run, region_encoding)).reversed()
   }
 
-  Screen { encoding: source.encoding_of(1), source, suspects }
+  Screen { decoder: Decoder.new(source), suspects }
 }
 
 fn is_suspect(run: Run, region_encoding: Habit) -> Bool {
@@ -36,32 +34,28 @@ fn is_common_accent(character: Char) -> Bool {
   character is 'é' | 'É' | 'è' | 'à' | 'ê' | 'ç' | '’'
 }
 
-pub fn Screen.needs_more(self) -> Bool { @encoding is not none and not @suspects.is_empty() }
+pub fn Screen.needs_more(self) -> Bool { not @has_given_up and not @suspects.is_empty() }
 
-// Returns how many bytes it took, and leaves some for the next piece as a Transcoder does.
+// Returns how many bytes it took. The next piece has to begin with the rest.
 pub fn Screen.read(edit self, piece: [u8], is_last: Bool) -> Size {
-  end = if is_last { piece.size } else { piece.size - lookahead }
+  end = end_of_steps(piece, is_last)
   var at = 0
-  while at < end and @encoding is some(encoding) and @suspects.last() is some(run) {
-    (character, size) = characters.decode(encoding, piece[at..]) else {
-      @encoding = none
+  while at < end and not @has_given_up and @suspects.last() is some(run) {
+    (step, size) = @decoder.first_step(piece[at..]) else {
+      @has_given_up = true
       break
     }
 
     at += size
-    if character == '\r' and characters.decode(encoding, piece[at..]) is some(('\n', more)) {
-      at += more
-    }
-
-    if character is '\r' | '\n' {
-      @line_number += 1
-      @encoding = if @line_number > run.last_line {
-        none
-      } else {
-        @source.encoding_of(@line_number)
+    match step {
+      :character(character) => if @decoder.line_number >= run.first_line
+          and is_common_accent(character) {
+        _ = @suspects.pop()
       }
-    } else if @line_number >= run.first_line and is_common_accent(character) {
-      _ = @suspects.pop()
+      :line_break | :doubled_cr => {
+        @decoder.begin_next_line()
+        @has_given_up = @decoder.line_number > run.last_line
+      }
     }
   }
 

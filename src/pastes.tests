@@ -1,3 +1,4 @@
+import ./decoder { lookahead }
 import ./samples { pasted, profile_of, utf16 }
 
 // Screens a file, `step` new bytes at a time, and returns the line that's named.

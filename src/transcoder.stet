@@ -4,29 +4,9 @@ part proofs/transcoder
 
 import ./characters
 import ./code_pages
+import ./decoder { Decoder, Source, end_of_steps, lookahead }
 import ./forms
 import ./habits { Habit }
-import ./trails { Trail }
-
-// How the survey reads a file.
-pub type Source = throughout(Habit) | by_runs(Trail)
-
-// Returns none for a line that's a mixture. Only a line of plain ASCII can be outside every run.
-pub fn Source.encoding_of(self, line: Int) -> Habit? {
-  claim result == @reading_of(line)
-
-  match self {
-    :throughout(encoding) => encoding
-    :by_runs(trail) => {
-      at = trail.runs.partition_point(run => run.last_line < line)
-      if trail.runs.get(at) is some(run) and run.first_line <= line {
-        run.fits.preferred()
-      } else {
-        :ascii
-      }
-    }
-  }
-}
 
 pub data Target { encoding: Habit, line_ending: Habit } where line_ending is :lf | :crlf | :cr
 
@@ -40,19 +20,13 @@ pub type Flaw =
 
 pub data BadLine { number: Int, flaw: Flaw }
 
-// Enough to see a CR and the two characters after it.
-pub const lookahead = 3 * characters.max_size
-
 pub type Transcoder {
-  source: Source,
+  decoder: Decoder,
   pub readonly target: Target,
-  line_number: Int = 1,
-  encoding: Habit?,  // of the current line
   opening: List<u8> = [],  // the first bytes of a copy in a single-byte encoding
   pub readonly written: ProofOnly<List<u8>> = proof_only([]),  // the copy so far
   text: ProofOnly<List<Int>> = proof_only([]),
 }
-  claim @encoding == @source.reading_of(@line_number)
   claim characters.all_of(@target.encoding, @written) == @text
 
 // Begins a copy in `out`, with a mark if its target has one.
@@ -62,7 +36,7 @@ pub fn Transcoder.start(take source: Source, target: Target, edit out: List<u8>)
     result.final_text(original) == text_of_copy(original, old source, target)
   }
 
-  var transcoder = Transcoder { encoding: source.encoding_of(1), source, target }
+  var transcoder = Transcoder { decoder: Decoder.new(source), target }
   if target.encoding is :utf8_bom | :utf16_le | :utf16_be {
     _ = transcoder.add(characters.mark, edit out)
   }
@@ -71,7 +45,7 @@ pub fn Transcoder.start(take source: Source, target: Target, edit out: List<u8>)
 }
 
 // Adds the next part of the copy to `out`, and returns how many bytes of the original that took.
-// Unless the file ends here, it leaves up to `lookahead` of them, to begin the next piece with.
+// The next piece has to begin with the rest.
 pub fn Transcoder.convert(edit self, piece: [u8], is_last: Bool, edit out: List<u8>) -> Size {
   claim @target == old @target
   claim if succeeds {
@@ -94,7 +68,7 @@ pub fn Transcoder.convert(edit self, piece: [u8], is_last: Bool, edit out: List<
     }
   }
 
-  end = if is_last { piece.size } else { piece.size - lookahead }
+  end = end_of_steps(piece, is_last)
   var at = 0
   while at < end {
     invariant every later: List<u8> {
@@ -129,34 +103,25 @@ fn Transcoder.convert_next(edit self, bytes: [u8], edit out: List<u8>) -> Size {
     }
   }
 
-  encoding = @encoding else fail @bad_line(:mixture)
-  (character, size) =
-    characters.decode(encoding, bytes) else fail @bad_line(:undefined_byte(encoding))
-  if character == '\r' and characters.decode(encoding, bytes[size..]) is some((next, more)) {
-    if next == '\r' and characters.decode(encoding, bytes[size + more..]) is some(('\n', _)) {
-      fail @bad_line(:doubled_cr)
-    }
-
-    if next == '\n' {
-      @end_line(edit out)
-      return size + more
-    }
+  (step, size) = @decoder.first_step(bytes) else {
+    encoding = @decoder.encoding else fail @bad_line(:mixture)
+    fail @bad_line(:undefined_byte(encoding))
   }
 
-  if character is '\r' | '\n' {
-    @end_line(edit out)
-  } else if character != characters.mark {
-    @write(character, edit out)
+  match step {
+    :character(character) => if character != characters.mark { @write(character, edit out) }
+    :line_break => @end_line(edit out)
+    :doubled_cr => fail @bad_line(:doubled_cr)
   }
 
   size
 }
 
 fn Transcoder.end_line(edit self, edit out: List<u8>) {
-  claim @target == old @target and identical(@source, old @source)
+  claim @target == old @target and identical(@decoder.source, old @decoder.source)
   claim if succeeds {
     @text == old @text + @target.line_break()
-      and @line_number == old @line_number + 1
+      and @decoder.line_number == old @decoder.line_number + 1
       and @has_added(old self, old out, out)
   }
 
@@ -164,14 +129,13 @@ fn Transcoder.end_line(edit self, edit out: List<u8>) {
 
   if @target.line_ending is :cr | :crlf { @write('\r', edit out) }
   if @target.line_ending is :lf | :crlf { @write('\n', edit out) }
-  @line_number += 1
-  @encoding = @source.encoding_of(@line_number)
+  @decoder.begin_next_line()
 }
 
 fn Transcoder.write(edit self, character: Char, edit out: List<u8>) {
   claim @target == old @target
-    and identical(@source, old @source)
-    and @line_number == old @line_number
+    and identical(@decoder.source, old @decoder.source)
+    and @decoder.line_number == old @decoder.line_number
   claim if succeeds {
     @text == old @text + [Int(character)] and @has_added(old self, old out, out)
   }
@@ -199,4 +163,6 @@ fn Transcoder.add(edit self, character: Char, edit out: List<u8>) -> Bool {
   true
 }
 
-fn Transcoder.bad_line(self, flaw: Flaw) -> BadLine { BadLine { number: @line_number, flaw } }
+fn Transcoder.bad_line(self, flaw: Flaw) -> BadLine {
+  BadLine { number: @decoder.line_number, flaw }
+}

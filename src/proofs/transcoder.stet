@@ -1,17 +1,5 @@
 part of transcoder
 
-// The encoding that the survey gives a line, or none if it's a mixture.
-pub spec fn Source.reading_of(self, line: Int) -> Habit? {
-  match self {
-    :throughout(encoding) => encoding
-    :by_runs(trail) => {
-      run = trail.runs.first_where(run => run.first_line <= line <= run.last_line)
-        else return :ascii
-      run.fits.preferred()
-    }
-  }
-}
-
 // The code points of a file from somewhere in a line on, with no marks and with `line_break` for
 // each line break. It's none if there's a mixture, a byte that its encoding doesn't define, or a
 // CR CR LF, which could be one line break or two.
@@ -57,7 +45,7 @@ pub spec fn text_of_copy(original: [u8], source: Source, target: Target) -> [Int
 
 // What the whole copy will read as, if `rest` is what's left of the original.
 pub spec fn Transcoder.final_text(self, rest: [u8]) -> [Int]? {
-  @text + try text_of(@source, @line_number, rest, @target.line_break())
+  @text + try text_of(@decoder.source, @decoder.line_number, rest, @target.line_break())
 }
 
 // Whether the bytes that come later can't change how the next character is read.
