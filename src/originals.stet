@@ -4,16 +4,26 @@ part of copies
 
 const piece_size = 1 << 16
 
+// How far an original has been read. Each piece begins with what wasn't taken of the one before.
+type Pieces { buffer: List<u8> = [], at: Int = 0, size: Size = 0, is_last: Bool = false }
+
+// Returns false if there's no piece left.
+fn Pieces.read_next(edit self, original: io.File) -> Bool {
+  if @is_last { return false }
+  @buffer.grow_to(piece_size, 0)
+  @size = original.read_at(@at, edit @buffer) catch e { fail Refusal.unreadable(e.reason) }
+  @is_last = @size < piece_size
+  true
+}
+
+fn Pieces.current(self) -> [u8] { @buffer[..@size] }
+
 // This takes a reading of its own, since a run is judged by all of its lines, and `transcode` may
 // stop in the middle of one. Most files have no run to judge.
 fn doubtful_paste(original: io.File, item: Correction) -> DoubtfulPaste? {
-  var screen = Screen.new(item.source, item.region_encoding), piece = List<u8>(), at = 0
-  while screen.needs_more() {
-    piece.grow_to(piece_size, 0)
-    size = original.read_at(at, edit piece) catch e { fail Refusal.unreadable(e.reason) }
-    is_last = size < piece_size
-    at += screen.read(piece[..size], is_last)
-    if is_last { break }
+  var screen = Screen.new(item.source, item.region_encoding), pieces = Pieces {}
+  while screen.needs_more() and pieces.read_next(original) {
+    pieces.at += screen.read(pieces.current(), pieces.is_last)
   }
 
   screen.finish()
@@ -49,30 +59,35 @@ fn transcode(original: io.File, item: Correction, edit output: Output) -> BadLin
     }
   }
 
-  var piece = List.filled(piece_size, u8(0)), at = 0, out = List<u8>()
+  var pieces = Pieces {}, out = List<u8>()
   var converter = Transcoder.start(item.source, item.target, edit out)
-  loop {
-    invariant piece.size == piece_size and at >= 0
+  while pieces.read_next(original) {
+    invariant pieces.buffer.size <= piece_size and pieces.at >= 0
     invariant converter.target == item.target and converter.written == output.contents + out
+    invariant if pieces.is_last { out.is_empty() }
     invariant every contents: List<u8> {
       if io.holds(original.name, contents) {
-        at <= contents.size
-          and converter.final_text(contents[at..])
+        pieces.at <= contents.size
+          and (pieces.at == contents.size or not pieces.is_last)
+          and converter.final_text(contents[pieces.at..])
             == text_of_copy(contents, item.source, item.target)
       }
     }
 
-    size = original.read_at(at, edit piece) catch e { fail Refusal.unreadable(e.reason) }
     prove every contents: List<u8> {
       if io.holds(original.name, contents) {
-        at + size <= contents.size and contents[at..] == piece[..size] + contents[at + size..]
+        pieces.at + pieces.size <= contents.size
+          and contents[pieces.at..] == pieces.current() + contents[pieces.at + pieces.size..]
       }
     }
 
-    is_last = size < piece_size
-    at += converter.convert(piece[..size], is_last, edit out) catch line { return line }
+    pieces.at += converter.convert(pieces.current(), pieces.is_last, edit out) catch line {
+      return line
+    }
+
     output.add(out)
-    if is_last { return none }
     out.clear()
   }
+
+  none
 }
