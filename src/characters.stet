@@ -12,7 +12,7 @@ pub const max_size = 4
 
 // Returns the character that `bytes` starts with and its size, or none if the encoding doesn't
 // define those bytes.
-pub fn decode(encoding: Habit, bytes: [u8]) -> (Char, Size)? {
+pub inline fn decode(encoding: Habit, bytes: [u8]) -> (Char, Size)? {
   claim match result {
     some((character, size)) => first_of(encoding, bytes) == (Int(character), size)
     none => first_of(encoding, bytes) is none

@@ -60,10 +60,12 @@ pub fn Decoder.new(take source: Source) -> Decoder {
 }
 
 // Returns the step that `bytes` starts with and its size. It's none if the line is a mixture, or
-// its encoding doesn't define those bytes.
-pub fn Decoder.first_step(self, bytes: [u8]) -> (Step, Size)? {
+// its encoding doesn't define those bytes. This and `decode` are `inline`, as they run for each
+// character.
+pub inline fn Decoder.first_step(self, bytes: [u8]) -> (Step, Size)? {
   encoding = try @encoding
   (character, size) = try characters.decode(encoding, bytes)
+  if character is not ('\r' | '\n') { return (:character(character), size) }
   if character == '\r' and characters.decode(encoding, bytes[size..]) is some((next, more)) {
     if next == '\n' { return (:line_break, size + more) }
     if next == '\r' and characters.decode(encoding, bytes[size + more..]) is some(('\n', _)) {
@@ -71,7 +73,7 @@ pub fn Decoder.first_step(self, bytes: [u8]) -> (Step, Size)? {
     }
   }
 
-  (if character is '\r' | '\n' { :line_break } else { :character(character) }, size)
+  (:line_break, size)
 }
 
 pub fn Decoder.begin_next_line(edit self) {

@@ -132,7 +132,8 @@ fn Transcoder.end_line(edit self, edit out: List<u8>) {
   @decoder.begin_next_line()
 }
 
-fn Transcoder.write(edit self, character: Char, edit out: List<u8>) {
+// Without `inline`, converting takes a fifth more work.
+inline fn Transcoder.write(edit self, character: Char, edit out: List<u8>) {
   claim @target == old @target
     and identical(@decoder.source, old @decoder.source)
     and @decoder.line_number == old @decoder.line_number
