@@ -1,23 +1,14 @@
 // These tests run the real main on a simulated machine.
 import io
-import sim
 import system
 import server/scenarios {
-  CommandResult, main_host, read_file, read_file_bytes, run_command, start_command, write_file,
+  CommandResult, main_host, read_file, run_command, start_command, write_file,
 }
 import ./habits { Habit }
 import ./samples { pasted, raw, utf16 }
-
-fn with_department(scene: fn()) {
-  scenarios.run(main, autostart: false, () => {
-    for name in ["a", "b", "c", "d", "e"] { write_file("tree/en/{name}.txt", "café\n\tmenu\n") }
-    for name in ["a", "b", "c", "d"] { write_file("tree/fr/{name}.txt", raw("%E9t%E9\r\n")) }
-    write_file("tree/fr/plain.txt", "plain\r\n")
-    write_file("tree/fr/new.txt", "été\n")
-    write_file("tree/fr/pasted.txt", raw("%E9t%E9\r\nx\r\ny\nété\nété\n"))
-    write_file("tree/logo.gif", raw("GIF89a%00"))
-    scene()
-  })
+import ./scenes/helpers {
+  among_latin1, expect_files, in_latin1, memo, numbered, run_interrupted, sentence, two_sentences,
+  utf8_settings, with_department, with_empty_disk, write_each,
 }
 
 const department_report = """
@@ -78,15 +69,6 @@ test "--editorconfig prints the same survey as settings" with scenarios {
   })
 }
 
-// Writes the files 1.txt, 2.txt and so on, which give a folder its habits.
-fn write_numbered(folder: Str, count: Int, text: Str) {
-  for number in 1..=count { write_file("t/{folder}{number}.txt", text) }
-}
-
-fn write_each(folder: Str, names: [Str], text: Str) {
-  for name in names { write_file("t/{folder}{name}", text) }
-}
-
 const batch = "@echo off\r\n"
 
 fn crlf_sections(patterns: [Str]) -> Text {
@@ -108,9 +90,9 @@ const batch_report = """
   """
 
 test "three exceptions of one type share a section, and the report names each" with scenarios {
-  scenarios.run(main, autostart: false, () => {
-    write_numbered("", 4, "café\n")
-    write_each("", ["build.bat", "clean.bat", "run.bat"], batch)
+  with_empty_disk(() => {
+    write_each("t", numbered(4), "café\n")
+    write_each("t", ["build.bat", "clean.bat", "run.bat"], batch)
     expect run_command("-e t")
       == CommandResult { stdout: "{utf8_settings}\n# Exceptions\n\n[/*.bat]\nend_of_line = crlf\n" }
     expect run_command("t") == CommandResult { stdout: batch_report }
@@ -119,9 +101,9 @@ test "three exceptions of one type share a section, and the report names each" w
 
 test "another case, another folder or no extension doesn't make a third" with scenarios {
   names = ["C.BAT", "NEWS", "README", "TODO", "a.bat", "b.bat", "sub/d.bat"]
-  scenarios.run(main, autostart: false, () => {
-    write_numbered("", 8, "café\n")
-    write_each("", names, batch)
+  with_empty_disk(() => {
+    write_each("t", numbered(8), "café\n")
+    write_each("t", names, batch)
     expect run_command("-e t")
       == CommandResult { stdout: "{utf8_settings}\n# Exceptions\n{crlf_sections(names)}" }
   })
@@ -153,11 +135,11 @@ const shared_settings = """
   """
 
 test "a shared section spells its folder, and stands where its first file's did" with scenarios {
-  scenarios.run(main, autostart: false, () => {
-    write_numbered("[été]/", 8, "café\n  menu\n")
-    write_each("[été]/", ["a.cmd", "d.old.cmd", "g.cmd"], "@echo off\r\n\techo\r\n")
-    write_each("[été]/", ["b.ini"], "x\r\n")
-    write_each("[été]/", ["c.m4", "e.m4", "f.m4"], "all:\n\tcc\n")
+  with_empty_disk(() => {
+    write_each("t/[été]", numbered(8), "café\n  menu\n")
+    write_each("t/[été]", ["a.cmd", "d.old.cmd", "g.cmd"], "@echo off\r\n\techo\r\n")
+    write_each("t/[été]", ["b.ini"], "x\r\n")
+    write_each("t/[été]", ["c.m4", "e.m4", "f.m4"], "all:\n\tcc\n")
     expect run_command("-e t") == CommandResult { stdout: shared_settings }
   })
 }
@@ -166,18 +148,18 @@ test "files that switch keep their own sections, however alike" with scenarios {
   names = ["a.log", "b.log", "c.log"]
   body = "# line endings: lf in line 1, crlf in line 2\nend_of_line = unset\n"
   own = names.map(name => "\n[/{name}]\n{body}").join("")
-  scenarios.run(main, autostart: false, () => {
-    write_numbered("", 3, "café\n")
-    write_each("", names, "un\ndeux\r\n")
+  with_empty_disk(() => {
+    write_each("t", numbered(3), "café\n")
+    write_each("t", names, "un\ndeux\r\n")
     expect run_command("-e t") == CommandResult { stdout: "{utf8_settings}\n# Exceptions\n{own}" }
   })
 }
 
 test "each folder shares by itself, whatever --min-files is" with scenarios {
   both = crlf_sections(["tools/*.bat", "tools/old/*.bat"])
-  scenarios.run(main, autostart: false, () => {
-    write_numbered("", 8, "café\n")
-    for folder in ["tools/", "tools/old/"] {
+  with_empty_disk(() => {
+    write_each("t", numbered(8), "café\n")
+    for folder in ["t/tools", "t/tools/old"] {
       write_each(folder, ["a.bat", "b.bat", "c.bat"], batch)
     }
 
@@ -195,32 +177,22 @@ fn switches_in(contents: [u8]) -> Text {
   (switches else "").trim()
 }
 
-const text_a = "Le ministère a été créé à Montréal.\nPremière révision, déjà approuvée.\n"
-
-const text_b = """
-  Le rapport a été publié.
-  Il a été approuvé par le comité.
-  Copie à la direction.
-  Bureau de Québec
-
-  """
-
 test "a paste between single-byte encodings is reported where it is" with scenarios {
-  scenarios.run(main, autostart: false, () => {
-    expect switches_in(pasted([(text_a, :latin1), (text_b, :dos_850)]))
+  with_empty_disk(() => {
+    expect switches_in(pasted([(two_sentences, :latin1), (memo, :dos_850)]))
       == "encoding: latin1 in lines 1-2, cp850 in lines 3-6"
-    expect switches_in(pasted([(text_a, :dos_850), (text_b, :latin1)]))
+    expect switches_in(pasted([(two_sentences, :dos_850), (memo, :latin1)]))
       == "encoding: cp850 in lines 1-2, latin1 in lines 3-6"
-    expect switches_in(pasted([(text_a, :latin1), (text_b, :dos_850), (text_b, :latin1)]))
+    expect switches_in(pasted([(two_sentences, :latin1), (memo, :dos_850), (memo, :latin1)]))
       == "encoding: latin1 in lines 1-2, cp850 in lines 3-6, latin1 in lines 7-10"
   })
 }
 
 test "a paste is found though none of its lines rules out the other encoding" with scenarios {
-  piece = text_b.trim_suffix("Bureau de Québec\n").repeat(20)
+  piece = memo.trim_suffix("Bureau de Québec\n").repeat(20)
   runs = "encoding: latin1 in lines 1-2, cp850 in lines 3-62"
-  scenarios.run(main, autostart: false, () => {
-    expect switches_in(pasted([(text_a, :latin1), (piece, :dos_850)])) == runs
+  with_empty_disk(() => {
+    expect switches_in(pasted([(two_sentences, :latin1), (piece, :dos_850)])) == runs
     expect run_command("--editorconfig tree").stdout
       .ends_with("[/a.txt]\n# {runs}\ncharset = unset\n")
   })
@@ -228,13 +200,11 @@ test "a paste is found though none of its lines rules out the other encoding" wi
 
 test "a paste of English from Windows into a Mac file is found" with scenarios {
   english = "We don’t think it’s the “Minister’s” job.\n".repeat(30)
-  scenarios.run(main, autostart: false, () => {
-    expect switches_in(pasted([(text_a, :mac_roman), (english, :windows_1252)]))
+  with_empty_disk(() => {
+    expect switches_in(pasted([(two_sentences, :mac_roman), (english, :windows_1252)]))
       == "encoding: macintosh in lines 1-2, windows-1252 in lines 3-32"
   })
 }
-
-const utf8_settings = "root = true\n\n[*]\ncharset = utf-8\nend_of_line = lf\n"
 
 test "unusual text in UTF-8 isn't a paste" with scenarios {
   middle = each(
@@ -242,8 +212,8 @@ test "unusual text in UTF-8 isn't a paste" with scenarios {
     "Voir InfoÉtat\nRÉSUMÉ DES DÉPENSES\ndateÉchéance\n",
   )
 
-  scenarios.run(main, autostart: false, () => {
-    write_file("t/a.txt", "{text_a}{middle}{text_b}")
+  with_empty_disk(() => {
+    write_file("t/a.txt", "{two_sentences}{middle}{memo}")
     expect run_command("--editorconfig t") == CommandResult { stdout: utf8_settings }
   })
 }
@@ -251,18 +221,18 @@ test "unusual text in UTF-8 isn't a paste" with scenarios {
 test "a paste in UTF-8 shows by its mark or its line endings" with scenarios {
   (rest, section) = each(
     (
-      "See the annex.\n\u{feff}{text_b}",
+      "See the annex.\n\u{feff}{memo}",
       "# encoding: utf-8 in lines 1-2, utf-8-bom in lines 4-7\ncharset = unset\n",
     ),
     (
-      text_b.replace("\n", "\r\n"),
+      memo.replace("\n", "\r\n"),
       "# line endings: lf in lines 1-2, crlf in lines 3-6\nend_of_line = unset\n",
     ),
   )
 
-  scenarios.run(main, autostart: false, () => {
-    write_file("t/a.txt", text_a)
-    write_file("t/b.txt", "{text_a}{rest}")
+  with_empty_disk(() => {
+    write_file("t/a.txt", two_sentences)
+    write_file("t/b.txt", "{two_sentences}{rest}")
     expect run_command("--editorconfig t")
       == CommandResult { stdout: "{utf8_settings}\n# Exceptions\n\n[/b.txt]\n{section}" }
   })
@@ -323,16 +293,6 @@ test "a reader that goes away ends the tool with 141" with scenarios {
   })
 }
 
-// Expects a folder to have just these files.
-fn expect_files(folder: Str, expected: [(Str, [u8])]) {
-  main_host().edit_disk(disk => {
-    expect disk.is_folder(folder)
-    expect disk.files.count((path, _) => path.starts_with("{folder}/")) == expected.size
-  })
-
-  for (path, bytes) in expected { expect read_file_bytes("{folder}/{path}") == copy bytes }
-}
-
 const converted_report = """
   Examined 6 text files.
 
@@ -365,8 +325,8 @@ const copies_report = """
   """
 
 test "--convert copies the files that differ or were pasted together" with scenarios {
-  scenarios.run(main, autostart: false, () => {
-    for name in ["a", "b", "c"] { write_file("t/{name}.txt", "café\n\tmenu\n") }
+  with_empty_disk(() => {
+    write_each("t", ["a.txt", "b.txt", "c.txt"], "café\n\tmenu\n")
     write_file("t/d.txt", "été\r\n    fin")
     write_file("t/e.txt", "thé\n  menu\n")
     write_file("t/sub/p.txt", "café\nthé\n\u{feff}Québec\r\nMontréal\r\n")
@@ -396,8 +356,8 @@ const marked_report = """
   """
 
 test "copies take their region's mark, unless --to-utf8 takes it away" with scenarios {
-  scenarios.run(main, autostart: false, () => {
-    for name in ["a", "b", "c"] { write_file("t/{name}.txt", "\u{feff}café\r\n") }
+  with_empty_disk(() => {
+    write_each("t", ["a.txt", "b.txt", "c.txt"], "\u{feff}café\r\n")
     write_file("t/new.txt", "Noël\n")
     write_file("t/plain.txt", "plain\r\n")
     listed = "  new.txt: utf-8-bom, crlf\n  plain.txt: utf-8-bom, crlf\n"
@@ -436,8 +396,8 @@ const mixture_report = """
   """
 
 test "a file with a mixture is named, and the others are still converted" with scenarios {
-  scenarios.run(main, autostart: false, () => {
-    for name in ["a", "b", "c"] { write_file("t/{name}.txt", "café\n") }
+  with_empty_disk(() => {
+    write_each("t", ["a.txt", "b.txt", "c.txt"], "café\n")
     write_file("t/joined.txt", "café\nfin\u{feff}thé\nété\n")
     write_file("t/z.txt", "été\r")
     expect run_command("--convert out t") == CommandResult {
@@ -451,14 +411,15 @@ test "a file with a mixture is named, and the others are still converted" with s
 }
 
 test "a character that the region's encoding lacks needs --to-utf8" with scenarios {
-  lines = text_a.replace("\n", "\r\n")
-  arrow = "Le ministère a été créé à Montréal.\nOttawa → Gatineau\n"
-  scenarios.run(main, autostart: false, () => {
-    for name in ["a", "b", "c"] { write_file("t/{name}.txt", pasted([(lines, :latin1)])) }
+  lines = two_sentences.replace("\n", "\r\n")
+  arrow = "{sentence}Ottawa → Gatineau\n"
+  with_empty_disk(() => {
+    write_each("t", ["a.txt", "b.txt", "c.txt"], in_latin1(lines))
     write_file("t/arrow.txt", arrow)
     write_file(
       "t/pasted.txt",
-      pasted([(text_a, :dos_850), (text_a, :utf8)]) + utf16(:utf16_le, "\u{feff}{text_a}"),
+      pasted([(two_sentences, :dos_850), (two_sentences, :utf8)])
+        + utf16(:utf16_le, "\u{feff}{two_sentences}"),
     )
 
     survey = run_command("t").stdout
@@ -468,7 +429,7 @@ test "a character that the region's encoding lacks needs --to-utf8" with scenari
       stderr: "habits: no copy of arrow.txt: line 2 has → (U+2192), which latin1 lacks\n",
     }
 
-    expect_files("out", [("pasted.txt", pasted([(lines.repeat(3), :latin1)]))])
+    expect_files("out", [("pasted.txt", in_latin1(lines.repeat(3)))])
 
     all = ["a", "arrow", "b", "c", "pasted"].map(name => "  {name}.txt: utf-8, crlf\n").join("")
     expect run_command("--convert out2 --to-utf8 t")
@@ -485,8 +446,8 @@ test "a character that the region's encoding lacks needs --to-utf8" with scenari
 
 test "--to-utf8 doesn't leave behind a Mac file whose bytes pass for UTF-8" with scenarios {
   line = "Rapport d’état\n"
-  scenarios.run(main, autostart: false, () => {
-    for name in ["a", "b", "c"] { write_file("t/{name}.txt", pasted([(text_a, :mac_roman)])) }
+  with_empty_disk(() => {
+    write_each("t", ["a.txt", "b.txt", "c.txt"], pasted([(two_sentences, :mac_roman)]))
     write_file("t/x.txt", pasted([(line, :mac_roman)]))
     write_file("t/y.txt", "plain\n")
 
@@ -494,7 +455,12 @@ test "--to-utf8 doesn't leave behind a Mac file whose bytes pass for UTF-8" with
     all = ["a", "b", "c", "x"].map(name => "  {name}.txt: utf-8, lf\n").join("")
     expect run_command("--convert out --to-utf8 t")
       == CommandResult { stdout: "{survey}\nConverted copies\n{all}" }
-    expect_files("out", [("a.txt", text_a), ("b.txt", text_a), ("c.txt", text_a), ("x.txt", line)])
+    expect_files("out", [
+      ("a.txt", two_sentences),
+      ("b.txt", two_sentences),
+      ("c.txt", two_sentences),
+      ("x.txt", line),
+    ])
 
     expect run_command("--convert out2 t") == CommandResult { stdout: survey }
     expect_files("out2", [])
@@ -502,8 +468,8 @@ test "--to-utf8 doesn't leave behind a Mac file whose bytes pass for UTF-8" with
 }
 
 test "with nothing to correct, OUT is empty and the report is as before" with scenarios {
-  scenarios.run(main, autostart: false, () => {
-    write_file("t/a.txt", text_a)
+  with_empty_disk(() => {
+    write_file("t/a.txt", two_sentences)
     expect run_command("--convert out t") == run_command("t")
     expect_files("out", [])
   })
@@ -536,19 +502,14 @@ test "a conversion that can't start writes nothing, and has no report" with scen
 
 test "a file that's rewritten at any moment gets a true copy or none" with scenarios {
   // The new text is UTF-8, whose bytes Latin-1 would garble and not refuse.
-  (old_text, new_text) = ("Le ministère a été créé.\n".repeat(3000), text_b.repeat(1000))
-  scenarios.run(main, autostart: false, () => {
-    for name in ["a", "b"] { write_file("t/{name}", text_a) }
-    write_file("t/long", pasted([(old_text, :latin1)]))
-    operation = each(1..=90)
-    (result, rewrite) = sim.pause_at_file_operation(
-      operation,
-      1m,
-      () => run_command("--convert out t"),
-      _ => main_host().edit_disk(disk => disk.write_file("t/long", new_text.replace("\n", "\r\n"))),
-    )
+  (old_text, new_text) = ("Le ministère a été créé.\n".repeat(3000), memo.repeat(1000))
+  with_empty_disk(() => {
+    write_each("t", ["a", "b"], two_sentences)
+    write_file("t/long", in_latin1(old_text))
+    result = run_interrupted("--convert out t", limit: 90, () => {
+      main_host().edit_disk(disk => disk.write_file("t/long", new_text.replace("\n", "\r\n")))
+    })
 
-    if operation == 90 { expect rewrite is none }  // So no operation was left out.
     if read_file("out/long") is some(text) {
       expect result.exit_code == 0 and result.stdout.ends_with("  long: utf-8, lf\n")
       expect text == old_text or text == new_text
@@ -558,21 +519,6 @@ test "a file that's rewritten at any moment gets a true copy or none" with scena
       expect_files("out", [])
     }
   })
-}
-
-const sentence = "Le ministère a été créé à Montréal.\n"
-const raw_sentence = "Le minist%E8re a %E9t%E9 cr%E9%E9 %E0 Montr%E9al.\n"
-
-// Runs a scene in which the files a, b and c make the tree t Latin-1.
-fn among_latin1(scene: fn()) {
-  scenarios.run(main, autostart: false, () => {
-    write_latin1(["a", "b", "c"], sentence)
-    scene()
-  })
-}
-
-fn write_latin1(names: [Str], text: Str) {
-  for name in names { write_file("t/{name}", pasted([(text, :latin1)])) }
 }
 
 const fractions_report = """
@@ -589,8 +535,8 @@ const duration = "{sentence}Durée : 2½ heures, ¼ de page.\n"
 
 test "fractions leave a tree Latin-1, and are copied as fractions" with scenarios {
   among_latin1(() => {
-    write_latin1(["x"], paper)
-    write_latin1(["y"], duration)
+    write_file("t/x", in_latin1(paper))
+    write_file("t/y", in_latin1(duration))
     expect run_command("t") == CommandResult { stdout: fractions_report }
     expect run_command("--convert out --to-utf8 t").exit_code == 0
     expect_files("out", [
@@ -607,7 +553,7 @@ test "a neighbor's ligatures don't make ligatures of fractions" with scenarios {
   heart = "{sentence}Le cœur de l'œuvre.\n"
   among_latin1(() => {
     write_file("t/x", pasted([(heart, :latin9)]))
-    write_latin1(["y"], duration)
+    write_file("t/y", in_latin1(duration))
     expect run_command("--convert out --to-utf8 t").exit_code == 0
     expect read_file("out/x") == heart and read_file("out/y") == duration
   })
@@ -621,15 +567,14 @@ fn expect_refusal(command: Str, reason: Str, others: [(Str, [u8])]) {
 }
 
 test "a doubtful paste gets no copy, and its first line is named" with scenarios {
-  (parts, line, encoding) = each<(List<Text>, Int, Str)>(
-    (["Nom%A7Ville\n", "C%F4t%E9%A7Qu%E9bec\n", "Roy%A7Hull\n"], 1, "cp850"),
-    ([raw_sentence, "Les %E9tudiant%95e%95s\n", raw_sentence], 2, "macintosh"),
+  usual = in_latin1(sentence)
+  (contents, line, encoding) = each<(List<u8>, Int, Str)>(
+    (raw("Nom%A7Ville\nC%F4t%E9%A7Qu%E9bec\nRoy%A7Hull\n"), 1, "cp850"),
+    (usual + raw("Les %E9tudiant%95e%95s\n") + usual, 2, "macintosh"),
     (
-      [
-        raw_sentence.repeat(20),
-        "Premi%E8re r%E9vision, d%E9j%E0 approuv%E9e %81\n",
-        raw_sentence.repeat(20),
-      ],
+      in_latin1(sentence.repeat(20))
+        + raw("Premi%E8re r%E9vision, d%E9j%E0 approuv%E9e %81\n")
+        + in_latin1(sentence.repeat(20)),
       21,
       "cp863",
     ),
@@ -638,7 +583,7 @@ test "a doubtful paste gets no copy, and its first line is named" with scenarios
   reason =
     "line {line} begins a doubtful paste, with no common French accent as {encoding} reads it"
   among_latin1(() => {
-    write_file("t/x", raw(parts.join("")))
+    write_file("t/x", contents)
     if each(true, false) {
       others: List<(Str, [u8])> = [("a", sentence), ("b", sentence), ("c", sentence)]
       expect_refusal("--convert out --to-utf8 t", reason, others)
@@ -665,19 +610,10 @@ test "a paste is copied if it has a common accent, or fits its region" with scen
 // Converts a tree with the ASCII files a/1 and y and with z/1 and z/2 in Latin-1, and runs `change`
 // just before one of the file operations.
 fn while_changing(change: concurrent fn() fails io.Error, check: fn(CommandResult)) {
-  scenarios.run(main, autostart: false, () => {
-    write_each("", ["a/1", "y"], "plain\n")
-    write_latin1(["z/1", "z/2"], sentence)
-    operation = each(1..=200)
-    (result, changed) = sim.pause_at_file_operation(
-      operation,
-      1m,
-      () => run_command("--convert out --to-utf8 t"),
-      _ => change(),
-    )
-
-    if operation == 200 { expect changed is none }  // So no operation was left out.
-    check(result)
+  with_empty_disk(() => {
+    write_each("t", ["a/1", "y"], "plain\n")
+    write_each("t", ["z/1", "z/2"], in_latin1(sentence))
+    check(run_interrupted("--convert out --to-utf8 t", limit: 200, change))
   })
 }
 
@@ -709,24 +645,19 @@ test "a file that's removed or renamed at any moment doesn't stop the rest" with
   )
 }
 
-const busy_files: List<Text> = ["a/1", "m/deep/sub/1", "m/deep/sub/2", "y", "z/1"]
+const busy_files = ["a/1", "m/deep/sub/1", "m/deep/sub/2", "y", "z/1"]
 
 test "whatever moves wherever and whenever, each file is examined or accounted for" with scenarios {
   from = each("a", "a/1", "m/deep", "m/deep/sub", "m/deep/sub/1", "y", "z")
   to = each("0", "zz", "a/new", "m/deep/new", "z/new")
   if to.starts_with("{from}/") { return }
-  scenarios.run(main, autostart: false, () => {
+  with_empty_disk(() => {
     // These switch, so that the report names each one that's examined.
-    for path in busy_files { write_file("t/{path}", "un\ndeux\r\n") }
-    operation = each(1..=120)
-    (result, moved) = sim.pause_at_file_operation(
-      operation,
-      1m,
-      () => run_command("t"),
-      _ => io.rename(system.any_path("t/{from}"), system.any_path("t/{to}")),
-    )
+    write_each("t", busy_files, "un\ndeux\r\n")
+    result = run_interrupted("t", limit: 120, () => {
+      io.rename(system.any_path("t/{from}"), system.any_path("t/{to}"))
+    })
 
-    if operation == 120 { expect moved is none }  // So no operation was left out.
     expect result.exit_code == Int(not result.stderr.is_empty())
     for path in busy_files {
       is_examined = result.stdout.contains("\n  {path}\n")
@@ -769,8 +700,8 @@ const twice_report = """
   """
 
 test "a file with CR CR LF gets no copy, and is surveyed as before" with scenarios {
-  scenarios.run(main, autostart: false, () => {
-    write_each("", ["a.txt", "b.txt", "c.txt"], "café\n")
+  with_empty_disk(() => {
+    write_each("t", ["a.txt", "b.txt", "c.txt"], "café\n")
     write_file("t/twice.txt", "un\ndeux\r\r\ntrois\r\r\n")
     write_file("t/z.txt", "été\r\n")
     expect run_command("--convert out t") == CommandResult {
@@ -806,8 +737,8 @@ const blank_lines_report = """
   """
 
 test "blank lines, and a CR with text before the next CR LF, are still copied" with scenarios {
-  scenarios.run(main, autostart: false, () => {
-    write_each("", ["a.txt", "b.txt", "c.txt"], "café\n")
+  with_empty_disk(() => {
+    write_each("t", ["a.txt", "b.txt", "c.txt"], "café\n")
     write_file("t/dos.txt", "un\r\n\r\ndeux\r\n")
     write_file("t/joined.txt", "un\rdeux\r\n")
     write_file("t/mac.txt", "un\r\rdeux\r")
@@ -839,7 +770,7 @@ const undecided_report = """
   """
 
 test "a region whose only file switches on every count is undecided" with scenarios {
-  scenarios.run(main, autostart: false, () => {
+  with_empty_disk(() => {
     write_file("t/x.txt", "café\n\tmenu\n\u{feff}thé\r\n  menu\r\n")
     expect run_command("--convert out t") == CommandResult { stdout: undecided_report }
     expect_files("out", [("x.txt", "café\n\tmenu\nthé\n  menu\n")])
@@ -873,7 +804,7 @@ const undecided_settings = """
   """
 
 test "only the count that switches is undecided, and the settings don't say so" with scenarios {
-  scenarios.run(main, autostart: false, () => {
+  with_empty_disk(() => {
     write_file("t/x.txt", "un\ndeux\r\n")
     expect run_command("t") == CommandResult { stdout: undecided_endings_report }
     expect run_command("-e t") == CommandResult { stdout: undecided_settings }
@@ -895,7 +826,7 @@ const undecided_encoding_report = """
   """
 
 test "a plain file decides the line endings, but not the encoding" with scenarios {
-  scenarios.run(main, autostart: false, () => {
+  with_empty_disk(() => {
     write_file("t/plain.txt", "plain\n")
     write_file("t/x.txt", "café\n\u{feff}thé\r\n")
     expect run_command("t") == CommandResult { stdout: undecided_encoding_report }
