@@ -1,6 +1,6 @@
 // Scenes of the copies that --convert writes.
 import server/scenarios { CommandResult, run_command, write_file }
-import ../samples { pasted }
+import ../samples { pasted, utf16 }
 import ./helpers { expect_files, two_sentences, with_department, with_empty_disk, write_each }
 
 const converted_report = """
@@ -106,6 +106,33 @@ test "--to-utf8 doesn't leave behind a Mac file whose bytes pass for UTF-8" with
 
     expect run_command("--convert out2 t") == CommandResult { stdout: survey }
     expect_files("out2", [])
+  })
+}
+
+const wide_report = """
+  Examined 4 text files.
+
+  Regions
+    folder  files  encoding  line endings  indentation
+    ./          4  utf-8     lf            no indentation
+
+  Files that differ from their region
+    wide.txt: utf-16le, not utf-8; crlf, not lf
+
+  Converted copies
+    wide.txt: utf-8, lf
+
+  """
+
+test "UTF-16 with no mark is converted, and a second run leaves OUT alone" with scenarios {
+  with_empty_disk(() => {
+    write_each("t", ["a.txt", "b.txt", "c.txt"], "café\n")
+    write_file("t/wide.txt", utf16(:utf16_le, "un\r\n"))
+    expect run_command("--convert out t") == CommandResult { stdout: wide_report }
+    expect_files("out", [("wide.txt", "un\n")])
+    expect run_command("--convert out t")
+      == CommandResult { exit_code: 2, stderr: "habits: \"out\": it already exists\n" }
+    expect_files("out", [("wide.txt", "un\n")])
   })
 }
 

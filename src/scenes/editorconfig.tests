@@ -1,6 +1,8 @@
 // Scenes of what --editorconfig prints, and which exceptions share a section there.
 import server/scenarios { CommandResult, run_command }
-import ./helpers { numbered, utf8_settings, with_department, with_empty_disk, write_each }
+import ./helpers {
+  numbered, utf8_settings, with_department, with_empty_disk, with_nested_regions, write_each,
+}
 
 const department_settings = """
   root = true
@@ -32,6 +34,31 @@ const department_settings = """
 test "--editorconfig prints the same survey as settings" with scenarios {
   with_department(() => {
     expect run_command("--editorconfig tree") == CommandResult { stdout: department_settings }
+  })
+}
+
+const nested_settings = """
+  root = true
+
+  [*]
+  charset = utf-8
+  end_of_line = lf
+  indent_style = tab
+  indent_size = tab
+
+  [/win/**]
+  end_of_line = crlf
+  indent_style = space
+  indent_size = 4
+
+  [/win/unix/**]
+  end_of_line = lf
+
+  """
+
+test "an inner region's section sets only what differs from the one around it" with scenarios {
+  with_nested_regions(() => {
+    expect run_command("-e t") == CommandResult { stdout: nested_settings }
   })
 }
 

@@ -61,6 +61,16 @@ pub fn with_department(scene: fn()) {
   })
 }
 
+// Runs a scene on the tree t, which has a region inside a region inside the top.
+pub fn with_nested_regions(scene: fn()) {
+  with_empty_disk(() => {
+    write_each("t", numbered(4), "café\n\tmenu\n")
+    write_each("t/win", numbered(5), "café\r\n    menu\r\n")
+    write_each("t/win/unix", numbered(3), "café\n    menu\n")
+    scene()
+  })
+}
+
 // Runs a command, with `change` just before one of its file operations. The test is repeated for
 // each of those, and expects there to be fewer than `limit`, so that none is left out.
 pub fn run_interrupted(

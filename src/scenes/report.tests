@@ -1,6 +1,6 @@
 // Scenes of what the report says.
 import server/scenarios { CommandResult, run_command, write_file }
-import ./helpers { expect_files, with_department, with_empty_disk }
+import ./helpers { expect_files, with_department, with_empty_disk, with_nested_regions }
 
 const department_report = """
   Examined 12 text files.
@@ -24,6 +24,49 @@ const department_report = """
 test "the report has the regions and the exceptions" with scenarios {
   with_department(() => {
     expect run_command("tree") == CommandResult { stdout: department_report }
+  })
+}
+
+const nested_report = """
+  Examined 12 text files.
+
+  Regions
+    folder     files  encoding  line endings  indentation
+    ./             4  utf-8     lf            tabs
+    win/           5  utf-8     crlf          4 spaces
+    win/unix/      3  utf-8     lf            4 spaces
+
+  """
+
+test "each of three nested regions has a row" with scenarios {
+  with_nested_regions(() => {
+    expect run_command("t") == CommandResult { stdout: nested_report }
+  })
+}
+
+const widths_report = """
+  Examined 3 text files.
+
+  Regions
+    folder  files  encoding  line endings  indentation
+    ./          3  ascii     lf            4 spaces
+
+  Files that switch habit partway, as if pasted together
+    joined.py
+      indentation: 4 spaces in lines 2-6, 2 spaces in lines 8-12
+
+  Files whose indentation keeps changing
+    ragged.py
+      indentation: tabs in line 1, spaces in line 2, tabs in line 3, spaces in line 4
+
+  """
+
+test "a switch of width is a paste, and ragged margins aren't" with scenarios {
+  with_empty_disk(() => {
+    write_file("t/a.py", "if a:\n    b\n")
+    write_file("t/joined.py", "if a:\n    b\n".repeat(3) + "if a:\n  b\n".repeat(3))
+    write_file("t/ragged.py", "\ta\n  b\n\tc\n  d\n")
+    expect run_command("t") == CommandResult { stdout: widths_report }
   })
 }
 
@@ -53,6 +96,51 @@ test "--all lists what's otherwise counted" with scenarios {
     expect run_command("tree").stdout.contains("crlf in line 6, and 2 more switches (see --all)\n")
     expect run_command("tree --all").stdout
       .ends_with("lf in line 7, crlf in line 8\n\nSet aside\n  logo.gif: binary file\n")
+  })
+}
+
+const brief_report = """
+  Examined 2 text files.
+  Set aside 2 binary files, 1 version control folder.
+
+  Regions
+    folder  files  encoding  line endings  indentation
+    ./          2  ascii     lf            no indentation
+
+  Files that switch habit partway, as if pasted together
+    stripes.txt
+      line endings: lf in line 1, crlf in line 2, lf in line 3, crlf in line 4, lf in line 5, crlf in line 6, and 2 more switches (see --all)
+
+  """
+
+const full_report = """
+  Examined 2 text files.
+  Set aside 2 binary files, 1 version control folder.
+
+  Regions
+    folder  files  encoding  line endings  indentation
+    ./          2  ascii     lf            no indentation
+
+  Files that switch habit partway, as if pasted together
+    stripes.txt
+      line endings: lf in line 1, crlf in line 2, lf in line 3, crlf in line 4, lf in line 5, crlf in line 6, lf in line 7, crlf in line 8
+
+  Set aside
+    .svn: version control folder
+    doc.pdf: binary file
+    logo.gif: binary file
+
+  """
+
+test "--all changes nothing else in the report" with scenarios {
+  with_empty_disk(() => {
+    write_file("t/.svn/entries", "x\r\n")
+    write_file("t/a.txt", "plain\n")
+    write_file("t/doc.pdf", "%PDF-1.4\n")
+    write_file("t/logo.gif", "GIF89a\u{0}")
+    write_file("t/stripes.txt", "a\nb\r\n".repeat(4))
+    expect run_command("t") == CommandResult { stdout: brief_report }
+    expect run_command("--all t") == CommandResult { stdout: full_report }
   })
 }
 
