@@ -3,14 +3,26 @@ import ./regions
 
 with Fs, Disk, FileInfo, FileControl = FakeDisk.new(), Process = unix.FakeProcess.new()
 
+// A conversion of the folder `tree` into `out`, which has been made and has no copies yet.
+data Job { census: Census, planned: List<Correction>, destination: Destination }
+
+fn prepare(to_utf8: Bool = false) -> Job {
+  taken = census.take_census("tree", false)
+  Job {
+    planned: corrections.plan(taken.files, regions.divide(taken.files, 3), to_utf8),
+    destination: Destination.create("tree", "out", taken),
+    census: taken,
+  }
+}
+
+fn Job.run(self) -> Conversion { @destination.write_all(@planned, @census) }
+
 // Three files make the tree UTF-8 with LF. `meddle` runs between the survey and the copying.
 fn convert_after(meddle: fn() fails io.Error) -> Conversion {
   for name in ["1", "2", "3"] { Fs.write_file("tree/{name}", "café\n") }
-  taken = census.take_census("tree", false)
-  planned = corrections.plan(taken.files, regions.divide(taken.files, 3), to_utf8: false)
-  destination = Destination.create("tree", "out", taken)
+  job = prepare()
   meddle()
-  destination.write_all(planned, taken)
+  job.run()
 }
 
 fn convert() -> Conversion {
@@ -85,13 +97,11 @@ test "a copy never replaces a file that has its name" {
 test "whatever fails, each file has a whole copy or is refused and has none" {
   paths: List<Text> = ["a/x", "a/y", "b"]
   for path in paths { Fs.write_file("tree/{path}", "un\r\ndeux\n") }
-  taken = census.take_census("tree", false)
-  planned = corrections.plan(taken.files, regions.divide(taken.files, 3), to_utf8: false)
-  destination = Destination.create("tree", "out", taken)
-  conversion = simulate(() => destination.write_all(planned, taken))
+  job = prepare()
+  conversion = simulate(() => job.run())
   expect conversion.written.size + conversion.refused.size == paths.size
-  for (path, _) in conversion.written { expect destination.out.read_text(path) == "un\ndeux\n" }
-  for (path, _) in conversion.refused { expect not destination.out.exists(path) }
+  for (path, _) in conversion.written { expect job.destination.out.read_text(path) == "un\ndeux\n" }
+  for (path, _) in conversion.refused { expect not job.destination.out.exists(path) }
 }
 
 test "a power cut at any moment leaves a whole copy or none" {

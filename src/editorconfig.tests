@@ -1,11 +1,12 @@
 import system
 import ./census { TextFile, Unreadable }
-import ./sample_trees { Group, Place, file, files_of, generated_files }
+import ./sample_trees { Group, Place, Survey, file, files_of, linked_files, survey_of }
 
-fn document_for(files: [TextFile]) -> Document {
-  divided = regions.divide(files, 3)
-  write(Census { files }, divided, exceptions.find(files, divided), lists_all: true)
+pub fn document_of(survey: Survey) -> Document {
+  write(survey.census, survey.regions, survey.found, lists_all: true)
 }
+
+fn document_for(files: [TextFile]) -> Document { document_of(survey_of(files)) }
 
 test "a tree without evidence gets no properties" {
   expect document_for(files_of([(:a, :ascii, 2)])).text == "root = true\n\n[*]\n"
@@ -71,8 +72,7 @@ test "an editor that reads it gets settings that suit every name" (
   place: Place,
 ) {
   samples = groups.flat_map(group => List.filled(group.count, group.sample))
-  var files = generated_files(groups)
-  for index in 0..files.size by 3 { files[index].paths.push("{place.prefix}link{index}") }
+  files = linked_files(groups, place)
   text = document_for(files).text
   for index, item in files {
     for path in item.paths {
@@ -88,9 +88,8 @@ test "an editor that reads it gets settings that suit every name" (
 test "folders that are named as unreadable, even the top, leave the sections as they were" {
   files = files_of([(:top, :unix, 9), (:a, :windows, 3)])
     + ["x.bat", "y.bat", "z.bat"].map(name => file([name], :dos))
-  divided = regions.divide(files, 3)
-  unreadable = ["", "a"].map(path => Unreadable { path, reason: :changed })
-  document =
-    write(Census { files, unreadable }, divided, exceptions.find(files, divided), lists_all: true)
+  var survey = survey_of(files)
+  survey.census.unreadable = ["", "a"].map(path => Unreadable { path, reason: :changed })
+  document = document_of(survey)
   expect document.text == document_for(files).text and document.text.contains("\n[/*.bat]\n")
 }

@@ -1,7 +1,7 @@
-import ./sample_trees { Sample, file, files_of }
+import ./sample_trees { Sample, file, files_of, survey_of }
 
 fn exceptions_in(files: [TextFile]) -> List<Text> {
-  find(files, regions.divide(files, 3)).map(item => match item.finding {
+  survey_of(files).found.map(item => match item.finding {
     :differs(habit) => "{item.path} is {habit.title}, not {item.setting.title}"
     :switches(runs) => "{item.path} has {runs.size} runs of {item.axis.title}"
   })

@@ -1,6 +1,5 @@
 import system { FakeDisk }
 import ./habits { Habit }
-import ./regions
 import ./samples { profile_of, raw }
 
 with Fs, Disk, FileInfo, FileControl = FakeDisk.new(), Process = unix.FakeProcess.new()
@@ -71,10 +70,9 @@ test "a pasted file is refused at its first flawed line, and leaves nothing" (
 ) {
   for name in ["1", "2", "3"] { Fs.write_file("tree/{name}", raw(Line.latin1.bytes)) }
   Fs.write_file("tree/sub/x", lines.flat_map(line => raw(line.bytes)))
-  taken = census.take_census("tree", false)
-  planned = corrections.plan(taken.files, regions.divide(taken.files, 3), to_utf8)
-  conversion = Destination.create("tree", "out", taken).write_all(planned, taken)
-  if not taken.files[3].profile.encoding.is_mixed() { return }
+  job = prepare(to_utf8)
+  conversion = job.run()
+  if not job.census.files[3].profile.encoding.is_mixed() { return }
   named = conversion.refused.map(((path, refusal)) => ("{path}", line_named_by(refusal)))
   if first_flawed(lines, to_utf8) is some(number) {
     expect named == [("sub/x", number)] and names_in_out().all(name => name.size == 1)

@@ -39,11 +39,10 @@ test "a disk with no ACLs gets no copy that needs one" {
 
 test "a folder doesn't take the permissions of another that has its original's name" {
   Fs.write_file("tree/a/x", "text\r\n")
-  taken = census.take_census("tree", false)
-  destination = Destination.create("tree", "out", taken)
+  job = prepare()
   io.rename("tree/a", "tree/b")
   io.make_folders("tree/a")
-  destination.out.make_folders("a/kept", mode: private_folder)
-  expect destination.finish_folder("a", taken) fails FsError.changed
+  job.destination.out.make_folders("a/kept", mode: private_folder)
+  expect job.destination.finish_folder("a", job.census) fails FsError.changed
   expect mode_of("out/a") == 0o700
 }

@@ -1,11 +1,8 @@
-import ./census { TextFile }
-import ./sample_trees { Group, Place, Sample, file, files_of, generated_files }
-import ./samples { profile_of, raw }
-
-fn report_for(files: [TextFile]) -> Text {
-  divided = regions.divide(files, 3)
-  text(Census { files }, divided, exceptions.find(files, divided), lists_all: true)
+import ./sample_trees {
+  Group, Place, Sample, Survey, file, file_with, files_of, linked_files, survey_of,
 }
+
+fn Survey.report(self) -> Text { text(@census, @regions, @found, lists_all: true) }
 
 // Returns the lines under a title, without their margin.
 fn lines_under(report: Str, title: Str) -> List<Text> {
@@ -17,11 +14,12 @@ const differing = "Files that differ from their region"
 const pasted = "Files that switch habit partway, as if pasted together"
 
 test "a tree with no text file has no regions" {
-  expect report_for([]) == "Examined 0 text files.\n"
+  expect survey_of([]).report() == "Examined 0 text files.\n"
 }
 
 test "hard links are counted once, in the region of their first name" {
-  report = report_for(files_of([(:top, :unix, 4), (:a, :dos, 3)]) + [file(["a/x", "x", "y"], :dos)])
+  files = files_of([(:top, :unix, 4), (:a, :dos, 3)]) + [file(["a/x", "x", "y"], :dos)]
+  report = survey_of(files).report()
   expect report.starts_with("Examined 8 text files, under 10 names.\n")
   expect lines_under(report, "Regions")[1..].map(row => row.words().list()[..2].join(" "))
     == ["./ 4", "a/ 4"]
@@ -29,22 +27,21 @@ test "hard links are counted once, in the region of their first name" {
 }
 
 test "a file whose only run is a mixture is listed as pasted" {
-  files = [TextFile { paths: ["a"], profile: profile_of(raw("été, %E9t%E9\n")) }]
-  expect lines_under(report_for(files), pasted) == ["a", "  encoding: a mixture in line 1"]
+  report = survey_of([file_with(["a"], "été, %E9t%E9\n")]).report()
+  expect lines_under(report, pasted) == ["a", "  encoding: a mixture in line 1"]
 }
 
 test "the report has each exception once, and nothing else" (groups: List<Group>, place: Place) {
-  var files = generated_files(groups)
-  for index in 0..files.size by 3 { files[index].paths.push("{place.prefix}link{index}") }
+  survey = survey_of(linked_files(groups, place))
   var differences = List<Text>(), switches = List<Text>()
-  for item in exceptions.find(files, regions.divide(files, 3)) {
+  for item in survey.found {
     match item.finding {
       :differs(habit) => differences.push("{item.path}: {habit.title}, not {item.setting.title}")
       :switches(runs) => switches.push("{item.path}: {item.axis.title}: {wording.runs(runs, true)}")
     }
   }
 
-  report = report_for(files)
+  report = survey.report()
   expect differences == lines_under(report, differing).flat_map(line => {
     (path, phrases) = line.cut_text(": ")
     (phrases else "").split_text("; ").map(phrase => "{path}: {phrase}")
@@ -68,14 +65,13 @@ test "a region shows no habit only if no file there switches, and is undecided o
 ) {
   var files = files_of(samples.map(((place, sample)) => (place, sample, 1)))
   files.push(file(["pasted", "{linked.prefix}link"], :pasted))
-  divided = regions.divide(files, 1)
-  report = text(Census { files }, divided, exceptions.find(files, divided), lists_all: true)
-  for row in lines_under(report, "Regions")[1..] {
+  survey = survey_of(files, min_files: 1)
+  for row in lines_under(survey.report(), "Regions")[1..] {
     cells = row.split_text("  ").map(cell => cell.trim()).filter(cell => not cell.is_empty())
     folder = cells[0].trim_suffix("/").trim_prefix(".")
-    inside = files.filter(file => file.paths.any(path => divided.around(path) == folder))
+    inside = files.filter(file => file.paths.any(path => survey.regions.around(path) == folder))
     for at, axis in Axis.all {
-      setting = divided.settings_around("{cells[0].trim_prefix("./")}name").on(axis).title
+      setting = survey.regions.settings_around("{cells[0].trim_prefix("./")}name").on(axis).title
       is_false = setting is "ascii" | "no line breaks" | "no indentation"
         and inside.any(file => file.profile.trail(axis).is_mixed())
       expect cells[2 + at] == if is_false { "undecided" } else { setting }

@@ -1,5 +1,7 @@
 // Trees of small files, for the tests of what's done with a census.
-import ./census { TextFile }
+import ./census { Census, TextFile }
+import ./exceptions { Exception }
+import ./regions { MinFiles, Regions }
 import ./samples { profile_of, raw }
 
 pub table Sample | text: Str {
@@ -23,9 +25,12 @@ pub table Place | prefix: Str {
   ab            | "ab/"
 }
 
-pub fn file(paths: [Str], sample: Sample) -> TextFile {
-  TextFile { paths: paths.map(path => "{path}"), profile: profile_of(raw(sample.text)) }
+// In `text`, %E9 stands for the byte 0xe9.
+pub fn file_with(paths: [Str], text: Str) -> TextFile {
+  TextFile { paths: paths.map(path => "{path}"), profile: profile_of(raw(text)) }
 }
+
+pub fn file(paths: [Str], sample: Sample) -> TextFile { file_with(paths, sample.text) }
 
 // Returns `count` files of each sample in each place, named by their positions.
 pub fn files_of(groups: [(Place, Sample, Int)]) -> List<TextFile> {
@@ -42,4 +47,23 @@ pub data Group { place: Place, sample: Sample, count: Count }
 
 pub fn generated_files(groups: [Group]) -> List<TextFile> {
   files_of(groups.map(group => (group.place, group.sample, Int(group.count))))
+}
+
+// The same, with a second name in `place` for every third file.
+pub fn linked_files(groups: [Group], place: Place) -> List<TextFile> {
+  var files = generated_files(groups)
+  for index in 0..files.size by 3 { files[index].paths.push("{place.prefix}link{index}") }
+  files
+}
+
+// What main has worked out by the time that it prints anything.
+pub data Survey { census: Census, regions: Regions, found: List<Exception> }
+
+pub fn survey_of(files: [TextFile], min_files: MinFiles = 3) -> Survey {
+  survey_in(regions.divide(files, min_files), files)
+}
+
+// Judges files against regions that they had no say in.
+pub fn survey_in(take divided: Regions, files: [TextFile]) -> Survey {
+  Survey { census: Census { files }, found: exceptions.find(files, divided), regions: divided }
 }

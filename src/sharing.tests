@@ -1,17 +1,17 @@
-import ./census { Census, TextFile }
+import ./census { TextFile }
 import ./editorconfig
 import ./exceptions
 import ./regions { Regions }
+import ./sample_trees { file_with, survey_in }
 import ./samples { profile_of, raw }
 
-fn alike(paths: [Str], text: Str) -> List<TextFile> {
-  paths.map(path => TextFile { paths: [path], profile: profile_of(raw(text)) })
-}
+fn alike(paths: [Str], text: Str) -> List<TextFile> { paths.map(path => file_with([path], text)) }
 
-// Returns the .editorconfig of a tree with one region, whose habits are those of `usual`.
+// Returns a single region, whose habits are those of `usual`.
+fn region_like(usual: Str) -> Regions { regions.divide(alike(["usual"], usual), 3) }
+
 fn document_for(files: [TextFile], usual: Str) -> editorconfig.Document {
-  divided = regions.divide(alike(["usual"], usual), 3)
-  editorconfig.write(Census { files }, divided, exceptions.find(files, divided), lists_all: true)
+  editorconfig.document_of(survey_in(region_like(usual), files))
 }
 
 // Returns the exceptions' headings, without their brackets and first slashes.
@@ -68,8 +68,7 @@ test "of two groups that can't both share, the one that begins first does" {
 }
 
 test "each name of a hard-linked file counts" {
-  expect headings([TextFile { paths: ["a.bat", "b.bat", "c.bat"], profile: profile_of("x\r\n") }])
-    == "*.bat"
+  expect headings([file_with(["a.bat", "b.bat", "c.bat"], "x\r\n")]) == "*.bat"
 }
 
 test "a file isn't given an encoding that it fits, but that would change its text" {
@@ -105,8 +104,8 @@ test "a folder's wildcard is kept, and a folder that has none shares nothing" {
     == files.map(file => file.paths[0])
 }
 
-// The rest is a slow model from the ticket's words. It begins with a section for each exception,
-// and tries each merger by reading the whole list back for every file.
+// The rest is a slow model of the rules for sharing in README.md and NOTES.md. It begins with a
+// section for each exception, and tries each merger by reading the whole list back for every file.
 data Part { heading: Text, habits: List<Habit>, switches: Bool }
 
 fn applies(heading: Str, path: Str) -> Bool {
@@ -222,7 +221,7 @@ test "the sections are those of a slow model, and never more than without sharin
 
   files.sort_by(file => file.paths[0][..])
   usual = "été\n  x\n"
-  divided = regions.divide(alike(["usual"], usual), 3)
+  divided = region_like(usual)
   expected = model(files, divided)
   expect headings(files, usual) == expected.map(item => item.heading).join(" ")
   expect expected.size <= unshared(files, divided).size
