@@ -8,11 +8,13 @@ import random
 import re
 import stat
 import struct
-import subprocess
 import sys
+
+from helpers import habits, write
 
 ACCESS, DEFAULT = "system.posix_acl_access", "system.posix_acl_default"
 OWNER, USER, OWN_GROUP, GROUP, MASK, OTHERS = 1, 2, 4, 8, 16, 32
+SECRET = b"secret\r\n"
 
 
 def acl(*entries):
@@ -26,16 +28,9 @@ def permissions(path):
     return details.st_uid, details.st_gid, oct(details.st_mode & 0o7777), acls
 
 
-def write(path, contents=b"secret\r\n"):
-    os.makedirs(os.path.dirname(path), exist_ok=True)
-    with open(path, "wb") as file:
-        file.write(contents)
-
-
 def convert(out, tree, **options):
     """Converts a tree that has been made LF, so that each file with CR LF is due a copy."""
-    command = [os.environ["PROGRAM"], "--min-files", "999", "--convert", out, tree]
-    return subprocess.run(command, capture_output=True, text=True, **options)
+    return habits("--min-files", "999", "--convert", out, tree, **options)
 
 
 def make_lf(tree, count):
@@ -45,9 +40,9 @@ def make_lf(tree, count):
 
 def check_one_grant_and_one_group():
     make_lf("t", 3)
-    write("t/x")
+    write("t/x", SECRET)
     os.setxattr("t/x", ACCESS, acl((OWNER, 6), (USER, 6, 1234), (OWN_GROUP, 0), (MASK, 6), (OTHERS, 0)))
-    write("t/y")
+    write("t/y", SECRET)
     os.chown("t/y", -1, GROUPS[-1])
     os.chmod("t/y", 0o640)
     result = convert("out", "t")
@@ -106,7 +101,7 @@ def check_random_tree(seed, may_chown):
     folders, files = ["a", "a/b", "c", "."], ["1", "2", "a/1", "a/2", "a/b/1", "a/b/2", "c/1"]
     make_lf(tree, len(files) + 1)
     for path in files:
-        write(f"{tree}/{path}")
+        write(f"{tree}/{path}", SECRET)
     for path in files + folders:
         scramble(rng, f"{tree}/{path}")
 
@@ -147,7 +142,7 @@ USERS = [os.geteuid(), 4001, 4002]
 GROUPS = [os.getegid()] + ([4001, 4002] if IS_ROOT else os.getgroups())
 
 try:
-    write("probe/file")
+    write("probe/file", SECRET)
     os.setxattr("probe/file", ACCESS, acl((OWNER, 6), (USER, 6, 1234), (OWN_GROUP, 0), (MASK, 6), (OTHERS, 0)))
 except OSError as error:
     if error.errno not in (errno.EOPNOTSUPP, errno.EINVAL):

@@ -2,18 +2,17 @@
 """Surveys a tree on the real disk while several others are changing it."""
 import os
 import re
-import subprocess
 import threading
 import time
+
+from helpers import habits, read, write
 
 SENTENCE = "Le ministère a été créé à Montréal.\n"
 
 
 def fill(folder, count, contents):
-    os.makedirs(folder)
     for number in range(count):
-        with open(f"{folder}/{number}", "wb") as file:
-            file.write(contents)
+        write(f"{folder}/{number}", contents)
 
 
 def move_to_and_fro(one, other):
@@ -45,8 +44,7 @@ for arguments in [(move_to_and_fro, "t/z", "t/zz"), (come_and_go, "t/y"),
 try:
     for run in range(30):
         out = f"out{run}"
-        result = subprocess.run([os.environ["PROGRAM"], "--convert", out, "--to-utf8", "t"],
-                                capture_output=True, text=True, timeout=60)
+        result = habits("--convert", out, "--to-utf8", "t", timeout=60)
         assert result.returncode == (1 if result.stderr else 0), result
         assert int(re.match(r"Examined ([\d,]+)", result.stdout)[1].replace(",", "")) >= 3005, result
         named = set(re.findall(r"(?:couldn't read|no copy of) (\S+):", result.stderr))
@@ -55,7 +53,7 @@ try:
             for number in range(5):
                 paths = [f"{place}/{number}" for place in places]
                 copies = [f"{out}/{path}" for path in paths if os.path.exists(f"{out}/{path}")]
-                assert all(open(copy, "rb").read() == SENTENCE.encode() for copy in copies)
+                assert all(read(copy) == SENTENCE.encode() for copy in copies)
                 assert copies or holders and named & {*paths, *places, *holders}, (paths, result)
 finally:
     finished.set()

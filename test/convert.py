@@ -4,15 +4,9 @@ import os
 import random
 import re
 import stat
-import subprocess
 
-CODECS = {
-    "utf-8": "utf-8", "utf-8-bom": "utf-8", "latin1": "latin1", "windows-1252": "cp1252",
-    "iso-8859-15": "iso8859-15", "cp850": "cp850", "cp863": "cp863", "macintosh": "mac_roman",
-    "utf-16le": "utf-16-le", "utf-16be": "utf-16-be",
-}
-MARKED = ["utf-8-bom", "utf-16le", "utf-16be"]
-ENDINGS = {"lf": "\n", "crlf": "\r\n", "cr": "\r"}
+from helpers import CODECS, ENDINGS, MARKED, habits, read, stored, write
+
 FRENCH = "Le ministère a été créé à Montréal.\n\tPremière révision, déjà approuvée.\n"
 
 # What tells an encoding from those that read FRENCH alike, or what only Unicode has.
@@ -24,24 +18,9 @@ TELLTALES = {
 NAMES = [b"a", b"b c", b"back\\slash", b"new\nline", b"r\xe9sum\xe9", "été".encode(), b"x" * 255]
 
 
-def habits(*arguments):
-    return subprocess.run([os.environ["PROGRAM"], *arguments], capture_output=True, umask=0o077)
-
-
-def stored(text, charset, ending="lf"):
-    mark = "\ufeff" if charset in MARKED else ""
-    return (mark + text.replace("\n", ENDINGS[ending])).encode(CODECS[charset])
-
-
-def write(path, contents):
-    os.makedirs(os.path.dirname(path), exist_ok=True)
-    with open(path, "wb") as file:
-        file.write(contents)
-
-
-def read(path):
-    with open(path, "rb") as file:
-        return file.read()
+def convert(out, *arguments):
+    """The strict umask shows that a copy's permissions come from its original."""
+    return habits("--convert", out, *arguments, umask=0o077)
 
 
 def snapshot(top):
@@ -63,7 +42,7 @@ def check_page(charset):
     for name in "abc":
         write(f"{charset}/{name}", stored(own, charset))
     write(f"{charset}/unicode", stored(text, "utf-8-bom"))
-    assert habits("--convert", f"{charset}.out", charset).returncode == 0, charset
+    assert convert(f"{charset}.out", charset).returncode == 0, charset
     assert read(f"{charset}.out/unicode") == stored(text, charset), charset
 
 
@@ -102,11 +81,11 @@ def check_random_tree(seed):
         texts[top + b"/%d" % number] = own
     options = ["--min-files", "999"] + (["--to-utf8"] if seed % 3 == 0 else [])
     before = snapshot(top)
-    result = habits("--convert", out, *options, top)
+    result = convert(out, *options, top)
     assert snapshot(top) == before, seed
 
     # Latin-1 files also fit two other pages, so the other files can tip the region to one of those.
-    region = re.search(r"\n  \./ +\d+  (\S+)", result.stdout.decode()).group(1)
+    region = re.search(r"\n  \./ +\d+  (\S+)", result.stdout).group(1)
     assert region == charset or charset == "latin1" and region in ("windows-1252", "iso-8859-15"), seed
     target = "utf-8" if "--to-utf8" in options else region
 
@@ -125,8 +104,8 @@ def check_random_tree(seed):
 
     assert {path: entry[:2] for path, entry in snapshot(out).items()} == expected, (seed, result)
     assert result.returncode == (1 if refused else 0), (seed, result)
-    assert sorted(map(int, re.findall(rb": line (\d+) has ", result.stderr))) == sorted(refused), seed
-    listed = result.stdout.decode().partition("\nConverted copies\n")[2]
+    assert sorted(map(int, re.findall(r": line (\d+) has ", result.stderr))) == sorted(refused), seed
+    listed = result.stdout.partition("\nConverted copies\n")[2]
     assert listed.count(f": {target}, {ending}\n") == sum(e[1] is not None for e in expected.values())
 
 

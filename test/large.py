@@ -1,19 +1,8 @@
 #!/usr/bin/env python3
 """Surveys and converts a tree with many files, and files far larger than the pieces that they're read in."""
-import os
 import random
-import subprocess
 
-
-def survey(*arguments, seconds=120):
-    return subprocess.check_output([os.environ["PROGRAM"], *arguments], timeout=seconds).decode()
-
-
-def write(path, contents):
-    os.makedirs(os.path.dirname(path), exist_ok=True)
-    with open(path, "wb") as file:
-        file.write(contents)
-
+from helpers import output_of, read, write
 
 for number in range(30_000):
     folder = b"fr" if number % 3 == 0 else b"en"
@@ -22,7 +11,7 @@ for number in range(30_000):
         contents = "café\r".encode()
     write(b"many/%s/%d/r\xe9sum\xe9 %d" % (folder, number % 997, number), contents)
 
-config = survey("--editorconfig", "many")
+config = output_of("--editorconfig", "many")
 assert "[/fr/**]\ncharset = latin1\nend_of_line = crlf\n" in config, config[:1000]
 assert config.count("/**]") == 1 and config.count("end_of_line = cr\n") == 30, config[:1000]
 
@@ -32,7 +21,7 @@ for number in range(30_000):
     name = bytes(rng.choices(b"abcdefg\xe9", k=30)) + b" %05d" % number
     write(b"flat/" + name, b"a\r\n" if number % 3 == 0 else b"a\n")
 
-assert survey("--editorconfig", "flat", seconds=20).count("end_of_line = crlf\n") == 10_000
+assert output_of("--editorconfig", "flat", timeout=20).count("end_of_line = crlf\n") == 10_000
 
 # One folder where 10,000 files share a section, and 10,000 can't because of the last of their type.
 for number in range(10_000):
@@ -42,7 +31,7 @@ for number in range(10_000):
         write(b"typed/%d.%s" % (number, extension), b"a\n")
 write(b"typed/z.cmd", b"a\n")
 
-config = survey("--editorconfig", "typed", seconds=20)
+config = output_of("--editorconfig", "typed", timeout=20)
 assert config.count("bat]") == 1 and "[/*.bat]" in config, config[:1000]
 assert config.count(".cmd]") == 10_000 and "[/*.cmd]" not in config, config[:1000]
 
@@ -51,13 +40,12 @@ write("big/pasted", (line + "\r\n").encode("latin1") * 500_000 + (line + "\n").e
 write("big/stripes", ((line + "\n").encode("latin1") + (line + "\n").encode("cp850")) * 250_000)
 write("big/one-line", b"x" * 50_000_000 + b"\xe9\r\n")
 write("big/late-zero", b"text\n" * 2_000_000 + b"\0")
-report = survey("big")
+report = output_of("big")
 assert "Examined 3 text files.\nSet aside 1 binary file." in report, report
 assert "latin1 in lines 1-500000, utf-8 in lines 500001-1000000" in report, report
 assert "cp850 in line 6, and 499,994 more switches" in report, report
 
-assert survey("--convert", "big-copies", "--to-utf8", "big").count(": utf-8, lf\n") == 3
+assert output_of("--convert", "big-copies", "--to-utf8", "big").count(": utf-8, lf\n") == 3
 for name, text in [("pasted", (line + "\n") * 1_000_000), ("stripes", (line + "\n") * 500_000),
                    ("one-line", "x" * 50_000_000 + "é\n")]:
-    with open("big-copies/" + name, "rb") as file:
-        assert file.read() == text.encode(), name
+    assert read("big-copies/" + name) == text.encode(), name

@@ -7,32 +7,29 @@ name give back the very bytes that were written there.
 import os
 import random
 import re
-import subprocess
+
+from helpers import CODECS, ENDINGS, output_of, read, stored, write
 
 SENTENCES = [
     "Le ministère a été créé à Montréal.",
     "Première révision, déjà approuvée.",
     "Résumé of the café's early years.",
 ]
-CODECS = {
-    "utf-8": "utf-8", "utf-8-bom": "utf-8-sig", "latin1": "latin1", "windows-1252": "cp1252",
-    "iso-8859-15": "iso8859-15", "cp850": "cp850", "cp863": "cp863", "macintosh": "mac_roman",
-    "utf-16le": "utf-16-le", "utf-16be": "utf-16-be", "unset": "ascii",
-}
-ENDINGS = {"lf": "\n", "crlf": "\r\n", "cr": "\r"}
 NAMES = [b"a", b"b c", b"[x]", b"{1,2}", b"*", b"?", b"#;", b"back\\slash", b"new\nline",
          b"resume", "résumé".encode(), "résumé".encode("latin1")]
 
 
 def random_style(rng):
-    return rng.choice(list(CODECS)), rng.choice(list(ENDINGS)), rng.choice(["tab", "2", "4"])
+    return rng.choice([*CODECS, "unset"]), rng.choice(list(ENDINGS)), rng.choice(["tab", "2", "4"])
 
 
 def render(lines, style):
     charset, ending, size = style
     margin = "\t" if size == "tab" else " " * int(size)
-    text = "".join(margin * depth + line + ENDINGS[ending] for depth, line in lines)
-    return text.encode(CODECS[charset])
+    text = "".join(margin * depth + line + "\n" for depth, line in lines)
+    if charset == "unset":
+        return text.replace("\n", ENDINGS[ending]).encode("ascii")
+    return stored(text, charset, ending, marks_utf16=False)
 
 
 def random_lines(rng, charset):
@@ -57,17 +54,15 @@ def fill(rng, folder, style, depth, written):
         else:
             own = style if rng.random() < 0.8 else random_style(rng)
             lines = random_lines(rng, own[0])
-            with open(path, "wb") as file:
-                if luck < 0.45:
-                    file.write(b"\x89PNG\r\n\x1a\n\0\0")
-                elif luck < 0.55:
-                    lines = random_lines(rng, "utf-8")
-                    file.write(render(lines, ("latin1", "crlf", "4")))
-                    file.write(render(lines, ("utf-8", "lf", "tab")))
-                    written[path] = None
-                else:
-                    file.write(render(lines, own))
-                    written[path] = lines
+            if luck < 0.45:
+                write(path, b"\x89PNG\r\n\x1a\n\0\0")
+            elif luck < 0.55:
+                lines = random_lines(rng, "utf-8")
+                write(path, render(lines, ("latin1", "crlf", "4")) + render(lines, ("utf-8", "lf", "tab")))
+                written[path] = None
+            else:
+                write(path, render(lines, own))
+                written[path] = lines
 
 
 def add_batches(rng, top, written):
@@ -79,8 +74,7 @@ def add_batches(rng, top, written):
             for name in names + [extension] * (rng.random() < 0.1):
                 path = folder + b"/" + name
                 written[path] = random_lines(rng, style[0])
-                with open(path, "wb") as file:
-                    file.write(render(written[path], style))
+                write(path, render(written[path], style))
 
 
 def regex_for(pattern):
@@ -119,7 +113,7 @@ for seed in range(300):
     fill(rng, top, random_style(rng), 0, written)
     if seed >= 150:
         add_batches(rng, top, written)
-    config = subprocess.check_output([os.environ["PROGRAM"], "--editorconfig", top]).decode()
+    config = output_of("--editorconfig", top)
     shared_count += config.count("/*.")
     for path, lines in written.items():
         settings = resolve(config, path[len(top):].decode("utf-8", "surrogateescape"))
@@ -132,10 +126,9 @@ for seed in range(300):
                 "# indentation: 4 spaces in lines 2-5, tabs in lines 7-10",
             ], (path, settings)
         else:
-            with open(path, "rb") as file:
-                assert render(lines, style) == file.read(), (path, settings)
+            assert render(lines, style) == read(path), (path, settings)
 
-    report = subprocess.check_output([os.environ["PROGRAM"], top]).decode()
+    report = output_of(top)
     file_count = len({os.stat(path).st_ino for path in written})
     assert report.startswith(f"Examined {file_count} text file"), (seed, report)
 
