@@ -73,41 +73,46 @@ pub fn Version.of(metadata: Metadata) -> Version {
   }
 }
 
-data Name { path: Text, identity: Identity }
-data Linked { identity: Identity, paths: Paths }
+// One name of a regular file.
+data HardLink { path: Text, identity: Identity }
+
+// A regular file, with all of its names.
+data Inode { identity: Identity, paths: Paths }
 
 const piece_size = 1 << 16
 
 // The names of one file, in the order of the walk.
-spec fn paths_for(identity: Identity, names: [Name]) -> [Text] {
+spec fn paths_for(identity: Identity, names: [HardLink]) -> [Text] {
   names.filter(name => name.identity == identity).map(name => name.path)
 }
 
-spec fn has_distinct_paths(names: [Name]) -> Bool {
+spec fn has_distinct_paths(names: [HardLink]) -> Bool {
   every j in 0..names.size {
     every i in 0..j { names[i].path != names[j].path }
   }
 }
 
-spec fn Census.mentions(self, path: Text) -> Bool {
+// Whether a path is examined, set aside or named as unreadable.
+spec fn Census.reports_on(self, path: Text) -> Bool {
   (any file in @files { file.paths.has(path) })
     or (any item in @set_aside { item.path == path })
     or (any item in @unreadable { item.path == path })
 }
 
-spec fn Census.has(self, path: Text) -> Bool { @mentions(path) or @folders.has(path) }
+// The same, or else recorded as a folder.
+spec fn Census.knows_of(self, path: Text) -> Bool { @reports_on(path) or @folders.has(path) }
 
 // Whether it still has all that it had before.
 spec fn Census.extends(self, before: Census) -> Bool {
   every path: Text {
-    (if before.mentions(path) { @mentions(path) })
+    (if before.reports_on(path) { @reports_on(path) })
       and if before.folders.has(path) { @folders.has(path) }
   }
 }
 
 // Whether no name is lost, and each text file is there once, with all the names of its inode.
-spec fn Census.accounts_for(self, names: [Name]) -> Bool {
-  (every name in names { @mentions(name.path) })
+spec fn Census.accounts_for(self, names: [HardLink]) -> Bool {
+  (every name in names { @reports_on(name.path) })
     and (every file in @files {
       any name in names { file.paths == paths_for(name.identity, names) }
     })
@@ -118,26 +123,26 @@ spec fn Census.accounts_for(self, names: [Name]) -> Bool {
 pub fn take_census(top_path: Path, stays_on_one_file_system: Bool) -> Census {
   claim never uses files except [files.read]
   claim if succeeds {
-    any walk_with_care returned walk { result.accounts_for(walk.names) }
+    any walk_twice_if_changed returned walk { result.accounts_for(walk.names) }
   }
 
   // Every name that was seen is examined, set aside or named as unreadable, or else is a folder.
   claim if succeeds {
     every listing_of returned listing {
-      every item in listing { result.has(item.path) }
+      every item in listing { result.knows_of(item.path) }
     }
   }
 
   top = io.Folder.open_to_read(top_path)
   device = if stays_on_one_file_system { file_details.metadata_of(top).device } else { none }
-  examine_all(top, walk_with_care(top, device))
+  examine_all(top, walk_twice_if_changed(top, device))
 }
 
 fn examine_all(top: io.Folder, take walk: Walk) -> Census {
   proved require walk.census.files.is_empty()
   claim result.accounts_for(old walk.names)
   claim every path: Text {
-    if (old walk).has(path) { result.has(path) }
+    if (old walk).knows_of(path) { result.knows_of(path) }
   }
 
   Walk { names, census: listed } = take walk
@@ -162,7 +167,7 @@ fn Census.sort(edit self) {
   @unreadable.sort_by(item => item.path[..])
 }
 
-spec fn share_no_name(files: [Linked]) -> Bool {
+spec fn share_no_name(files: [Inode]) -> Bool {
   every i, file in files {
     every j, other in files {
       every at, path in file.paths {
@@ -175,7 +180,7 @@ spec fn share_no_name(files: [Linked]) -> Bool {
 }
 
 // Returns each file once, with all of its names.
-fn join_links(names: [Name]) -> List<Linked> {
+fn join_links(names: [HardLink]) -> List<Inode> {
   claim every i in 0..result.size {
     every j in 0..i { result[i].identity != result[j].identity }
   }
@@ -192,7 +197,7 @@ fn join_links(names: [Name]) -> List<Linked> {
 
   claim if has_distinct_paths(names) { share_no_name(result) }
 
-  var files = List<Linked>(), positions = Map<Identity, Size>()
+  var files = List<Inode>(), positions = Map<Identity, Size>()
   for at, name in names {
     invariant every identity, position in positions {
       position < files.size and files[position].identity == identity
@@ -213,7 +218,7 @@ fn join_links(names: [Name]) -> List<Linked> {
       files[position].paths.push(name.path)
     } else {
       positions[name.identity] = files.size
-      files.push(Linked { identity: name.identity, paths: [name.path] })
+      files.push(Inode { identity: name.identity, paths: [name.path] })
     }
   }
 
@@ -222,10 +227,10 @@ fn join_links(names: [Name]) -> List<Linked> {
 
 type Outcome = measured(Contents, Version) | failed(system.FsError)
 
-fn examine(top: io.Folder, linked: Linked) -> Outcome {
+fn examine(top: io.Folder, file: Inode) -> Outcome {
   // If one hard link has gone, another may still lead to the file.
-  for path in linked.paths {
-    (contents, version) = measure(top, path, linked.identity) catch e {
+  for path in file.paths {
+    (contents, version) = measure(top, path, file.identity) catch e {
       if e.reason is :missing { continue }
       return :failed(e.reason)
     }
@@ -297,7 +302,7 @@ spec fn Census.has_record(self, paths: [Text], outcome: Outcome) -> Bool {
   }
 }
 
-fn Census.record_all(edit self, files: [Linked], take outcomes: List<Outcome>) {
+fn Census.record_all(edit self, files: [Inode], take outcomes: List<Outcome>) {
   proved require @files.is_empty() and outcomes.size == files.size
   claim every at, file in files { @has_record(file.paths, (old outcomes)[at]) }
 

@@ -76,6 +76,9 @@ pub fn write(census: Census, regions: Regions, found: [Exception], lists_all: Bo
   document
 }
 
+// A pattern mustn't match any other name, so this counts those that weren't examined too. The empty
+// path is the top, which is unreadable if it kept changing. It isn't a name in any folder, and
+// taking it for one would spoil the top's own pattern, which all the others begin with.
 fn patterns_for(census: Census) -> Map<Text, Text> {
   globs.for_tree(
     census.files.flat_map(file => file.paths)

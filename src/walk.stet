@@ -4,27 +4,27 @@ part of census
 // a folder that has gone without a word.
 
 // A walk's regular files, in its order. All the other names are in `census`.
-data Walk { names: List<Name> = [], census: Census = Census {} }
+data Walk { names: List<HardLink> = [], census: Census = Census {} }
 
-// A name that a folder's listing gave.
-data Listed { name: Text, path: Text }
+// A name that a folder's listing gave, before anything else is known of it.
+data Child { name: Text, path: Text }
 
-// A regular file or a folder that has been listed, and is yet to be visited.
-data Entry { path: Text, metadata: Metadata }
+// A child that's a regular file or a folder, and is waiting for its turn in the walk.
+data Unvisited { path: Text, metadata: Metadata }
 
 const version_control_folders: List<Text> = [".git", ".hg", ".svn", ".bzr"]
 
-spec fn Walk.has(self, path: Text) -> Bool {
-  (any name in @names { name.path == path }) or @census.has(path)
+spec fn Walk.knows_of(self, path: Text) -> Bool {
+  (any name in @names { name.path == path }) or @census.knows_of(path)
 }
 
 // A name can move from a folder that hasn't been listed to one that has, and so escape a walk. So
 // if any folder has changed, the tree is walked again, and if that happens again, the folder is
 // named. Fails only if the top itself can't be listed.
-fn walk_with_care(top: io.Folder, only_device: Int?) -> Walk {
+fn walk_twice_if_changed(top: io.Folder, only_device: Int?) -> Walk {
   claim if succeeds {
     every listing_of returned listing {
-      every item in listing { result.has(item.path) }
+      every item in listing { result.knows_of(item.path) }
     }
   }
 
@@ -43,7 +43,7 @@ fn walk_with_care(top: io.Folder, only_device: Int?) -> Walk {
 
 fn Walk.paths(self) -> List<Text> {
   claim every path: Text {
-    if @census.files.is_empty() { result.has(path) == @has(path) }
+    if @census.files.is_empty() { result.has(path) == @knows_of(path) }
   }
 
   @names.map(name => name.path)
@@ -56,52 +56,60 @@ fn Walk.paths(self) -> List<Text> {
 fn walk_once(top: io.Folder, only_device: Int?) -> Walk {
   claim if succeeds {
     every listing_of returned listing {
-      every item in listing { result.has(item.path) }
+      every item in listing { result.knows_of(item.path) }
     }
   }
 
   claim if succeeds { result.census.files.is_empty() }
 
   var walk = Walk {}
-  var waiting = walk.census.list(top, "", only_device)
+  var waiting = walk.census.enter_folder(top, "", only_device)
   while waiting.pop() is some(entry) {
     invariant every listing_of returned listing {
       every item in listing {
-        walk.has(item.path) or any other in waiting { other.path == item.path }
+        walk.knows_of(item.path) or any other in waiting { other.path == item.path }
       }
     }
 
     if entry.metadata.kind is :file {
-      walk.names.push(Name { path: entry.path, identity: Identity.of(entry.metadata) })
+      walk.names.push(HardLink { path: entry.path, identity: Identity.of(entry.metadata) })
       continue
     }
 
     walk.census.folders[entry.path] = Version.of(entry.metadata)
-    waiting.append(walk.census.list(top.subfolder(entry.path), entry.path, only_device) catch e {
-      walk.census.unreadable.push(Unreadable { path: entry.path, reason: e.reason })
-      continue
-    })
+    waiting.append(
+      walk.census.enter_folder(top.subfolder(entry.path), entry.path, only_device) catch e {
+        walk.census.unreadable.push(Unreadable { path: entry.path, reason: e.reason })
+        continue
+      }
+    )
   }
 
   walk
 }
 
-// Returns a folder's regular files and subfolders in reverse order, and records its other names.
-fn Census.list(edit self, folder: io.Folder, folder_path: Str, only_device: Int?) -> List<Entry> {
+// Records a folder, and those of its children that are set aside or unreadable. Returns the others,
+// in reverse order.
+fn Census.enter_folder(
+  edit self,
+  folder: io.Folder,
+  folder_path: Str,
+  only_device: Int?,
+) -> List<Unvisited> {
   claim @files == old @files and @extends(old self)
   claim every listing_of returned listing {
     succeeds and every item in listing {
-      @has(item.path) or any entry in result { entry.path == item.path }
+      @knows_of(item.path) or any entry in result { entry.path == item.path }
     }
   }
 
   // This is the version that's listed. Opening an automount point makes it another folder.
   @folders[folder_path] = Version.of(file_details.metadata_of(folder))
-  var entries = List<Entry>()
+  var entries = List<Unvisited>()
   listing = listing_of(folder, folder_path)
-  for at, Listed { name, path } in reverse listing {
+  for at, Child { name, path } in reverse listing {
     invariant every item in listing[at..] {
-      @has(item.path) or any entry in entries { entry.path == item.path }
+      @knows_of(item.path) or any entry in entries { entry.path == item.path }
     }
 
     metadata = metadata_below(folder, name) catch e {
@@ -113,7 +121,7 @@ fn Census.list(edit self, folder: io.Folder, folder_path: Str, only_device: Int?
     if omission(name, metadata.kind, is_elsewhere) is some(reason) {
       @set_aside.push(SetAside { path, reason })
     } else {
-      entries.push(Entry { path, metadata })
+      entries.push(Unvisited { path, metadata })
     }
   }
 
@@ -121,7 +129,7 @@ fn Census.list(edit self, folder: io.Folder, folder_path: Str, only_device: Int?
 }
 
 // `Folder.list_names` would put a Latin-1 name in another place.
-fn listing_of(folder: io.Folder, path: Str) -> List<Listed> {
+fn listing_of(folder: io.Folder, path: Str) -> List<Child> {
   entries = match FileInfo.read_folder(folder.handle) {
     :ok(entries) => entries
     :failed(reason) => fail folder.error("", reason)
@@ -129,7 +137,7 @@ fn listing_of(folder: io.Folder, path: Str) -> List<Listed> {
 
   entries.sorted_by(entry => entry.name[..]).map(entry => {
     name = system.decode_file_name(entry.name)
-    Listed { name, path: if path.is_empty() { name } else { "{path}/{name}" } }
+    Child { name, path: if path.is_empty() { name } else { "{path}/{name}" } }
   })
 }
 
@@ -163,7 +171,7 @@ fn Census.changed_folders(self, top: io.Folder) -> List<Unreadable> {
 // Leaves out the names that are there already.
 fn Census.add_unreadable(edit self, items: [Unreadable]) {
   claim @files == old @files and @extends(old self)
-  claim every item in items { @has(item.path) }
+  claim every item in items { @knows_of(item.path) }
 
   var named = Set.of(@unreadable.map(item => item.path))
   for item in items {
