@@ -139,21 +139,21 @@ pub fn take_census(top_path: Path, stays_on_one_file_system: Bool) -> Census {
 }
 
 fn examine_all(top: io.Folder, take walk: Walk) -> Census {
-  proved require walk.census.files.is_empty()
   claim result.accounts_for(old walk.names)
   claim every path: Text {
     if (old walk).knows_of(path) { result.knows_of(path) }
   }
 
-  Walk { names, census: listed } = take walk
-  var census = listed
+  Walk { names, folders, set_aside, unreadable } = take walk
+  var census = Census { folders, set_aside, unreadable }
   files = join_links(names)
   census.record_all(files, cores.map(files, file => examine(top, file)))
   prove census.accounts_for(names)
 
   // Files may have failed because their folder was renamed since the walk.
   if not census.unreadable.is_empty() {
-    census.add_unreadable(census.changed_folders(top).filter(item => item.reason is :missing))
+    gone = changed_folders(census.folders, top).filter(item => item.reason is :missing)
+    add_unreadable(edit census.unreadable, gone)
   }
 
   census.sort()

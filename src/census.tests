@@ -93,9 +93,9 @@ test "names come in the order of their bytes, and a folder's come where it does"
 test "a folder that has moved is missing, and the two that it moved between have changed" {
   for path in ["top/a/x", "top/still/x", "top/z/sub/x"] { Fs.write_file(path, "text\n") }
   top = io.Folder.open_to_read("top")
-  census = walk_once(top, none).census
-  expect census.changed_folders(top).is_empty()
+  folders = walk_once(top, none).folders
+  expect changed_folders(folders, top).is_empty()
   io.rename("top/z/sub", "top/a/sub")
-  expect census.changed_folders(top).map(item => "{item.path} {item.reason.name}")
+  expect changed_folders(folders, top).map(item => "{item.path} {item.reason.name}")
     == ["a changed", "z changed", "z/sub missing"]
 }

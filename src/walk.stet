@@ -3,8 +3,14 @@ part of census
 // Finds the names in a tree that may be in use. `file_trees.walk_in` won't do, since it passes over
 // a folder that has gone without a word.
 
-// A walk's regular files, in its order. All the other names are in `census`.
-data Walk { names: List<HardLink> = [], census: Census = Census {} }
+// What a walk finds, before any file is read. `names` has the regular files, in the walk's order,
+// and the other fields are as in a Census.
+data Walk {
+  names: List<HardLink> = [],
+  folders: Map<Text, Version> = Map(),
+  set_aside: List<SetAside> = [],
+  unreadable: List<Unreadable> = [],
+}
 
 // A name that a folder's listing gave, before anything else is known of it.
 data Child { name: Text, path: Text }
@@ -15,7 +21,10 @@ data Unvisited { path: Text, metadata: Metadata }
 const version_control_folders: List<Text> = [".git", ".hg", ".svn", ".bzr"]
 
 spec fn Walk.knows_of(self, path: Text) -> Bool {
-  (any name in @names { name.path == path }) or @census.knows_of(path)
+  (any name in @names { name.path == path })
+    or @folders.has(path)
+    or (any item in @set_aside { item.path == path })
+    or (any item in @unreadable { item.path == path })
 }
 
 // A name can move from a folder that hasn't been listed to one that has, and so escape a walk. So
@@ -28,28 +37,24 @@ fn walk_twice_if_changed(top: io.Folder, only_device: Int?) -> Walk {
     }
   }
 
-  claim if succeeds { result.census.files.is_empty() }
-
   first = walk_once(top, only_device)
-  if first.census.changed_folders(top).is_empty() { return first }
+  if changed_folders(first.folders, top).is_empty() { return first }
 
   var second = walk_once(top, only_device)
-  second.census.add_unreadable(second.census.changed_folders(top))
+  add_unreadable(edit second.unreadable, changed_folders(second.folders, top))
   found = Set.of(second.paths())
   lost = first.paths().filter(path => not found.has(path))
-  second.census.add_unreadable(lost.map(path => Unreadable { path, reason: :missing }))
+  add_unreadable(edit second.unreadable, lost.map(path => Unreadable { path, reason: :missing }))
   second
 }
 
 fn Walk.paths(self) -> List<Text> {
-  claim every path: Text {
-    if @census.files.is_empty() { result.has(path) == @knows_of(path) }
-  }
+  claim every path: Text { result.has(path) == @knows_of(path) }
 
   @names.map(name => name.path)
-    + @census.folders.keys()
-    + @census.set_aside.map(item => item.path)
-    + @census.unreadable.map(item => item.path)
+    + @folders.keys()
+    + @set_aside.map(item => item.path)
+    + @unreadable.map(item => item.path)
 }
 
 // Goes through each folder in the order of its names' bytes, and enters a subfolder where it comes.
@@ -60,10 +65,8 @@ fn walk_once(top: io.Folder, only_device: Int?) -> Walk {
     }
   }
 
-  claim if succeeds { result.census.files.is_empty() }
-
   var walk = Walk {}
-  var waiting = walk.census.enter_folder(top, "", only_device)
+  var waiting = walk.enter_folder(top, "", only_device)
   while waiting.pop() is some(entry) {
     invariant every listing_of returned listing {
       every item in listing {
@@ -76,13 +79,11 @@ fn walk_once(top: io.Folder, only_device: Int?) -> Walk {
       continue
     }
 
-    walk.census.folders[entry.path] = Version.of(entry.metadata)
-    waiting.append(
-      walk.census.enter_folder(top.subfolder(entry.path), entry.path, only_device) catch e {
-        walk.census.unreadable.push(Unreadable { path: entry.path, reason: e.reason })
-        continue
-      }
-    )
+    walk.folders[entry.path] = Version.of(entry.metadata)
+    waiting.append(walk.enter_folder(top.subfolder(entry.path), entry.path, only_device) catch e {
+      walk.unreadable.push(Unreadable { path: entry.path, reason: e.reason })
+      continue
+    })
   }
 
   walk
@@ -90,13 +91,16 @@ fn walk_once(top: io.Folder, only_device: Int?) -> Walk {
 
 // Records a folder, and those of its children that are set aside or unreadable. Returns the others,
 // in reverse order.
-fn Census.enter_folder(
+fn Walk.enter_folder(
   edit self,
   folder: io.Folder,
   folder_path: Str,
   only_device: Int?,
 ) -> List<Unvisited> {
-  claim @files == old @files and @extends(old self)
+  claim every path: Text {
+    if (old self).knows_of(path) { @knows_of(path) }
+  }
+
   claim every listing_of returned listing {
     succeeds and every item in listing {
       @knows_of(item.path) or any entry in result { entry.path == item.path }
@@ -157,8 +161,8 @@ fn omission(name: Str, kind: system.FileKind, is_elsewhere: Bool) -> Omission? {
 }
 
 // The folders that aren't as they were listed. One that has gone, or been replaced, is `missing`.
-fn Census.changed_folders(self, top: io.Folder) -> List<Unreadable> {
-  @folders.filter_map((path, listed) => {
+fn changed_folders(folders: Map<Text, Version>, top: io.Folder) -> List<Unreadable> {
+  folders.filter_map((path, listed) => {
     now = Version.of(metadata_below(top, path) catch e {
       return Unreadable { path, reason: e.reason }
     })
@@ -169,18 +173,20 @@ fn Census.changed_folders(self, top: io.Folder) -> List<Unreadable> {
 }
 
 // Leaves out the names that are there already.
-fn Census.add_unreadable(edit self, items: [Unreadable]) {
-  claim @files == old @files and @extends(old self)
-  claim every item in items { @knows_of(item.path) }
+fn add_unreadable(edit unreadable: List<Unreadable>, items: [Unreadable]) {
+  claim (old unreadable).is_prefix_of(unreadable)
+  claim every item in items {
+    any other in unreadable { other.path == item.path }
+  }
 
-  var named = Set.of(@unreadable.map(item => item.path))
+  var named = Set.of(unreadable.map(item => item.path))
   for item in items {
     invariant every path in named {
-      any other in @unreadable { other.path == path }
+      any other in unreadable { other.path == path }
     }
 
     if named.has(item.path) { continue }
     named.add(item.path)
-    @unreadable.push(item)
+    unreadable.push(item)
   }
 }
