@@ -18,16 +18,20 @@ pub type Paths = List<Text> where it.size > 0
 pub data TextFile { paths: Paths, profile: Profile, version: Version? = none }
 
 // Whether no name is given twice, for one file or for two.
-pub spec fn has_distinct_names(files: [TextFile]) -> Bool {
+pub spec fn share_no_name<T: Exact>(files: [T], paths_of: fn(T) -> [Text]) -> Bool {
   every i, file in files {
     every j, other in files {
-      every at, path in file.paths {
-        every other_at, other_path in other.paths {
+      every at, path in paths_of(file) {
+        every other_at, other_path in paths_of(other) {
           if path == other_path { i == j and at == other_at }
         }
       }
     }
   }
+}
+
+pub spec fn has_distinct_names(files: [TextFile]) -> Bool {
+  share_no_name(files, file => file.paths)
 }
 
 pub table Omission | title: Str                      | plural: Str {
@@ -167,18 +171,6 @@ fn Census.sort(edit self) {
   @unreadable.sort_by(item => item.path[..])
 }
 
-spec fn share_no_name(files: [Inode]) -> Bool {
-  every i, file in files {
-    every j, other in files {
-      every at, path in file.paths {
-        every other_at, other_path in other.paths {
-          if path == other_path { i == j and at == other_at }
-        }
-      }
-    }
-  }
-}
-
 // Returns each file once, with all of its names.
 fn join_links(names: [HardLink]) -> List<Inode> {
   claim every i in 0..result.size {
@@ -195,7 +187,7 @@ fn join_links(names: [HardLink]) -> List<Inode> {
     any name in names { name.identity == file.identity }
   }
 
-  claim if has_distinct_paths(names) { share_no_name(result) }
+  claim if has_distinct_paths(names) { share_no_name(result, file => file.paths) }
 
   var files = List<Inode>(), positions = Map<Identity, Size>()
   for at, name in names {
@@ -212,7 +204,7 @@ fn join_links(names: [HardLink]) -> List<Inode> {
       }
     }
 
-    invariant if has_distinct_paths(names) { share_no_name(files) }
+    invariant if has_distinct_paths(names) { share_no_name(files, file => file.paths) }
 
     if positions.get(name.identity) is some(position) {
       files[position].paths.push(name.path)
@@ -313,7 +305,7 @@ fn Census.record_all(edit self, files: [Inode], take outcomes: List<Outcome>) {
     }
   }
 
-  claim if share_no_name(files) { has_distinct_names(@files) }
+  claim if share_no_name(files, file => file.paths) { has_distinct_names(@files) }
   claim @extends(old self)
 
   for index, outcome in take outcomes {
