@@ -1,10 +1,11 @@
 // Works out a file's encoding from the evidence on each of its lines. A line of ASCII has none.
 part proofs/encoding
 
-import ./code_pages { Scores }
+import ./code_pages
 import ./division { Cost, Division, has_encoding }
 import ./forms { Form }
 import ./habits { Habit, HabitSet }
+import ./spelling { Scores }
 import ./trails { Builder, Clue, Trail, accounts_for, are_on }
 
 // The start of what was once a file of its own: a byte-order mark, or a change of form.
@@ -43,7 +44,7 @@ fn Evidence.cost_in(self, encoding: Habit) -> Cost {
   claim never panics
   claim if @is_natural_in(encoding) { result.points == 0 }
 
-  @scores.cost_in(encoding) else Cost { rarity: @utf8_count * code_pages.rare }
+  @scores.cost_in(encoding) else Cost { rarity: @utf8_count * spelling.rare }
 }
 
 // Whether a UTF-8 sequence is a Western letter, a punctuation mark or a sign such as € or ™.
@@ -82,7 +83,7 @@ pub spec fn starts_naturally(encoding: Habit, before: u8, bytes: [u8]) -> Bool {
   (size == 1 or not is_western(before, bytes[..size], after))
     and not (dos_pages.has(encoding) and are_boxes_in_word(bytes[..size], after))
     and every at in 0..size {
-      code_pages.is_natural(
+      spelling.is_natural(
         encoding,
         bytes.get(at - 1) else before,
         bytes[at],
@@ -189,7 +190,7 @@ pub fn Tracker.read_non_ascii(edit self, before: u8, bytes: [u8]) -> Int {
 
     if size > 1 and not line.lenient_pages.is_empty() {
       natural = if size == 2 {
-        code_pages.with_natural_letter(before, bytes[0], bytes[1])
+        spelling.with_natural_letter(before, bytes[0], bytes[1])
       } else {
         HabitSet {}
       }

@@ -8,6 +8,7 @@ import ./forms { Form, has_utf8_mark_at }
 import ./habits { Habit, HabitSet }
 import ./indentation { Margin }
 import ./profiles { Profile }
+import ./spelling
 import ./trails { Builder, Clue, accounts_for, are_on }
 
 pub type Contents = text(Profile) | binary

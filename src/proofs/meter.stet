@@ -59,7 +59,7 @@ proof fn blanks_are_alike(habit: Habit, blank: u8, bytes: [u8]) {
   claim encoding.starts_naturally(habit, blank, bytes)
     == encoding.starts_naturally(habit, ' ', bytes)
 
-  code_pages.blanks_are_alike(habit, blank, bytes[0], bytes.get(1) else '\n')
+  spelling.blanks_are_alike(habit, blank, bytes[0], bytes.get(1) else '\n')
 }
 
 // The condition isn't empty: this is "l’été" in Windows-1252, DOS's "été", and "é" in UTF-8.

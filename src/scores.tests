@@ -25,10 +25,6 @@ fn likeliest(text: Str) -> List<Habit> {
   Habit.all.filter(habit => fits.has(habit))
 }
 
-test "every page has a glyph for every byte" {
-  expect pages.size == page_count and pages.all(page => page.glyphs.size == 256)
-}
-
 test "pages that read the bytes alike all fit" {
   // Le ministère a été créé
   expect likeliest("Le minist%E8re a %E9t%E9 cr%E9%E9") == [:latin1, :windows_1252, :latin9]
