@@ -12,7 +12,7 @@ pub data Cost {
   points: Size = 0,
   switches: Int = 0,
   penalty: Int = 0,
-  lost_fractions: Int = 0,  // lines whose fractions it would read as letters
+  tie_breaker: Int = 0,  // However large it grows, it never outweighs a penalty.
   rarity: Int = 0,
 }
 
@@ -23,7 +23,7 @@ fn Cost.plus(self, other: Cost) -> Cost {
     points: @points + other.points,
     switches: @switches + other.switches,
     penalty: @penalty + other.penalty,
-    lost_fractions: @lost_fractions + other.lost_fractions,
+    tie_breaker: @tie_breaker + other.tie_breaker,
     rarity: @rarity + other.rarity,
   }
 }

@@ -5,7 +5,7 @@ fn encodings(text: Str) -> Text { outline(profile_of(raw(text)).encoding) }
 
 fn encodings_of(pieces: [(Str, Habit)]) -> Text { outline(profile_of(pasted(pieces)).encoding) }
 
-const around = "Première révision à Québec\n"
+pub const around = "Première révision à Québec\n"
 
 test "plain ASCII is no evidence" { expect encodings("plain\ntext\n") == "" }
 
@@ -189,20 +189,20 @@ test "a byte-order mark further down is where a file was pasted on" {
 type Encoding = Habit where habits.ascii_compatible.has(it) and it != :ascii
 
 // Each of these passes for text in some wrong encoding, so it takes its neighbors to place it.
-table Sentence | text: Str {
-  english      | "See the annex."
-  last_letter  | "Le rapport a été publié."
-  first_letter | "une école"
-  preposition  | "Copie à la direction."
-  adverb       | "Le voilà."
-  cost         | "Où est le coût?"
-  capital      | "Échec"
-  capitals     | "RÉSUMÉ DES DÉPENSES"
-  verb         | "Il doit être prêt."
-  ellipsis     | "Attendez…"
-  apostrophe   | "l’été"
-  guillemets   | "« oui »"
-  valid_utf8   | "terminé\u{a0}»"
+pub table Sentence | text: Str {
+  english          | "See the annex."
+  last_letter      | "Le rapport a été publié."
+  first_letter     | "une école"
+  preposition      | "Copie à la direction."
+  adverb           | "Le voilà."
+  cost             | "Où est le coût?"
+  capital          | "Échec"
+  capitals         | "RÉSUMÉ DES DÉPENSES"
+  verb             | "Il doit être prêt."
+  ellipsis         | "Attendez…"
+  apostrophe       | "l’été"
+  guillemets       | "« oui »"
+  valid_utf8       | "terminé\u{a0}»"
 }
 
 // A stretch of text that clearly shows its encoding, by the sentence in its middle.
@@ -307,66 +307,4 @@ test "a file in one encoding has no switch" (before: List<Stanza>, after: List<S
   texts = before.map(stanza => stanza.text()) + [name] + after.map(stanza => stanza.text())
   bytes = texts.flat_map(text => encode(text, encoding) else [])
   expect not profile_of(bytes).encoding.is_mixed()
-}
-
-table Fraction | text: Str {
-  quarter      | "¼"
-  half         | "½"
-  three_fourth | "¾"
-}
-
-// What may stand beside a fraction that touches no letter.
-table Gap  | text: Str {
-  nothing  | ""
-  space    | " "
-  bracket  | "("
-  digit    | "8"
-  unbroken | "\u{a0}"
-  degree   | "°"
-  quarter  | "¼"
-}
-
-// What a fraction that follows a digit may run into.
-table Unit | text: Str {
-  paper    | "x11"
-  capitals | "PO"
-  name     | "Lb"
-  ordinal  | "è"
-  accent   | "é"
-  floors   | "étages"
-}
-
-type Measure = apart(Gap, Fraction, Gap) | after_digit(Fraction, Unit)
-type Measures = List<Measure> where it.size > 0
-
-fn Measure.text(self) -> Text {
-  match self {
-    :apart(before, fraction, after) => "{before.text}{fraction.text}{after.text}"
-    :after_digit(fraction, unit) => "2{fraction.text}{unit.text}"
-  }
-}
-
-// The bytes of a text in Latin-1 with measures in it, on one line or several.
-fn with_measures(measures: Measures, sentences: [Sentence]) -> List<u8> {
-  lines = [around[..around.size - 1]] + sentences.map(sentence => sentence.text)
-  prose = lines.filter_map(line => encode("{line}\n", :latin1)).join("")
-  prose + pasted([(measures.map(measure => measure.text()).join(each(", ", "\n")), :latin1)])
-}
-
-test "Latin-1 with a fraction fits nothing that reads it otherwise, so no region can" (
-  measures: Measures,
-  sentences: List<Sentence>,
-) {
-  bytes = concat([each("", "Collé\n"), with_measures(measures, sentences)])
-  expect profile_of(bytes).encoding.runs.last()?.fits == HabitSet.of([:latin1, :windows_1252])
-}
-
-test "one character that shows ISO 8859-15 outweighs any number of fractions" (
-  fractions: List<Fraction>,
-) {
-  sign = pasted([(each("cœur", "une œuvre", "40 €"), :latin9)])
-  gap = each(" ", "\n")
-  measures = pasted([(fractions.map(fraction => "{gap}2{fraction.text}").join(""), :latin1)])
-  expect profile_of(pasted([(around, :latin9)]) + sign + measures).fits(:encoding)
-    == HabitSet.of([:latin9])
 }

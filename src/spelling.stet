@@ -1,6 +1,6 @@
 // Tells the single-byte encodings apart, by how natural each one's reading is in French or English.
 // This file judges one character between its neighbors.
-part scores
+part scores, fractions
 
 import ./code_pages { page_count }
 import ./division { Cost }
