@@ -103,8 +103,8 @@ fn target_of(settings: Settings, to_utf8: Bool) -> Target {
   claim result.encoding is not :ascii and if to_utf8 { result.encoding is :utf8 }
 
   Target {
-    encoding: if to_utf8 or settings.encoding is :ascii { :utf8 } else { settings.encoding },
-    line_ending: if settings.line_ending is :unbroken { :lf } else { settings.line_ending },
+    encoding: if to_utf8 { :utf8 } else { settings.encoding.if_shown() else :utf8 },
+    line_ending: settings.line_ending.if_shown() else :lf,
   }
 }
 

@@ -5,7 +5,7 @@ import ./file_types { FileType }
 import ./globs
 import ./habits { Habit }
 import ./regions { Regions }
-import ./sections { Scope, Section, Setting, silence_on }
+import ./sections { Scope, Section, Setting }
 import ./wording
 
 // `left_out` has the paths whose sections are only comments, as no pattern can single them out.
@@ -127,7 +127,7 @@ fn lines_for(setting: Setting, lists_all: Bool) -> Text {
 
 // An indentation always sets both properties, so that no width is left over from an outer section.
 fn properties(habit: Habit) -> Text {
-  value = if habit == silence_on(habit.axis) { "unset" } else { habit.title }
+  value = habit.if_shown()?.title else "unset"
   match habit.axis {
     :encoding => "charset = {value}\n"
     :line_ending => "end_of_line = {value}\n"

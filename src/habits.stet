@@ -6,8 +6,8 @@ pub table Axis | title: Str {
   indentation  | "indentation"
 }
 
-// Each axis begins with the habit of showing none. Where the evidence fits several habits equally,
-// the earliest is preferred.
+// Each axis begins with its `no_habit`. Where the evidence fits several habits equally, the
+// earliest is preferred.
 pub table Habit | axis: Axis   | title: Str {
   ascii         | :encoding    | "ascii"
   utf8          | :encoding    | "utf-8"
@@ -34,6 +34,20 @@ pub table Habit | axis: Axis   | title: Str {
   spaces_6      | :indentation | "6 spaces"
   spaces_7      | :indentation | "7 spaces"
   spaces_8      | :indentation | "8 spaces"
+}
+
+// What stands for showing no habit on an axis. It's also what a file has when nothing is set.
+pub fn Axis.no_habit(self) -> Habit {
+  match self {
+    :encoding => :ascii
+    :line_ending => :unbroken
+    :indentation => :unindented
+  }
+}
+
+// Returns none in place of a `no_habit`.
+pub fn Habit.if_shown(self) -> Habit? {
+  if self == @axis.no_habit() { none } else { self }
 }
 
 // Evidence seldom singles out one habit, so it's kept as the set of all those that it fits.

@@ -9,6 +9,14 @@ import ./habits { Axis, Habit, HabitSet }
 
 pub data Settings { encoding: Habit, line_ending: Habit, indentation: Habit }
 
+pub fn Settings.unset() -> Settings {
+  Settings {
+    encoding: Axis.encoding.no_habit(),
+    line_ending: Axis.line_ending.no_habit(),
+    indentation: Axis.indentation.no_habit(),
+  }
+}
+
 pub fn Settings.on(self, axis: Axis) -> Habit {
   match axis {
     :encoding => @encoding

@@ -116,7 +116,7 @@ fn region_table(census: Census, regions: Regions, found: [Exception]) -> List<Te
   // A file that switches has no vote, so its region may show no habit though the file has several.
   var undecided = Set<(Text, Axis)>()
   for item in found {
-    if item.finding is :switches(_) and item.setting is :ascii | :unbroken | :unindented {
+    if item.finding is :switches(_) and item.setting.if_shown() is none {
       undecided.add((regions.around(item.path), item.axis))
     }
   }

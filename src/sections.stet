@@ -19,13 +19,6 @@ pub data Setting { habit: Habit, runs: [Run] = [] }
 
 pub data Section { scope: Scope, settings: List<Setting> }
 
-// What a file has when nothing is set.
-pub table silence_on(axis: Axis) -> Habit {
-  :encoding    => :ascii
-  :line_ending => :unbroken
-  :indentation => :unindented
-}
-
 spec fn Scope.matches(self, path: Text) -> Bool {
   match self {
     :everything => true
@@ -37,7 +30,7 @@ spec fn Scope.matches(self, path: Text) -> Bool {
 
 // What an editor ends up with: the last setting on this axis, of the sections that match the path.
 pub spec fn resolve(sections: [Section], path: Text, axis: Axis) -> Setting {
-  last = sections.last() else return Setting { habit: silence_on(axis) }
+  last = sections.last() else return Setting { habit: axis.no_habit() }
   if last.scope.matches(path)
       and last.settings.last_where(setting => setting.habit.axis == axis) is some(setting) {
     return setting
@@ -49,7 +42,7 @@ pub spec fn resolve(sections: [Section], path: Text, axis: Axis) -> Setting {
 // Whether a setting is a habit that the file keeps to, or is unset and gives the file's switches.
 spec fn Setting.suits(self, profile: Profile, axis: Axis) -> Bool {
   if @runs.is_empty() { return exceptions.describes(@habit, profile, axis) }
-  @habit == silence_on(axis) and exceptions.is_true_of(:switches(@runs), profile, axis)
+  @habit == axis.no_habit() and exceptions.is_true_of(:switches(@runs), profile, axis)
 }
 
 pub spec fn suit(sections: [Section], files: [TextFile]) -> Bool {
@@ -171,9 +164,8 @@ fn of_regions(regions: Regions) -> List<Section> {
     }
   }
 
-  unset = Settings { encoding: :ascii, line_ending: :unbroken, indentation: :unindented }
   var sections: List<Section> = [
-    Section { scope: :everything, settings: changes(unset, regions.top) },
+    Section { scope: :everything, settings: changes(Settings.unset(), regions.top) },
   ]
   for at, entry in regions.inner.entry_list() {
     invariant every path: Text {
@@ -217,7 +209,7 @@ fn changes(outer: Settings, own: Settings) -> List<Setting> {
 fn setting_for(item: Exception) -> Setting {
   match item.finding {
     :differs(habit) => Setting { habit }
-    :switches(runs) => Setting { habit: silence_on(item.axis), runs }
+    :switches(runs) => Setting { habit: item.axis.no_habit(), runs }
   }
 }
 

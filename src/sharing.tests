@@ -147,7 +147,7 @@ fn unshared(files: [TextFile], divided: Regions) -> List<Part> {
       habits: items.map(item => if item.finding is :differs(habit) {
         habit
       } else {
-        sections.silence_on(item.axis)
+        item.axis.no_habit()
       }),
       switches: items.any(item => item.finding is :switches(_)),
     })
