@@ -108,41 +108,41 @@ fn summary(census: Census) -> Text {
   text
 }
 
+// What the table says of one region.
+data RegionRow { settings: Settings, file_count: Int = 0, undecided: List<Axis> = [] }
+
 fn region_table(census: Census, regions: Regions, found: [Exception]) -> List<Text> {
   if census.files.is_empty() { return [] }
-  var counts = Map<Text, Int>()
-  for file in census.files { counts.increment(regions.around(file.paths[0])) }
-
-  // A file that switches has no vote, so its region may show no habit though the file has several.
-  var undecided = Set<(Text, Axis)>()
-  for item in found {
-    if item.finding is :switches(_) and item.setting.if_shown() is none {
-      undecided.add((regions.around(item.path), item.axis))
-    }
-  }
-
   var rows: List<List<Text>> = [["folder", "files"]]
   for axis in Axis.all { rows[0].push(axis.title) }
-  rows.push(region_row("", counts.get("") else 0, regions.top, undecided))
-  for folder, settings in regions.inner {
-    rows.push(region_row(folder, counts.get(folder) else 0, settings, undecided))
-  }
-
+  for folder, row in region_rows(census, regions, found) { rows.push(row.cells(folder)) }
   unicode.format_table(rows, [:left, :right, :left, :left, :left]).lines().map(line => "{line}")
 }
 
-fn region_row(
-  folder: Str,
-  file_count: Int,
-  settings: Settings,
-  undecided: Set<(Text, Axis)>,
-) -> List<Text> {
-  var row: List<Text> = ["{wording.path(folder)}/", file_count.with_commas()]
-  for axis in Axis.all {
-    row.push(if undecided.has((folder, axis)) { "undecided" } else { settings.on(axis).title })
+// Returns the rows by folder, with the top first.
+fn region_rows(census: Census, regions: Regions, found: [Exception]) -> Map<Text, RegionRow> {
+  var rows = Map<Text, RegionRow>()
+  rows[""] = RegionRow { settings: regions.top }
+  for folder, settings in regions.inner { rows[folder] = RegionRow { settings } }
+  for file in census.files { rows[regions.around(file.paths[0])].file_count += 1 }
+
+  // A file that switches has no vote, so its region may show no habit though the file has several.
+  for item in found {
+    if item.finding is :switches(_) and item.setting.if_shown() is none {
+      rows[regions.around(item.path)].undecided.push_unique(item.axis)
+    }
   }
 
-  row
+  rows
+}
+
+fn RegionRow.cells(self, folder: Str) -> List<Text> {
+  var cells: List<Text> = ["{wording.path(folder)}/", @file_count.with_commas()]
+  for axis in Axis.all {
+    cells.push(if @undecided.has(axis) { "undecided" } else { @settings.on(axis).title })
+  }
+
+  cells
 }
 
 fn differences(found: [Exception]) -> List<Text> {
