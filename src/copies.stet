@@ -53,16 +53,13 @@ pub fn Destination.write_all(self, planned: [Correction], census: Census) -> Con
   // Inner folders come first, since a folder's permissions may shut us out of it.
   for folder in reverse folders.Tree.of(planned.map(item => parent_of(item.path))).numbers.keys() {
     @finish_folder(folder, census) catch e {
-      conversion.unfinished_folders.push(
-        (
-          folder,
-          match e {
-            FolderProblem(problem) => problem
-            io.Error(failure) => :failed(failure.reason)
-            FsError(reason) => :failed(reason)
-          },
-        )
-      )
+      problem: FolderProblem = match e {
+        FolderProblem(own) => own
+        io.Error(failure) => :failed(failure.reason)
+        FsError(reason) => :failed(reason)
+      }
+
+      conversion.unfinished_folders.push((folder, problem))
     }
   }
 

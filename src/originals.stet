@@ -4,7 +4,8 @@ part of copies
 
 const piece_size = 1 << 16
 
-// How far an original has been read. Each piece begins with what wasn't taken of the one before.
+// How far an original has been read. A loop adds to `at` what it took of the current piece, and the
+// next piece begins with the rest.
 type Pieces { buffer: List<u8> = [], at: Int = 0, size: Size = 0, is_last: Bool = false }
 
 // Returns false if there's no piece left.
