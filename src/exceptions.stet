@@ -114,7 +114,10 @@ pub fn find(files: [TextFile], regions: Regions) -> List<Exception> {
 
   var found = List<Exception>()
   for index, file in files {
+    // The files so far are described.
     invariant cover(found, files[..index], regions) and are_real(found, files, regions)
+
+    // Only their names are listed, so a later name can't repeat an exception.
     invariant every item in found {
       any earlier in 0..index { files[earlier].paths.has(item.path) }
     }

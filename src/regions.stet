@@ -59,6 +59,8 @@ pub fn Regions.around(self, path: Str) -> Text {
   var folder = parent_of(path)
   while not folder.is_empty() and not @inner.has(folder) {
     invariant folder.is_empty() or is_below(path, folder)
+
+    // No region around the path has been passed over.
     invariant every other, _ in @inner {
       if is_below(path, other) { other.size <= folder.size }
     }
