@@ -1,4 +1,5 @@
-import ./samples { measure, outline, profile_of, utf16 }
+import sim
+import ./samples { measure, outline, pasted, profile_of, utf16 }
 
 fn endings(bytes: [u8]) -> Text { outline(profile_of(bytes).line_ending) }
 
@@ -86,4 +87,26 @@ test "any bytes can be measured, and their runs are in order" (bytes: List<u8>, 
       line = run.last_line
     }
   }
+}
+
+// Returns how many bytes the heap is asked for while a file goes on from `start` to `more`.
+fn allocated_for(start: [u8], more: [u8]) -> Int {
+  var meter = Meter.new()
+  meter.feed(start)
+
+  // The meter reads plain letters to their end, so with these it has no lookahead to keep.
+  padded = concat([more, "x".repeat(forms.lookahead + 1)])
+  sim.bytes_allocated(() => meter.feed(padded))
+}
+
+test "French in Latin-1 allocates no more than plain letters do" {
+  lines = [
+    "Le ministère a été créé à Montréal.\r\n",
+    "Première révision, déjà approuvée.\r\n",
+    "Où est le reçu de l'hôtel?\r\n",
+    "See the annex for the details of the plan.\r\n",
+  ]
+
+  french = pasted([(lines.join("").repeat(350), :latin1)])
+  expect allocated_for(french, french) == allocated_for(french, "x".repeat(french.size))
 }
