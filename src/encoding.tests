@@ -186,7 +186,7 @@ test "a byte-order mark further down is where a file was pasted on" {
   expect encodings("a\nb\n%EF%BB%BFc\n") == "ascii 1-2, utf-8-bom 3-3"
 }
 
-type Encoding = Habit where habits.ascii_compatible.has(it) and it != :ascii
+pub type Encoding = Habit where habits.ascii_compatible.has(it) and it != :ascii
 
 // Each of these passes for text in some wrong encoding, so it takes its neighbors to place it.
 pub table Sentence | text: Str {
@@ -206,9 +206,9 @@ pub table Sentence | text: Str {
 }
 
 // A stretch of text that clearly shows its encoding, by the sentence in its middle.
-data Piece { encoding: Encoding, before: List<Sentence>, after: List<Sentence> }
+pub data Piece { encoding: Encoding, before: List<Sentence>, after: List<Sentence> }
 
-fn Piece.lines(self) -> List<Str> {
+pub fn Piece.lines(self) -> List<Str> {
   lines = @before.map(sentence => sentence.text)
     + ["Première révision à Québec"]
     + @after.map(sentence => sentence.text)

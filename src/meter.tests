@@ -1,4 +1,5 @@
 import sim
+import ./encoding { Piece }
 import ./samples { measure, outline, pasted, profile_of, utf16 }
 
 fn endings(bytes: [u8]) -> Text { outline(profile_of(bytes).line_ending) }
@@ -109,4 +110,23 @@ test "French in Latin-1 allocates no more than plain letters do" {
 
   french = pasted([(lines.join("").repeat(350), :latin1)])
   expect allocated_for(french, french) == allocated_for(french, "x".repeat(french.size))
+}
+
+// Allocating for each line can be several times as slow on several cores as on one, so only a
+// switch of habit may do it. The last piece here goes on as it began, whatever was pasted above it.
+test "lines that keep to their habits allocate no more than plain letters do" (
+  above: List<Piece>,
+  last: Piece,
+  ending: Ending,
+) {
+  margin = each("", "\t", "    ")
+  pieces = (above + [last]).map(piece => {
+    pasted([(piece.lines().map(line => "{line}\n{margin}x\n").join(""), piece.encoding)])
+      .replace("\n", ending.text)
+  })
+
+  // This is longer than the meter's lookahead, so every switch has been read by the end of `start`.
+  more = List.filled(20, pieces[above.size]).join("")
+  start = pieces.join("") + more
+  expect allocated_for(start, more) == allocated_for(start, "x".repeat(more.size))
 }
