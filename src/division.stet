@@ -37,7 +37,20 @@ const switch_cost = Cost { points: 1, switches: 1 }
 data History { run: Run, earlier: Frozen<History>? }
 
 // A way to read every line so far. Its last run begins at `first_line`.
-data Reading { cost: Cost = Cost {}, first_line: Int = 0, earlier: Frozen<History>? = none }
+//
+// On most lines some reading tries a switch that comes to nothing, and allocating for each would be
+// slow, above all on several cores. So the run that a switch ends waits in `previous`, and only
+// joins those in `earlier` if this reading becomes the best.
+data Reading {
+  cost: Cost = Cost {},
+  first_line: Int = 0,
+  previous: Run? = none,
+  earlier: Frozen<History>? = none,
+}
+
+fn Reading.share_previous(edit self) {
+  if @previous.take() is some(run) { @earlier = Frozen.of(History { run, earlier: @earlier }) }
+}
 
 const encodings = Habit.all.filter(habit => habit.axis is :encoding)
 
@@ -54,8 +67,7 @@ pub type Division {
   claim every index, encoding in encodings {
     if @fits.has(encoding) { @readings[index].accounts_for(@clues, encoding) }
   }
-  // A reading pays a point for a switch.
-  claim every reading in @readings { reading.earlier is none or reading.cost.points >= 1 }
+  claim every reading in @readings { reading.has_paid_for_switches() }
 
 // Whether an encoding fits every line so far, with no garbled accent.
 pub spec fn Division.is_natural_in(self, encoding: Habit) -> Bool {
@@ -93,9 +105,12 @@ pub fn Division.add_line(edit self, number: Int, fits: HabitSet, cost_in: fn(Hab
   }
 
   var switched = Reading { first_line: number }
-  if @best() is some(best) {
+  if @position_of_best() is some(at) {
+    @readings[at].share_previous()
+    best = @readings[at]
     switched.cost = best.cost.plus(switch_cost)
-    switched.earlier = Frozen.of(@history_of(best))
+    switched.previous = @last_run_of(best)
+    switched.earlier = best.earlier
   }
 
   spec clues = @clues + [Clue { line: number, fits }]
@@ -108,7 +123,7 @@ pub fn Division.add_line(edit self, number: Int, fits: HabitSet, cost_in: fn(Hab
 
   for index, encoding in encodings {
     invariant @readings.size == encodings.size
-    invariant every reading in @readings { reading.earlier is none or reading.cost.points >= 1 }
+    invariant every reading in @readings { reading.has_paid_for_switches() }
     invariant every at in index..encodings.size { @readings[at].cost == (old @readings)[at].cost }
     invariant every at in 0..index {
       if fits.has(encodings[at])
@@ -144,8 +159,11 @@ pub fn Division.finish(take self) -> List<Run> {
     if (old self).is_natural_in(encoding) { trails.has_no_switch(result) }
   }
 
-  best = @best() else return []
-  var history = @history_of(best), runs: List<Run> = [history.run]
+  at = @position_of_best() else return []
+  @readings[at].share_previous()
+  best = @readings[at]
+  var history = History { run: @last_run_of(best), earlier: best.earlier }
+  var runs: List<Run> = [history.run]
   spec all = runs_in(history.earlier) + [history.run]
   while history.earlier is some(earlier) {
     invariant runs_in(history.earlier) + runs.reversed() == all
@@ -158,12 +176,12 @@ pub fn Division.finish(take self) -> List<Run> {
   runs
 }
 
-fn Division.best(self) -> read Reading? {
+fn Division.position_of_best(self) -> Int? {
   claim (result is none) == @clues.is_empty()
-  claim if result is some(best) { @has_reading(best) }
+  claim if result is some(at) { 0 <= at < encodings.size and @fits.has(encodings[at]) }
   claim every index, encoding in encodings {
-    if result is some(best) and @fits.has(encoding) {
-      best.cost.points <= @readings[index].cost.points
+    if result is some(at) and @fits.has(encoding) {
+      @readings[at].cost.points <= @readings[index].cost.points
     }
   }
 
@@ -179,15 +197,14 @@ fn Division.best(self) -> read Reading? {
     if @readings[index].cost <= @readings[best else index].cost { best = index }
   }
 
-  @readings[try best]
+  best
 }
 
 // Ends a reading's last run, which fits every encoding that reads the same lines as well.
-fn Division.history_of(self, best: Reading) -> History {
+fn Division.last_run_of(self, best: Reading) -> Run {
   proved require @has_reading(best)
-  claim accounts_for(runs_in(result.earlier) + [result.run], @clues)
-  claim are_on(runs_in(result.earlier) + [result.run], :encoding)
-  claim identical(result.earlier, best.earlier) and not result.run.fits.is_empty()
+  claim accounts_for(best.ended_runs() + [result], @clues)
+  claim are_on(best.ended_runs() + [result], :encoding) and not result.fits.is_empty()
 
   var run = Run { first_line: best.first_line, last_line: @last_line, fits: HabitSet {} }
   for index, encoding in encodings {
@@ -209,5 +226,5 @@ fn Division.history_of(self, best: Reading) -> History {
     }
   }
 
-  History { run, earlier: best.earlier }
+  run
 }

@@ -6,10 +6,19 @@ spec fn runs_in(history: Frozen<History>?) -> [Run] {
   runs_in(latest.earlier) + [latest.run]
 }
 
+spec fn Reading.ended_runs(self) -> [Run] {
+  if @previous is some(run) { runs_in(@earlier) + [run] } else { runs_in(@earlier) }
+}
+
+// A reading pays a point for a switch.
+spec fn Reading.has_paid_for_switches(self) -> Bool {
+  (@previous is none and @earlier is none) or @cost.points >= 1
+}
+
 // Whether the runs that have ended hold the lines before the last one, and `encoding` fits the
 // rest.
 spec fn Reading.accounts_for(self, clues: [Clue], encoding: Habit) -> Bool {
-  ended = runs_in(@earlier)
+  ended = @ended_runs()
   are_in_order(ended)
     and are_on(ended, :encoding)
     and has_line(clues, @first_line)
