@@ -35,6 +35,23 @@ config = output_of("--editorconfig", "typed", timeout=20)
 assert config.count("bat]") == 1 and "[/*.bat]" in config, config[:1000]
 assert config.count(".cmd]") == 10_000 and "[/*.cmd]" not in config, config[:1000]
 
+# One folder of old French files, as the program is mostly given.
+french = (
+    "Le ministère a été créé à Montréal.\r\n"
+    "Première révision, déjà approuvée.\r\n"
+    "Où est le reçu de l'hôtel?\r\n"
+    "See the annex for the details of the plan.\r\n"
+).encode("latin1")
+for number in range(2_000):
+    write(b"french/%d.txt" % number, french * 350)
+
+report = output_of("french")
+assert report == (
+    "Examined 2,000 text files.\n\nRegions\n"
+    "  folder  files  encoding  line endings  indentation\n"
+    "  ./      2,000  latin1    crlf          no indentation\n"
+), report
+
 line = "Le ministère a été créé à Montréal, il y a trente ans."
 write("big/pasted", (line + "\r\n").encode("latin1") * 500_000 + (line + "\n").encode() * 500_000)
 write("big/stripes", ((line + "\n").encode("latin1") + (line + "\n").encode("cp850")) * 250_000)

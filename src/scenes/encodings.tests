@@ -1,9 +1,10 @@
 // Scenes of how encodings are told apart: real pastes, false ones and fractions.
 import server/scenarios { CommandResult, read_file, run_command, write_file }
+import ../habits { Habit }
 import ../samples { pasted }
 import ./helpers {
   among_latin1, expect_files, in_latin1, memo, sentence, two_sentences, utf8_settings,
-  with_empty_disk,
+  with_empty_disk, write_each,
 }
 
 // Surveys a tree of one file, and returns what the report says of that file's switches.
@@ -111,5 +112,49 @@ test "a neighbor's ligatures don't make ligatures of fractions" with scenarios {
     write_file("t/y", in_latin1(duration))
     expect run_command("--convert out --to-utf8 t").exit_code == 0
     expect read_file("out/x") == heart and read_file("out/y") == duration
+  })
+}
+
+test "a lone file is Latin-1 by its fraction, unless a ligature shows ISO 8859-15" with scenarios {
+  (text, encoding) = each(("été 8½x11\n", Habit.latin1), ("8œx11 cœur\n", Habit.latin9))
+  with_empty_disk(() => {
+    write_file("t/a.txt", pasted([(text, encoding)]))
+    expect run_command("-e t")
+      == CommandResult { stdout: utf8_settings.replace("utf-8", encoding.title) }
+  })
+}
+
+const utf8_fractions_report = """
+  Examined 4 text files.
+
+  Regions
+    folder  files  encoding  line endings  indentation
+    ./          4  utf-8     lf            no indentation
+
+  Files that differ from their region
+    d.txt: crlf, not lf
+
+  """
+
+test "fractions and ligatures in UTF-8 leave a tree UTF-8" with scenarios {
+  with_empty_disk(() => {
+    write_file("t/a.txt", "papier 8½x11\n")
+    write_file("t/b.txt", "le cœur, 40 €\n")
+    write_file("t/c.txt", "¼ ou ¾\n")
+    write_file("t/d.txt", "« 2½ heures »\r\n")
+    expect run_command("t") == CommandResult { stdout: utf8_fractions_report }
+    expect run_command("-e t")
+      == CommandResult { stdout: "{utf8_settings}\n# Exceptions\n\n[/d.txt]\nend_of_line = crlf\n" }
+    expect run_command("--convert out t")
+      == CommandResult { stdout: "{utf8_fractions_report}\nConverted copies\n  d.txt: utf-8, lf\n" }
+    expect_files("out", [("d.txt", "« 2½ heures »\n")])
+  })
+}
+
+test "French and English lines in UTF-8 and CR LF need no exception" with scenarios {
+  lines = "{two_sentences}Où est le reçu de l'hôtel?\nSee the annex for the details of the plan.\n"
+  with_empty_disk(() => {
+    write_each("t", ["f0.txt", "f1.txt", "f2.txt"], lines.replace("\n", "\r\n").repeat(2))
+    expect run_command("-e t") == CommandResult { stdout: utf8_settings.replace("lf", "crlf") }
   })
 }
