@@ -189,7 +189,8 @@ OUT inside the tree is refused is only tested.
 
 ### Only tested
 - Drawn files test which files are binary, which encoding or width a run gets, fractions, UTF-16, and
-  that pasted pieces convert back to their text.
+  that pasted pieces convert back to their text. They also test that measuring allocates nothing for
+  lines that keep to their habits, since that would slow a survey on several cores.
 - Slow models test that the regions and the runs of encoding are the cheapest, and which exceptions share
   a section. The whole report is only tested too.
 - Simulations try a failing disk, a power cut, and a move or a rewrite at each moment. They also show
