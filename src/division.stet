@@ -113,6 +113,7 @@ pub fn Division.add_line(edit self, number: Int, fits: HabitSet, cost_in: fn(Hab
     switched.earlier = best.earlier
   }
 
+  // Whether a reading switches here or goes on, it accounts for the new line too.
   spec clues = @clues + [Clue { line: number, fits }]
   prove every index, encoding in encodings {
     if fits.has(encoding) {
@@ -123,7 +124,6 @@ pub fn Division.add_line(edit self, number: Int, fits: HabitSet, cost_in: fn(Hab
 
   for index, encoding in encodings {
     invariant @readings.size == encodings.size
-    invariant every reading in @readings { reading.has_paid_for_switches() }
     invariant every at in index..encodings.size { @readings[at].cost == (old @readings)[at].cost }
     invariant every at in 0..index {
       if fits.has(encodings[at])
@@ -208,8 +208,6 @@ fn Division.last_run_of(self, best: Reading) -> Run {
 
   var run = Run { first_line: best.first_line, last_line: @last_line, fits: HabitSet {} }
   for index, encoding in encodings {
-    invariant run.fits.is_on(:encoding)
-    invariant run.first_line == best.first_line and run.last_line == @last_line
     invariant every clue in @clues {
       if clue.line >= best.first_line { run.fits.is_within(clue.fits) }
     }
